@@ -1,0 +1,19 @@
+# Notes
+
+## Open questions
+- **Is a point at the same time as the last one out of order?** SPEC.md doesn't say. It's accepted,
+  since refusing it would lose a reading. A caller that wants times to rise strictly can compare
+  with `last_time()` first.
+- **How does a not-a-number pattern get in?** Stet's F64 has only one NaN, so a chunk stores each
+  value as 64 bits. A caller that has a particular pattern passes it and gets it back as a u64.
+
+## Rules that must always hold
+1. Every timestamp and every value comes back bit for bit and in order, including negative zero and
+   every not-a-number pattern.
+2. A point that's earlier than the last one is refused, and a refused point leaves the chunk exactly
+   as it was.
+3. Each value is stored against the cheapest of the earlier values that were examined.
+4. A steady series costs a few bits a point.
+5. Appending never allocates.
+6. A reader of a growing chunk sees every point once, however its reads and the appends interleave.
+7. Damaged bytes never crash the program that loads them.
