@@ -1,0 +1,68 @@
+// Stores each timestamp as the change in its spacing. The changes 0, -1, 1, -2, 2… are numbered
+// 0, 1, 2, 3, 4… (zigzag encoding), and the number is written in as few groups of 4 bits as hold
+// it:
+//
+//   n zeros and a one, then n groups    for n from 0 to 8, so an unchanged spacing takes 1 bit
+//   9 zeros, then 64 bits               for anything larger
+
+import ./stream
+
+const max_groups = 8
+const long_prefix = max_groups + 1
+const long_size = long_prefix + 64
+
+// What the writer and the reader both know about the times so far. A spacing is a u64, since two
+// Ints can be further apart than the largest Int.
+pub type Ticks {
+  pub readonly last: Int = Int.min_value(),
+  spacing: u64 = 0,
+  has_begun: Bool = false,
+}
+
+pub fn Ticks.new() -> Ticks { Ticks {} }
+
+// Returns the number that stands for the next time. The arithmetic wraps, so every time has one.
+pub inline fn Ticks.change_to(self, time: Int) -> u64 {
+  change = @spacing_to(time) -% @spacing
+  (change <<% 1) ^ (u64(0) -% (change >> 63))
+}
+
+// Returns the time that a number stands for.
+pub inline fn Ticks.time_after(self, change: u64) -> Int {
+  @last +% Int.wrap(@spacing +% ((change >> 1) ^ (u64(0) -% (change & 1))))
+}
+
+pub inline fn Ticks.advance(edit self, time: Int) {
+  // The first time has no spacing. Its distance from the start would cost the second a long code.
+  @spacing = if @has_begun { @spacing_to(time) } else { 0 }
+  @last = time
+  @has_begun = true
+}
+
+inline fn Ticks.spacing_to(self, time: Int) -> u64 { u64.wrap(time -% @last) }
+
+// Returns how many bits `write` takes for a change.
+pub inline fn size_of(change: u64) -> Int {
+  groups = groups_in(change)
+  if groups <= max_groups { 5 * groups + 1 } else { long_size }
+}
+
+// Writes a change at a bit position, and returns the position after it.
+pub inline fn write(edit bytes: [u8], at: Size, change: u64) -> Int {
+  groups = groups_in(change)
+  if groups > max_groups { return stream.put(edit bytes, at + long_prefix, change, 64) }
+  stream.put(edit bytes, at, ((change <<% 1) | 1) <<% groups, 5 * groups + 1)
+}
+
+// Returns the change at a bit position, and the position after it.
+pub inline fn read(bytes: [u8], at: Size) -> (u64, Int) {
+  word = stream.peek(bytes, at)
+  groups = word.trailing_zeros()
+  if groups > max_groups {
+    return (stream.peek(bytes, at + long_prefix), at + long_size)
+  }
+
+  (stream.low_bits(word >> (groups + 1), 4 * groups), at + 5 * groups + 1)
+}
+
+inline fn groups_in(change: u64) -> Int { (change.bit_width() + 3) / 4 }
