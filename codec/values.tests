@@ -1,0 +1,63 @@
+// Slot 1 holds 0xf000 and slot 2, the newest, 0x0f00. The span is bits 8 to 23.
+fn sample_history() -> History {
+  var history = History.new()
+  for value in [u64(0xf000), 0x0f00] { history.advance(value, Span { shift: 8, width: 16 }) }
+  history
+}
+
+fn sample_size(value: u64, slot: Slot) -> Int { sample_history().code_for(value, slot).size() }
+
+test "each form has the size that the format gives it" {
+  expect sample_size(0x0f00, 2) == 1
+  expect sample_size(0x0f81, 2) == 3 + 12 + 8
+  expect sample_size(0x100_0e00, 2) == 3 + 12 + 17
+  expect sample_size(0xf000, 1) == 3 + 7
+  expect sample_size(0xf005, 1) == 3 + 7 + 12 + 3
+}
+
+test "the last span is kept unless a new one is cheaper" {
+  expect sample_size(0xff_f000, 2) == 3 + 16
+  expect sample_size(0x1000, 2) == 3 + 16
+  expect sample_size(0x0800, 2) == 3 + 12 + 3
+}
+
+test "a repeat takes no slot, and the slots are reused in rotation" {
+  var history = History.new()
+  for value in 1..=slot_count + 1 {
+    for _ in 0..2 { history.advance(u64(value), history.span) }
+  }
+
+  expect history.newest == 1 and history.slots[..3] == [128, 129, 2]
+}
+
+fn reads_back(history: History, value: u64, slot: Slot, at: u8) -> Bool {
+  var bytes = [u8(0); 64]
+  code = history.code_for(value, slot)
+  end = write(edit bytes, at, code)
+  _ = stream.put(edit bytes, end, u64.max_value(), 64)
+  end == at + code.size() and history.read(bytes, at) == Decoded { value, span: code.span, end }
+}
+
+test "any value is read back against any slot" (history: History, value: u64, slot: Slot, at: u8) {
+  expect reads_back(history, value, slot, at)
+  expect reads_back(history, value, history.newest, at)
+  expect reads_back(history, history.slots[slot], slot, at)
+}
+
+test "a difference in every span is read back" {
+  history = sample_history()
+  for low in 0..64 {
+    for high in low..64 {
+      difference = (u64(1) << low) | (u64(1) << high)
+      for slot in [u8(1), 2] {
+        expect reads_back(history, history.slots[slot] ^ difference, slot, u8(high))
+      }
+    }
+  }
+}
+
+test "a span that runs off the word is refused" {
+  var bytes = [u8(0); 32]
+  _ = stream.put(edit bytes, 0, 0b111111_000001_101, 15)
+  expect History.new().read(bytes, 0) is none
+}
