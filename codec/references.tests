@@ -1,0 +1,35 @@
+// Returns the earlier reading that the last one would be stored against.
+fn reference_after(earlier: [F64], reading: F64) -> F64 {
+  var history = History.new(), finder = Finder.new()
+  for value in earlier.map(x => x.bits()) {
+    history.advance(value, history.code_for(value, finder.cheapest(history, value)).span)
+    finder.remember(value, history.newest)
+  }
+
+  F64.from_bits(history.slots[finder.cheapest(history, reading.bits())])
+}
+
+test "an exact repeat is found, even behind a value with the same low bits" {
+  expect reference_after([21.3, 22.3, 19.7], 21.3) == 21.3
+}
+
+test "a value with the same low bits is found" {
+  expect reference_after([21.3, 20.1, 19.7], 22.3) == 21.3
+}
+
+test "the previous value wins when it's cheaper than an exact repeat" {
+  expect reference_after([1000.0, 1001.0], 1000.0) == 1001.0
+}
+
+test "a value is found until its slot is reused" {
+  between = List.filled_by(127, i => F64(i + 1))
+  expect reference_after(List.filled(1, 21.3) + between, 21.3) == 21.3
+  expect reference_after(List.filled(1, 21.3) + between + [128.0], 21.3) != 21.3
+}
+
+// The claims on `cheapest` are tried on each call. With few readings, the candidates often compete.
+test "the cheapest candidate is chosen among decimal readings" (tenths: List<u8>) {
+  earlier = tenths.map(n => F64(n) / 10.0)
+  reference = reference_after(earlier, 2.3)
+  expect reference == 0.0 or earlier.has(reference)
+}
