@@ -40,6 +40,7 @@ Refusal is Shown {
 pub type Chunk {
   pub readonly capacity: Capacity,
   pub readonly count: Size = 0,
+  first: Point? = none,  // A cursor knows its chunk by this.
   buffer: List<u8>,
   end: Size = 0,  // The bit position after the last point. Every bit from here on is zero.
   ticks: Ticks = Ticks.new(),
@@ -50,6 +51,13 @@ pub type Chunk {
 // Returns an empty chunk that can hold `capacity` bytes.
 pub fn Chunk.new(capacity: Capacity) -> Chunk {
   Chunk { capacity, buffer: List.filled(capacity + padding, u8(0)) }
+}
+
+// Raises the capacity, if it's lower. This allocates. The points and any cursors are unaffected.
+pub fn Chunk.grow_to(edit self, capacity: Capacity) {
+  if capacity <= @capacity { return }
+  @buffer.grow_to(capacity + padding, 0)
+  @capacity = capacity
 }
 
 // Returns the time of the last point, or none if the chunk is empty.
@@ -73,6 +81,7 @@ pub fn Chunk.append_bits(edit self, time: Int, bits: u64) fails Refusal {
 
   value_at = ticks.write(edit @buffer, @end, change)
   _ = values.write(edit @buffer, value_at, code)
+  if @count == 0 { @first = Point { time, bits } }
   @end = end
   @count += 1
   @ticks.advance(time)
@@ -80,7 +89,8 @@ pub fn Chunk.append_bits(edit self, time: Int, bits: u64) fails Refusal {
   @finder.remember(bits, @history.newest)
 }
 
-// Returns an iterator over the points so far, oldest first.
+// Returns an iterator over the points so far, oldest first. It borrows the chunk, so to read
+// between appends, use a Cursor.
 pub fn Chunk.points(self) -> Points { Points { chunk: self, decoder: Decoder {} } }
 
 pub type Points { chunk: read Chunk, decoder: Decoder }
@@ -90,6 +100,29 @@ pub Points is Iterator {
     if @decoder.at >= @chunk.end { return none }
     @decoder.next(@chunk.buffer) else panic("a chunk holds only valid codes")
   }
+}
+
+// A reader's place in one chunk. It doesn't borrow the chunk, which can go on growing.
+pub type Cursor { first: Point? = none, decoder: Decoder = Decoder {} }
+
+// Returns a cursor that's before the first point.
+pub fn Cursor.new() -> Cursor { Cursor {} }
+
+// Returns the next point, or none if the cursor has caught up. Ask again after more are appended.
+//
+// Pass the same chunk each time, or a later copy of it. Another chunk would give nonsense, so this
+// fails for one that has a different first point, or that ends before the cursor.
+pub fn Cursor.next(edit self, chunk: Chunk) -> Point? fails WrongChunk {
+  if @decoder.at == 0 { @first = chunk.first }
+  if @first != chunk.first or @decoder.at > chunk.end { fail WrongChunk {} }
+  if @decoder.at == chunk.end { return none }
+  @decoder.next(chunk.buffer) else fail WrongChunk {}
+}
+
+pub data WrongChunk {}
+
+WrongChunk is Shown {
+  fn text(self) -> Text { "the cursor has been reading another chunk" }
 }
 
 // The position of the next point, and what's needed to read it.

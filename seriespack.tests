@@ -103,3 +103,43 @@ test "a refusal says why" {
   expect "{Refusal.out_of_order(10)}" == "the point is earlier than the last one, at 10"
   expect "{Refusal.full}" == "the chunk has no room for the point"
 }
+
+test "a cursor that has caught up goes on when the chunk grows" {
+  var chunk = Chunk.new(min_capacity), cursor = Cursor.new()
+  expect cursor.next(chunk) is none
+  for time in 0..500 {
+    point = Point { time: time * time, bits: (F64(time % 37) / 10.0).bits() }
+    chunk.grow_to(min_capacity + 20 * time)
+    chunk.append_bits(point.time, point.bits)
+    expect cursor.next(chunk) == point
+    expect cursor.next(chunk) is none
+  }
+}
+
+test "each cursor keeps its own place" {
+  points = List.filled_by(3, time => Point { time, bits: u64(time) })
+  chunk = chunk_of(points)
+  var ahead = Cursor.new(), behind = Cursor.new()
+  expect ahead.next(chunk) == points[0] and ahead.next(chunk) == points[1]
+  expect behind.next(chunk) == points[0] and ahead.next(chunk) == points[2]
+}
+
+test "a chunk never shrinks" {
+  var chunk = Chunk.new(100)
+  chunk.grow_to(50)
+  expect chunk == Chunk.new(100)
+}
+
+test "a cursor isn't carried over to the next chunk" {
+  var cursor = Cursor.new()
+  _ = cursor.next(chunk_of([Point { time: 1, bits: 1 }]))
+  later = chunk_of([Point { time: 2, bits: 1 }, Point { time: 3, bits: 1 }])
+  expect cursor.next(later) fails WrongChunk {}
+}
+
+test "a cursor doesn't go back to an earlier copy of its chunk" {
+  points = List.filled_by(2, time => Point { time, bits: 1 })
+  var cursor = Cursor.new()
+  for point in points { expect cursor.next(chunk_of(points)) == point }
+  expect cursor.next(chunk_of(points[..1])) fails WrongChunk {}
+}
