@@ -1,22 +1,30 @@
 // Packs a series of timestamps and floating-point readings into a chunk of bytes.
 //
-// Each point is the code for its time (codec/ticks.stet) and then the code for its value
-// (codec/values.stet), with no padding between them.
+//   1 byte    the format's version, which is 1
+//   7 bytes   the chunk's size in bits, with this header, as a little-endian number
+//   the rest  for each point, the code for its time (codec/ticks.stet) and then the code for its
+//             value (codec/values.stet), lowest bit first, and padded with zeros to a whole byte
+//
+// There's no checksum, so a flipped bit can give wrong points.
 
 pub module
 
 import ./codec/references { Finder }
+import ./codec/stream
 import ./codec/ticks { Ticks }
 import ./codec/values { History }
 
+const version = 1
+const header_bits = 64
+
 // An empty chunk of this many bytes has room for any point.
-pub const min_capacity = 20
+pub const min_capacity = 28
 
 // Spare bytes after the capacity, so that codes can be read and written a word at a time.
 const padding = 32
 
 // A size in bytes. The upper limit is far more than any machine has, and keeps bit positions small.
-pub type Capacity = Int where min_capacity <= it <= 1 << 47
+pub type Capacity = Int where min_capacity <= it <= 1 << 48
 
 // A time in any unit, and the IEEE 754 bit pattern of the reading.
 pub data Point { time: Int, bits: u64 }
@@ -36,22 +44,70 @@ Refusal is Shown {
   }
 }
 
+// Why bytes couldn't be loaded. `bad_point` has the number of good points that came before.
+pub type Damaged = wrong_size | unknown_version(u8) | bad_point(Size)
+
+Damaged is Shown {
+  fn text(self) -> Text {
+    match self {
+      :wrong_size => "the chunk is cut short, or has extra bytes"
+      :unknown_version(found) => "the chunk's format has the unknown version {found}"
+      :bad_point(index) => "the chunk is damaged at point {index}"
+    }
+  }
+}
+
 // Points in order of time, packed into a buffer that's allocated once.
 pub type Chunk {
   pub readonly capacity: Capacity,
   pub readonly count: Size = 0,
   first: Point? = none,  // A cursor knows its chunk by this.
   buffer: List<u8>,
-  end: Size = 0,  // The bit position after the last point. Every bit from here on is zero.
+  // The bit position after the last point. Every bit from here on is zero.
+  end: Size = header_bits,
   ticks: Ticks = Ticks.new(),
   history: History = History.new(),
   finder: Finder = Finder.new(),
-} where buffer.size == capacity + padding and end <= 8 * capacity
+} where buffer.size == capacity + padding and header_bits <= end <= 8 * capacity
 
 // Returns an empty chunk that can hold `capacity` bytes.
 pub fn Chunk.new(capacity: Capacity) -> Chunk {
-  Chunk { capacity, buffer: List.filled(capacity + padding, u8(0)) }
+  var buffer = List.filled(capacity + padding, u8(0))
+  buffer.store_le64(0, header(header_bits))
+  Chunk { capacity, buffer }
 }
+
+// Returns the chunk as it stands, to be saved or sent. It's at most `capacity` bytes.
+pub fn Chunk.bytes(self) -> [u8] { @buffer[..(@end + 7) / 8] }
+
+// Loads what `bytes` returned, and checks every point. To append more, call `grow_to` first.
+pub fn Chunk.from_bytes(bytes: [u8]) -> Chunk fails Damaged {
+  word = bytes.le64(0) else fail :wrong_size
+  if bytes[0] != version { fail :unknown_version(bytes[0]) }
+  end = Int(word >> 8)
+  if end < header_bits or (end + 7) / 8 != bytes.size { fail :wrong_size }
+
+  var chunk = Chunk.new(max(bytes.size, min_capacity)), decoder = Decoder {}
+  chunk.buffer[..bytes.size].copy_from(bytes)
+  while decoder.at < end {
+    last = decoder.ticks.last
+    point = decoder.next(chunk.buffer) else fail :bad_point(chunk.count)
+    if decoder.at > end or point.time < last { fail :bad_point(chunk.count) }
+    if chunk.count == 0 { chunk.first = point }
+    chunk.count += 1
+    chunk.finder.remember(point.bits, decoder.history.newest)
+  }
+
+  // A stray bit here would be mixed into the next point that's appended.
+  if stream.peek(chunk.buffer, end) != 0 { fail :bad_point(chunk.count) }
+
+  chunk.end = end
+  chunk.ticks = decoder.ticks
+  chunk.history = decoder.history
+  chunk
+}
+
+inline fn header(end: Size) -> u64 { (u64(end) << 8) | version }
 
 // Raises the capacity, if it's lower. This allocates. The points and any cursors are unaffected.
 pub fn Chunk.grow_to(edit self, capacity: Capacity) {
@@ -82,6 +138,7 @@ pub fn Chunk.append_bits(edit self, time: Int, bits: u64) fails Refusal {
   value_at = ticks.write(edit @buffer, @end, change)
   _ = values.write(edit @buffer, value_at, code)
   if @count == 0 { @first = Point { time, bits } }
+  @buffer.store_le64(0, header(end))
   @end = end
   @count += 1
   @ticks.advance(time)
@@ -113,7 +170,7 @@ pub fn Cursor.new() -> Cursor { Cursor {} }
 // Pass the same chunk each time, or a later copy of it. Another chunk would give nonsense, so this
 // fails for one that has a different first point, or that ends before the cursor.
 pub fn Cursor.next(edit self, chunk: Chunk) -> Point? fails WrongChunk {
-  if @decoder.at == 0 { @first = chunk.first }
+  if @decoder.at == header_bits { @first = chunk.first }
   if @first != chunk.first or @decoder.at > chunk.end { fail WrongChunk {} }
   if @decoder.at == chunk.end { return none }
   @decoder.next(chunk.buffer) else fail WrongChunk {}
@@ -126,7 +183,11 @@ WrongChunk is Shown {
 }
 
 // The position of the next point, and what's needed to read it.
-type Decoder { at: Size = 0, ticks: Ticks = Ticks.new(), history: History = History.new() }
+type Decoder {
+  at: Size = header_bits,
+  ticks: Ticks = Ticks.new(),
+  history: History = History.new(),
+}
 
 // Reads a point, or returns none if the bits aren't the code of one.
 inline fn Decoder.next(edit self, buffer: [u8]) -> Point? {

@@ -74,7 +74,7 @@ test "an earlier point is refused, and the next one is stored as if it had never
 
 test "a chunk is full only when the point at hand doesn't fit" {
   var chunk = Chunk.new(min_capacity)
-  chunk.append_bits(0, 0)  // This takes 74 of the 160 bits.
+  chunk.append_bits(0, 0)  // This takes 74 of the 160 bits after the header.
   for _ in 0..42 { chunk.append_bits(0, 0) }
   before = copy chunk
   expect chunk.append_bits(0, 1) fails :full
@@ -142,4 +142,91 @@ test "a cursor doesn't go back to an earlier copy of its chunk" {
   var cursor = Cursor.new()
   for point in points { expect cursor.next(chunk_of(points)) == point }
   expect cursor.next(chunk_of(points[..1])) fails WrongChunk {}
+}
+
+// Builds a chunk's bytes from its points' bits, given in the order that they're written.
+fn saved(written: Str) -> List<u8> {
+  bits = written.bytes.filter(digit => digit != ' ')
+  var bytes = List<u8>()
+  bytes.put_le64(u64(64 + bits.size) * 256 + 1)
+  bytes.grow_by((bits.size + 7) / 8, 0)
+  for i, digit in bits { bytes[8 + i / 8] |= (digit - '0') << (i % 8) }
+  bytes
+}
+
+test "the format, worked by hand" {
+  start = Int.min_value()
+  points = [(0, 0x30), (3, 0x30), (6, 0x10), (8, 0xffff_0000), (10, 0x10)].map(((time, bits)) => {
+    Point { time: start + time, bits: u64(bits) }
+  })
+
+  bytes = saved(
+    // No change in spacing, and a new span of 2 bits from bit 4.
+    "1  101 001000 100000 11"
+      +
+        // The spacing grows by 3, and the value repeats.
+        "01 0110  0"
+      +
+        // The value changes within the span.
+        "1  100 01"
+      +
+        // 1 less, and against slot 0.
+        "01 1000  111 0000000 000010 111100 1111111111111111"
+      + "1  110 0100000"  // The value in slot 2.
+  )
+
+  expect chunk_of(points).bytes() == bytes
+  expect Chunk.from_bytes(bytes).points().list() == points
+  expect Chunk.new(100).bytes() == [1, 64, 0, 0, 0, 0, 0, 0]
+}
+
+test "a loaded chunk is the one that was saved" (unsorted: List<Point>) {
+  chunk = chunk_of(in_order(unsorted))
+  var loaded = Chunk.from_bytes(chunk.bytes())
+  loaded.grow_to(chunk.capacity)
+  expect loaded == chunk
+}
+
+test "bytes that are cut short anywhere, or run on, are refused" {
+  chunk = chunk_of(List.filled_by(50, i => Point { time: i * i, bits: (F64(i % 7) / 10.0).bits() }))
+  bytes = chunk.bytes()
+  expect Chunk.from_bytes(bytes).count == 50
+  for size in 0..bytes.size { expect Chunk.from_bytes(bytes[..size]) fails :wrong_size }
+  expect Chunk.from_bytes(concat([bytes, "\0"])) fails :wrong_size
+}
+
+test "each kind of damage is named" {
+  expect Chunk.from_bytes([2, 64, 0, 0, 0, 0, 0, 0]) fails :unknown_version(2)
+  expect Chunk.from_bytes([1, 63, 0, 0, 0, 0, 0, 0]) fails :wrong_size
+  expect Chunk.from_bytes([1, 255, 255, 255, 255, 255, 255, 255]) fails :wrong_size
+
+  // A code that runs past the end, a span that runs off the word, and a time that goes back.
+  expect Chunk.from_bytes(saved("1 0  1 110 000")) fails :bad_point(1)
+  expect Chunk.from_bytes(saved("1 0  1 101 111111 100000 11")) fails :bad_point(1)
+  expect Chunk.from_bytes(saved("01 0100 0  01 1000 0")) fails :bad_point(1)
+
+  // A stray bit in the padding.
+  expect Chunk.from_bytes([1, 66, 0, 0, 0, 0, 0, 0, 0b1000_0001]) fails :bad_point(1)
+}
+
+test "damage says what it is" {
+  expect "{Damaged.wrong_size}" == "the chunk is cut short, or has extra bytes"
+  expect "{Damaged.unknown_version(2)}" == "the chunk's format has the unknown version 2"
+  expect "{Damaged.bad_point(3)}" == "the chunk is damaged at point 3"
+}
+
+test "after any flipped bit, a chunk is refused or is in order and can be appended to" {
+  chunk = chunk_of(List.filled_by(30, i => Point { time: i * i, bits: (F64(i % 7) / 10.0).bits() }))
+  for bit in 0..8 * chunk.bytes().size {
+    var bytes = copy chunk.bytes()
+    bytes[bit / 8] ^= u8(1) << (bit % 8)
+    var loaded = Chunk.from_bytes(bytes) catch _ { continue }
+    points = loaded.points().list()
+    expect points.size == loaded.count and points == in_order(points)
+
+    next = Point { time: Int.max_value(), bits: 0.3.bits() }
+    loaded.grow_to(bytes.size + 20)
+    loaded.append_bits(next.time, next.bits)
+    expect loaded.points().list() == points + [next]
+  }
 }
