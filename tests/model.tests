@@ -1,0 +1,182 @@
+// Compares the package with a plain coder that's written from the format's description. That one
+// spells out every code that a candidate allows, a bit at a time, and keeps the shortest.
+
+import random
+import seriespack { Chunk, Cursor, Point }
+
+type Model {
+  points: List<Point> = [],
+  bits: List<u8> = [],
+  // Each value that differed from the one before. Item i has slot i % 128.
+  changed: List<u64> = [0],
+  shift: Int = 0,
+  width: Int = 64,
+}
+
+data Spelling { bits: List<u8>, shift: Int, width: Int }
+
+fn digits(number: u64, from: Int, count: Int) -> List<u8> {
+  List.filled_by(count, i => u8((number >> (from + i)) & 1))
+}
+
+fn Model.time_bits(self, time: Int) -> List<u8> {
+  n = @points.size
+  last = if n >= 1 { @points[n - 1].time } else { Int.min_value() }
+  spacing = if n >= 2 { last -% @points[n - 2].time } else { 0 }
+  change = (time -% last) -% spacing
+  number = if change >= 0 { 2 * u64(change) } else { 2 * u64(-(change + 1)) + 1 }
+  for groups in 0..=8 {
+    if number >> (4 * groups) == 0 {
+      return digits(0, 0, groups) + [1] + digits(number, 0, 4 * groups)
+    }
+  }
+
+  digits(0, 0, 9) + digits(number, 0, 64)
+}
+
+fn key(value: u64, mask: u64) -> u64 { ((value & mask) *% 0x9e37_79b9_7f4a_7c15) >> 56 }
+
+fn Model.latest_slot_like(self, value: u64, mask: u64) -> Int {
+  (@changed.find_last_where(other => key(other, mask) == key(value, mask)) else 0) % 128
+}
+
+fn Model.value_in(self, slot: Int) -> u64 {
+  var value = u64(0)
+  for i in slot..@changed.size by 128 { value = @changed[i] }
+  value
+}
+
+fn Model.spellings(self, value: u64, slot: Int) -> List<Spelling> {
+  difference = digits(value ^ @value_in(slot), 0, 64)
+  is_previous = slot == (@changed.size - 1) % 128
+  slot_bits = digits(u64(slot), 0, 7)
+  var found = List<Spelling>()
+  low = difference.find(1) else {
+    if is_previous {
+      found.push(Spelling { bits: [0], shift: @shift, width: @width })
+    }
+
+    found.push(Spelling { bits: digits(0b011, 0, 3) + slot_bits, shift: @shift, width: @width })
+    return found
+  }
+
+  high = difference.find_last(1) else panic("it has a one")
+  if is_previous and @shift <= low and high < @shift + @width {
+    bits = digits(0b001, 0, 3) + difference[@shift..@shift + @width]
+    found.push(Spelling { bits, shift: @shift, width: @width })
+  }
+
+  width = high - low + 1
+  rest = digits(u64(low), 0, 6) + digits(u64(width - 1), 0, 6) + difference[low..high + 1]
+  if is_previous {
+    found.push(Spelling { bits: digits(0b101, 0, 3) + rest, shift: low, width })
+  }
+
+  found.push(Spelling { bits: digits(0b111, 0, 3) + slot_bits + rest, shift: low, width })
+  found
+}
+
+// Returns false, and changes nothing, if the point doesn't fit.
+fn Model.append(edit self, point: Point, capacity: Int) -> Bool {
+  newest = @changed.size - 1
+  slots = [
+    newest % 128,
+    @latest_slot_like(point.bits, u64.max_value()),
+    @latest_slot_like(point.bits, 0xffff_ffff),
+  ]
+
+  spellings = slots.flat_map(slot => @spellings(point.bits, slot))
+  best = spellings.min_by(spelling => spelling.bits.size) else panic("each slot has a spelling")
+  code = @time_bits(point.time) + best.bits
+  if 64 + @bits.size + code.size > 8 * capacity { return false }
+
+  @bits.extend(code)
+  @points.push(point)
+  if point.bits != @changed[newest] { @changed.push(point.bits) }
+  (@shift, @width) = (best.shift, best.width)
+  true
+}
+
+fn Model.bytes(self) -> List<u8> {
+  all = digits(1, 0, 8) + digits(u64(64 + @bits.size), 0, 56) + @bits
+  var bytes = List.filled((all.size + 7) / 8, u8(0))
+  for i, bit in all { bytes[i / 8] |= bit << (i % 8) }
+  bytes
+}
+
+type When = after(u8) | before(u8) | leap(u32) | at(Int)
+type Reading = again | tenths(u8) | flipped(u8, u8) | exactly(u64)
+type Step = append(When, Reading) | follow | grow(u8) | reload
+
+fn Model.point_for(self, when: When, reading: Reading) -> Point {
+  last = @points.last() else Point { time: 0, bits: 0 }
+  time = match when {
+    :after(gap) => last.time +% Int(gap)
+    :before(gap) => last.time -% Int(gap)
+    :leap(gap) => last.time +% Int(gap)
+    :at(time) => time
+  }
+
+  bits = match reading {
+    :again => last.bits
+    :tenths(n) => (F64(n) / 10.0).bits()
+    :flipped(mask, by) => last.bits ^ u64(mask).rotate_left(by % 64)
+    :exactly(bits) => bits
+  }
+
+  Point { time, bits }
+}
+
+// Returns the model as the steps left it.
+fn check_against_model(steps: [Step], starting_capacity: Int) -> Model {
+  var capacity = starting_capacity, chunk = Chunk.new(starting_capacity), model = Model {}
+  var cursor = Cursor.new(), followed = 0
+  for step in steps {
+    match step {
+      :append(when, reading) => {
+        point = model.point_for(when, reading)
+        if model.points.last() is some(last) and point.time < last.time {
+          expect chunk.append_bits(point.time, point.bits) fails :out_of_order(_)
+        } else if model.append(point, capacity) {
+          expect chunk.append_bits(point.time, point.bits) succeeds
+        } else {
+          expect chunk.append_bits(point.time, point.bits) fails :full
+        }
+      }
+      :follow => {
+        expect cursor.next(chunk) == model.points.get(followed)
+        followed = min(followed + 1, model.points.size)
+      }
+      :grow(more) => capacity += more
+      :reload => chunk = Chunk.from_bytes(chunk.bytes())
+    }
+
+    chunk.grow_to(capacity)
+    expect chunk.count == model.points.size and chunk.last_time() == model.points.last()?.time
+  }
+
+  expect chunk.bytes() == model.bytes()
+  expect chunk.points().list() == model.points
+  model
+}
+
+test "appends, reads and reloads in any order agree with a plain coder" (steps: List<Step>) {
+  _ = check_against_model(steps, seriespack.min_capacity)
+}
+
+// Generated lists are too short to reuse a slot, and soon jump to a time that few others follow.
+test "so does a long series that reuses every slot and fills its chunk" (seed: u8) {
+  var rng = random.new(Int(seed))
+  steps: List<Step> = List.filled_by(900, _ => match rng.below(12) {
+    0 => Step.append(:before(1), :exactly(rng.next()))
+    1 => Step.append(:leap(u32.wrap(rng.next())), :exactly(rng.next()))
+    2 => Step.append(:after(15), :again)
+    3 | 4 => Step.append(:after(15), :flipped(u8(rng.below(256)), u8(rng.below(8))))
+    5 | 6 => Step.follow
+    7 if rng.below(10) == 0 => Step.reload
+    else => Step.append(:after(u8(rng.between(14, 16))), :tenths(u8(rng.below(256))))
+  })
+
+  model = check_against_model(steps, 2000)
+  expect model.changed.size > 2 * 128 and model.bytes().size > 1990
+}
