@@ -131,19 +131,27 @@ pub fn Chunk.append_bits(edit self, time: Int, bits: u64) fails Refusal {
   if time < @ticks.last { fail :out_of_order(@ticks.last) }
 
   change = @ticks.change_to(time)
-  code = @history.code_for(bits, @finder.cheapest(@history, bits))
-  end = @end + ticks.size_of(change) + code.size()
-  if end > 8 * @capacity { fail :full }
+  var end = @end + ticks.size_of(change)
+  if bits == @history.previous() {
+    // A repeat's code is a zero, which the buffer holds already.
+    end += values.repeat_size
+    if end > 8 * @capacity { fail :full }
+    _ = ticks.write(edit @buffer, @end, change)
+  } else {
+    code = @history.code_for(bits, @finder.cheapest(@history, bits))
+    end += code.size()
+    if end > 8 * @capacity { fail :full }
+    value_at = ticks.write(edit @buffer, @end, change)
+    _ = values.write(edit @buffer, value_at, code)
+    @history.advance(bits, code.span)
+    @finder.remember(bits, @history.newest)
+  }
 
-  value_at = ticks.write(edit @buffer, @end, change)
-  _ = values.write(edit @buffer, value_at, code)
   if @count == 0 { @first = Point { time, bits } }
   @buffer.store_le64(0, header(end))
   @end = end
   @count += 1
   @ticks.advance(time)
-  @history.advance(bits, code.span)
-  @finder.remember(bits, @history.newest)
 }
 
 // Returns an iterator over the points so far, oldest first. It borrows the chunk, so to read

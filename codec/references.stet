@@ -31,12 +31,18 @@ pub inline fn Finder.cheapest(self, history: History, value: u64) -> Slot {
     history.code_for(value, result).size() <= history.code_for(value, slot).size()
   }
 
-  var best = history.newest
-  for slot in @candidates(history, value) {
-    if history.code_for(value, slot).size() < history.code_for(value, best).size() { best = slot }
-  }
+  [previous, same, similar] = @candidates(history, value)
 
-  best
+  // Each rank is a size, a place in the order and a slot, so the least is found without a branch.
+  least = min(
+    history.size_against_previous(value) * 1024 + previous,
+    min(
+      history.size_against_older(value, same) * 1024 + 256 + same,
+      history.size_against_older(value, similar) * 1024 + 512 + similar,
+    ),
+  )
+
+  u8(least & 127)
 }
 
 // Multiplies by 2^64 over the golden ratio, which mixes every bit into the top byte.

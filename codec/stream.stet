@@ -24,6 +24,13 @@ pub inline fn peek(bytes: [u8], at: Size) -> u64 {
   (bytes.load_le64(at / 8) >> offset) | ((u64(bytes[at / 8 + 8]) << 1) <<% (63 - offset))
 }
 
+// Like `peek`, but quicker, and only the low 57 bits are sure to be right.
+pub inline fn peek_57(bytes: [u8], at: Size) -> u64 {
+  require at / 8 + 8 <= bytes.size
+
+  bytes.load_le64(at / 8) >> (at % 8)
+}
+
 pub inline fn low_bits(word: u64, width: Width) -> u64 {
   if width == 0 { 0 } else { word & (u64.max_value() >> (64 - width)) }
 }

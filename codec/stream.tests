@@ -31,3 +31,7 @@ test "fields are read back, and don't disturb their neighbors" (fields: List<(u6
 
   expect at == end and peek(bytes, end) == 0
 }
+
+test "the quick peek agrees on the low 57 bits" (bytes: [u8; 48], at: u8) {
+  expect low_bits(peek_57(bytes, at), 57) == low_bits(peek(bytes, at), 57)
+}

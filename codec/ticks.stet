@@ -56,7 +56,11 @@ pub inline fn write(edit bytes: [u8], at: Size, change: u64) -> Int {
 
 // Returns the change at a bit position, and the position after it.
 pub inline fn read(bytes: [u8], at: Size) -> (u64, Int) {
-  word = stream.peek(bytes, at)
+  word = stream.peek_57(bytes, at)
+
+  // In a regular series this branch is predicted, so the next read needn't wait for this one.
+  if word & 1 == 1 { return (0, at + 1) }
+
   groups = word.trailing_zeros()
   if groups > max_groups {
     return (stream.peek(bytes, at + long_prefix), at + long_size)

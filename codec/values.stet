@@ -14,6 +14,7 @@
 import ./stream { Width, low_bits }
 
 pub const slot_count = 128
+pub const repeat_size = 1
 
 const tag_size = 3
 const slot_size = 7
@@ -54,30 +55,46 @@ pub inline fn History.advance(edit self, value: u64, span: Span) {
   @span = span
 }
 
+// The two sizes below are what `code_for` would come to, worked out without building the code.
+// Which form wins is hard to predict, so they, and the code for a changed value, avoid branches.
+pub inline fn History.size_against_previous(self, value: u64) -> Int {
+  difference = value ^ @previous()
+  if difference == 0 { return repeat_size }
+  needed = span_of(difference)
+  tag_size + if @span.is_worth_keeping(needed) { @span.width } else { span_size + needed.width }
+}
+
+pub inline fn History.size_against_older(self, value: u64, slot: Slot) -> Int {
+  // With no ones, the width comes out as -64, which leaves just the tag and the slot.
+  difference = value ^ @slots[slot]
+  width = difference.bit_width() - difference.trailing_zeros()
+  tag_size + slot_size + max(span_size + width, 0)
+}
+
 // Returns the shortest code for a value against the reference in a slot.
 pub inline fn History.code_for(self, value: u64, slot: Slot) -> Code {
   difference = value ^ @slots[slot]
-  var head = u64(has_changed), head_size = tag_size
-  if slot != @newest {
-    head |= has_slot | (u64(slot) << tag_size)
-    head_size += slot_size
-  } else if difference == 0 {
-    (head, head_size) = (0, 1)
-  }
-
+  is_older = slot != @newest
   if difference == 0 {
+    head = if is_older { has_changed | has_slot | (u64(slot) << tag_size) } else { 0 }
+    head_size = if is_older { tag_size + slot_size } else { repeat_size }
     return Code { head, head_size, body: 0, body_size: 0, span: @span }
   }
 
-  var span = span_of(difference)
-  if slot == @newest and @span.is_worth_keeping(span) {
-    span = @span
-  } else {
-    head |= has_span | (u64(span.shift + 64 * (span.width - 1)) << head_size)
-    head_size += span_size
+  needed = span_of(difference)
+  is_new = is_older | (not @span.is_worth_keeping(needed))
+  shift = if is_new { needed.shift } else { @span.shift }
+  width = if is_new { needed.width } else { @span.width }
+  span_fields = u64(shift + 64 * (width - 1)) * u64(Int(is_new))
+  fields = if is_older { u64(slot) | (span_fields << slot_size) } else { span_fields }
+  Code {
+    head: u64(has_changed + has_slot * Int(is_older) + has_span * Int(is_new))
+      | (fields << tag_size),
+    head_size: tag_size + slot_size * Int(is_older) + span_size * Int(is_new),
+    body: difference >> shift,
+    body_size: width,
+    span: Span { shift, width },
   }
-
-  Code { head, head_size, body: difference >> span.shift, body_size: span.width, span }
 }
 
 pub inline fn Code.size(self) -> Int { @head_size + @body_size }
@@ -90,9 +107,9 @@ pub inline fn write(edit bytes: [u8], at: Size, code: Code) -> Int {
 
 // Reads the code at a bit position. Returns none if its span doesn't fit in a word.
 pub inline fn History.read(self, bytes: [u8], at: Size) -> Decoded? {
-  head = stream.peek(bytes, at)
+  head = stream.peek_57(bytes, at)
   if head & has_changed == 0 {
-    return Decoded { value: @previous(), span: @span, end: at + 1 }
+    return Decoded { value: @previous(), span: @span, end: at + repeat_size }
   }
 
   var reference = @previous(), span = @span, head_size = tag_size
@@ -127,6 +144,6 @@ inline fn span_of(difference: u64) -> Span {
 // Whether this span covers the one that's needed, and wastes no more bits than a new one would
 // take.
 inline fn Span.is_worth_keeping(self, needed: Span) -> Bool {
-  covers = @shift <= needed.shift and needed.shift + needed.width <= @shift + @width
-  covers and @width <= needed.width + span_size
+  covers = (@shift <= needed.shift) & (needed.shift + needed.width <= @shift + @width)
+  covers & (@width <= needed.width + span_size)
 }
