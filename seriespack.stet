@@ -9,6 +9,9 @@
 
 pub module
 
+// Every index, shift and sum has to be proved safe, so that no point or saved bytes can crash it.
+must only panic explicitly
+
 import ./codec/references { Finder }
 import ./codec/stream
 import ./codec/ticks { Ticks }
@@ -17,8 +20,11 @@ import ./codec/values { History }
 const version = 1
 const header_bits = 64
 
+// No point adds more bytes than this to a chunk.
+pub const max_point_size = 20
+
 // An empty chunk of this many bytes has room for any point.
-pub const min_capacity = 28
+pub const min_capacity = header_bits / 8 + max_point_size
 
 // Spare bytes after the capacity, so that codes can be read and written a word at a time.
 const padding = 32
@@ -69,6 +75,8 @@ pub type Chunk {
   history: History = History.new(),
   finder: Finder = Finder.new(),
 } where buffer.size == capacity + padding and header_bits <= end <= 8 * capacity
+  claim @count <= @end
+  claim if @count == 0 { @ticks.last == Int.min_value() }
 
 // Returns an empty chunk that can hold `capacity` bytes.
 pub fn Chunk.new(capacity: Capacity) -> Chunk {
@@ -82,6 +90,9 @@ pub fn Chunk.bytes(self) -> [u8] { @buffer[..(@end + 7) / 8] }
 
 // Loads what `bytes` returned, and checks every point. To append more, call `grow_to` first.
 pub fn Chunk.from_bytes(bytes: [u8]) -> Chunk fails Damaged {
+  claim never panics
+  claim terminates
+
   word = bytes.le64(0) else fail :wrong_size
   if bytes[0] != version { fail :unknown_version(bytes[0]) }
   end = Int(word >> 8)
@@ -90,6 +101,8 @@ pub fn Chunk.from_bytes(bytes: [u8]) -> Chunk fails Damaged {
   var chunk = Chunk.new(max(bytes.size, min_capacity)), decoder = Decoder {}
   chunk.buffer[..bytes.size].copy_from(bytes)
   while decoder.at < end {
+    invariant chunk.count <= decoder.at
+
     last = decoder.ticks.last
     point = decoder.next(chunk.buffer) else fail :bad_point(chunk.count)
     if decoder.at > end or point.time < last { fail :bad_point(chunk.count) }
@@ -123,11 +136,24 @@ pub fn Chunk.last_time(self) -> Int? {
 
 // Adds a point. It's refused if it's earlier than the last one, or else if its code doesn't fit.
 pub fn Chunk.append(edit self, time: Int, value: F64) fails Refusal {
+  claim never allocates
+
   @append_bits(time, value.bits())
 }
 
 // Like `append`, for a reading's bit pattern. Use this to keep a particular NaN.
 pub fn Chunk.append_bits(edit self, time: Int, bits: u64) fails Refusal {
+  spec is_late = (old self).last_time() is some(last) and time < last
+
+  claim never allocates
+  claim never panics
+  claim (fails :out_of_order(_)) == is_late
+  claim if fails { identical(self, old self) }
+  claim if succeeds { @count == old @count + 1 and @last_time() == time }
+
+  // A point that's in order is accepted whenever there's room for the largest.
+  claim if not is_late and (old self).bytes().size + max_point_size <= old @capacity { succeeds }
+
   if time < @ticks.last { fail :out_of_order(@ticks.last) }
 
   change = @ticks.change_to(time)
@@ -178,6 +204,9 @@ pub fn Cursor.new() -> Cursor { Cursor {} }
 // Pass the same chunk each time, or a later copy of it. Another chunk would give nonsense, so this
 // fails for one that has a different first point, or that ends before the cursor.
 pub fn Cursor.next(edit self, chunk: Chunk) -> Point? fails WrongChunk {
+  claim never panics
+  claim never allocates
+
   if @decoder.at == header_bits { @first = chunk.first }
   if @first != chunk.first or @decoder.at > chunk.end { fail WrongChunk {} }
   if @decoder.at == chunk.end { return none }

@@ -26,8 +26,8 @@ pub inline fn Finder.candidates(self, history: History, value: u64) -> [Slot; 3]
 
 // Returns the candidate whose code is shortest, or the first of those that tie.
 pub inline fn Finder.cheapest(self, history: History, value: u64) -> Slot {
-  tested claim @candidates(history, value).has(result)
-  tested claim every slot in @candidates(history, value) {
+  claim @candidates(history, value).has(result)
+  claim every slot in @candidates(history, value) {
     history.code_for(value, result).size() <= history.code_for(value, slot).size()
   }
 

@@ -27,8 +27,7 @@ test "a value is found until its slot is reused" {
   expect reference_after(List.filled(1, 21.3) + between + [128.0], 21.3) != 21.3
 }
 
-// The claims on `cheapest` are tried on each call. With few readings, the candidates often compete.
-test "the cheapest candidate is chosen among decimal readings" (tenths: List<u8>) {
+test "a reference is an earlier reading, or the zero that the slots start with" (tenths: List<u8>) {
   earlier = tenths.map(n => F64(n) / 10.0)
   reference = reference_after(earlier, 2.3)
   expect reference == 0.0 or earlier.has(reference)

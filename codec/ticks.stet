@@ -23,6 +23,8 @@ pub fn Ticks.new() -> Ticks { Ticks {} }
 
 // Returns the number that stands for the next time. The arithmetic wraps, so every time has one.
 pub inline fn Ticks.change_to(self, time: Int) -> u64 {
+  claim @time_after(result) == time
+
   change = @spacing_to(time) -% @spacing
   (change <<% 1) ^ (u64(0) -% (change >> 63))
 }
@@ -49,6 +51,8 @@ pub inline fn size_of(change: u64) -> Int {
 
 // Writes a change at a bit position, and returns the position after it.
 pub inline fn write(edit bytes: [u8], at: Size, change: u64) -> Int {
+  require at / 8 + 18 <= bytes.size
+
   groups = groups_in(change)
   if groups > max_groups { return stream.put(edit bytes, at + long_prefix, change, 64) }
   stream.put(edit bytes, at, ((change <<% 1) | 1) <<% groups, 5 * groups + 1)
@@ -56,6 +60,8 @@ pub inline fn write(edit bytes: [u8], at: Size, change: u64) -> Int {
 
 // Returns the change at a bit position, and the position after it.
 pub inline fn read(bytes: [u8], at: Size) -> (u64, Int) {
+  require at / 8 + 11 <= bytes.size
+
   word = stream.peek_57(bytes, at)
 
   // In a regular series this branch is predicted, so the next read needn't wait for this one.

@@ -58,6 +58,8 @@ pub inline fn History.advance(edit self, value: u64, span: Span) {
 // The two sizes below are what `code_for` would come to, worked out without building the code.
 // Which form wins is hard to predict, so they, and the code for a changed value, avoid branches.
 pub inline fn History.size_against_previous(self, value: u64) -> Int {
+  claim result == @code_for(value, @newest).size()
+
   difference = value ^ @previous()
   if difference == 0 { return repeat_size }
   needed = span_of(difference)
@@ -65,6 +67,9 @@ pub inline fn History.size_against_previous(self, value: u64) -> Int {
 }
 
 pub inline fn History.size_against_older(self, value: u64, slot: Slot) -> Int {
+  claim if slot != @newest { result == @code_for(value, slot).size() }
+  claim if slot == @newest { result >= @code_for(value, slot).size() }
+
   // With no ones, the width comes out as -64, which leaves just the tag and the slot.
   difference = value ^ @slots[slot]
   width = difference.bit_width() - difference.trailing_zeros()
@@ -73,6 +78,10 @@ pub inline fn History.size_against_older(self, value: u64, slot: Slot) -> Int {
 
 // Returns the shortest code for a value against the reference in a slot.
 pub inline fn History.code_for(self, value: u64, slot: Slot) -> Code {
+  // The span loses none of the bits that differ.
+  claim @slots[slot] ^ (result.body <<% result.span.shift) == value
+  claim result.body.bit_width() <= result.body_size
+
   difference = value ^ @slots[slot]
   is_older = slot != @newest
   if difference == 0 {
@@ -101,12 +110,16 @@ pub inline fn Code.size(self) -> Int { @head_size + @body_size }
 
 // Writes a code at a bit position, and returns the position after it.
 pub inline fn write(edit bytes: [u8], at: Size, code: Code) -> Int {
+  require (at + code.head_size) / 8 + 16 <= bytes.size
+
   body_at = stream.put(edit bytes, at, code.head, code.head_size)
   stream.put(edit bytes, body_at, code.body, code.body_size)
 }
 
 // Reads the code at a bit position. Returns none if its span doesn't fit in a word.
 pub inline fn History.read(self, bytes: [u8], at: Size) -> Decoded? {
+  require at / 8 + 12 <= bytes.size
+
   head = stream.peek_57(bytes, at)
   if head & has_changed == 0 {
     return Decoded { value: @previous(), span: @span, end: at + repeat_size }
