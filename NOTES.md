@@ -17,3 +17,12 @@
 5. Appending never allocates.
 6. A reader of a growing chunk sees every point once, however its reads and the appends interleave.
 7. Damaged bytes never crash the program that loads them.
+
+## Other rules
+- Order is kept within a chunk. A new chunk accepts any first time.
+- A cursor fails with `WrongChunk` if the chunk has another first point, or ends before the cursor.
+  It can't always tell apart two chunks that begin with the same point, and may then give wrong points.
+- Loading refuses an unknown version, a size that differs from the header's, an impossible code, a
+  time that goes back, and padding that isn't zero. It accepts a code that isn't the shortest.
+- A loaded chunk that's appended to has the same bytes as one that was never saved.
+- Of references that cost the same, the previous value wins, and then the candidate for an exact match.
