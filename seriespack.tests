@@ -230,3 +230,20 @@ test "after any flipped bit, a chunk is refused or is in order and can be append
     expect loaded.points().list() == points + [next]
   }
 }
+
+test "a code that isn't the shortest is accepted" {
+  // An unchanged spacing in one group, and a repeat that names its slot.
+  points = Chunk.from_bytes(saved("01 0000  110 0000000")).points().list()
+  expect points == [Point { time: Int.min_value(), bits: 0 }]
+}
+
+test "a cursor fails at an impossible code in another chunk that begins the same way" {
+  own = Chunk.from_bytes(saved("1 0  1 0  1 0  1 0"))
+  var cursor = Cursor.new()
+  for _ in 0..4 { expect cursor.next(own) is not none }
+
+  // The cursor lands inside the second time, whose bits then read as a span that runs off the word.
+  other = Chunk.from_bytes(saved("1 0  00001 0110111111111111 0"))
+  expect cursor.next(other) fails WrongChunk {}
+  expect "{WrongChunk {}}" == "the cursor has been reading another chunk"
+}

@@ -9,7 +9,8 @@
 //   1 1 1  slot  shift  width  bits  XOR with the value in that slot, in a new span
 //
 // A slot takes 7 bits, a shift 6, and a width 6, since it's written less one. Slots are filled in
-// rotation, from slot 1. At the start they all hold 0, and the span is the whole word.
+// rotation, from slot 1. At the start they all hold 0, and the span is the whole word. A value
+// that equals the previous one changes neither the slots nor the span, whichever form it has.
 
 import ./stream { Width, low_bits }
 
