@@ -12,8 +12,9 @@ pub module
 // Every index, shift and sum has to be proved safe, so that no point or saved bytes can crash it.
 must only panic explicitly
 
-import ./codec/references { Finder }
-import ./codec/stream
+import hint
+import ./codec/references { Finder, tables_size }
+import ./codec/stream { Field, Writer }
 import ./codec/ticks { Ticks }
 import ./codec/values { History }
 
@@ -64,29 +65,34 @@ Damaged is Shown {
 }
 
 // Points in order of time, packed into a buffer that's allocated once.
+//
+// A program with thousands of chunks finds each one's buffer gone from the cache. So the record is
+// small, and has all that's needed to append a repeated value without reading the buffer.
 pub type Chunk {
   pub readonly capacity: Capacity,
   pub readonly count: Size = 0,
-  first: Point? = none,  // A cursor knows its chunk by this.
-  buffer: List<u8>,
-  // The bit position after the last point. Every bit from here on is zero.
-  end: Size = header_bits,
+  buffer: List<u8>,  // The tables for choosing references, and then the packed bytes.
+  writer: Writer,
   ticks: Ticks = Ticks.new(),
-  history: History = History.new(),
   finder: Finder = Finder.new(),
-} where buffer.size == capacity + padding and header_bits <= end <= 8 * capacity
-  claim @count <= @end
+  first: Point = Point { time: 0, bits: 0 },  // A cursor knows its chunk by this.
+}
+  where buffer.size == tables_size + capacity + padding
+    and header_bits <= writer.end <= 8 * capacity
+  claim @count <= @writer.end
   claim if @count == 0 { @ticks.last == Int.min_value() }
 
 // Returns an empty chunk that can hold `capacity` bytes.
 pub fn Chunk.new(capacity: Capacity) -> Chunk {
-  var buffer = List.filled(capacity + padding, u8(0))
-  buffer.store_le64(0, header(header_bits))
-  Chunk { capacity, buffer }
+  var buffer = List.filled(tables_size + capacity + padding, u8(0))
+  buffer.store_le64(tables_size, header(header_bits))
+  Chunk { capacity, writer: Writer.at(buffer[tables_size..], header_bits), buffer }
 }
 
 // Returns the chunk as it stands, to be saved or sent. It's at most `capacity` bytes.
-pub fn Chunk.bytes(self) -> [u8] { @buffer[..(@end + 7) / 8] }
+pub fn Chunk.bytes(self) -> [u8] { @padded_bytes()[..(@writer.end + 7) / 8] }
+
+inline fn Chunk.padded_bytes(self) -> [u8] { @buffer[tables_size..] }
 
 // Loads what `bytes` returned, and checks every point. To append more, call `grow_to` first.
 pub fn Chunk.from_bytes(bytes: [u8]) -> Chunk fails Damaged {
@@ -99,24 +105,24 @@ pub fn Chunk.from_bytes(bytes: [u8]) -> Chunk fails Damaged {
   if end < header_bits or (end + 7) / 8 != bytes.size { fail :wrong_size }
 
   var chunk = Chunk.new(max(bytes.size, min_capacity)), decoder = Decoder {}
-  chunk.buffer[..bytes.size].copy_from(bytes)
+  chunk.buffer[tables_size..tables_size + bytes.size].copy_from(bytes)
   while decoder.at < end {
     invariant chunk.count <= decoder.at
 
     last = decoder.ticks.last
-    point = decoder.next(chunk.buffer) else fail :bad_point(chunk.count)
+    point = decoder.next(chunk.padded_bytes()) else fail :bad_point(chunk.count)
     if decoder.at > end or point.time < last { fail :bad_point(chunk.count) }
     if chunk.count == 0 { chunk.first = point }
     chunk.count += 1
-    chunk.finder.remember(point.bits, decoder.history.newest)
+    references.remember(edit chunk.buffer[..tables_size], point.bits, decoder.history.latest.slot)
   }
 
   // A stray bit here would be mixed into the next point that's appended.
-  if stream.peek(chunk.buffer, end) != 0 { fail :bad_point(chunk.count) }
+  if stream.peek(chunk.padded_bytes(), end) != 0 { fail :bad_point(chunk.count) }
 
-  chunk.end = end
+  chunk.writer = Writer.at(chunk.padded_bytes(), end)
   chunk.ticks = decoder.ticks
-  chunk.history = decoder.history
+  chunk.finder = Finder.after(decoder.history.latest)
   chunk
 }
 
@@ -125,7 +131,7 @@ inline fn header(end: Size) -> u64 { (u64(end) << 8) | version }
 // Raises the capacity, if it's lower. This allocates. The points and any cursors are unaffected.
 pub fn Chunk.grow_to(edit self, capacity: Capacity) {
   if capacity <= @capacity { return }
-  @buffer.grow_to(capacity + padding, 0)
+  @buffer.grow_to(tables_size + capacity + padding, 0)
   @capacity = capacity
 }
 
@@ -147,37 +153,72 @@ pub fn Chunk.append_bits(edit self, time: Int, bits: u64) fails Refusal {
 
   claim never allocates
   claim never panics
-  claim (fails :out_of_order(_)) == is_late
-  claim if fails { identical(self, old self) }
-  claim if succeeds { @count == old @count + 1 and @last_time() == time }
+  tested claim (fails :out_of_order(_)) == is_late
+  tested claim if fails { identical(self, old self) }
+  tested claim if succeeds { @count == old @count + 1 and @last_time() == time }
 
   // A point that's in order is accepted whenever there's room for the largest.
-  claim if not is_late and (old self).bytes().size + max_point_size <= old @capacity { succeeds }
+  tested claim if not is_late and (old self).bytes().size + max_point_size <= old @capacity {
+    succeeds
+  }
 
   if time < @ticks.last { fail :out_of_order(@ticks.last) }
 
+  // A store that misses the cache holds up those behind it, but a prefetch doesn't.
+  @buffer.prefetch(tables_size)
+  @buffer.prefetch(tables_size + @writer.end / 8)
+
   change = @ticks.change_to(time)
-  var end = @end + ticks.size_of(change)
-  if bits == @history.previous() {
-    // A repeat's code is a zero, which the buffer holds already.
-    end += values.repeat_size
-    if end > 8 * @capacity { fail :full }
-    _ = ticks.write(edit @buffer, @end, change)
-  } else {
-    code = @history.code_for(bits, @finder.cheapest(@history, bits))
-    end += code.size()
-    if end > 8 * @capacity { fail :full }
-    value_at = ticks.write(edit @buffer, @end, change)
-    _ = values.write(edit @buffer, value_at, code)
-    @history.advance(bits, code.span)
-    @finder.remember(bits, @history.newest)
+  is_nearly_full = @writer.end / 8 + max_point_size >= @capacity
+  if @count == 0 or is_nearly_full or change > ticks.max_small_change {
+    hint.cold_path()
+    return @append_unusual(time, bits)
+  }
+
+  @ticks.advance(time, is_first: false)
+  @count += 1
+  @write_value(ticks.code_for(change), bits)
+}
+
+// Appends a point that's in order, but is the first, or may not fit, or is far off schedule.
+simd fn Chunk.append_unusual(edit self, time: Int, bits: u64) fails Refusal {
+  hint.no_inline()
+
+  change = @ticks.change_to(time)
+  if @writer.end / 8 + max_point_size >= @capacity {
+    size = ticks.size_of(change) + @size_of_value(bits)
+    if @writer.end + size > 8 * @capacity { fail :full }
   }
 
   if @count == 0 { @first = Point { time, bits } }
-  @buffer.store_le64(0, header(end))
-  @end = end
+  @ticks.advance(time, is_first: @count == 0)
   @count += 1
-  @ticks.advance(time)
+  ticks.write(edit @writer, edit @buffer[tables_size..], change)
+  @write_value(Field { bits: 0, width: 0 }, bits)
+}
+
+fn Chunk.size_of_value(self, bits: u64) -> Int {
+  if bits == @finder.latest.value { return values.repeat_code.width }
+  @finder.least_size(@buffer[..tables_size], bits)
+}
+
+// Writes what's left of the time's code, the value's code, and the chunk's new size.
+inline fn Chunk.write_value(edit self, time_code: Field, bits: u64) {
+  require time_code.width <= 31
+
+  if bits == @finder.latest.value {
+    @writer.put_short(edit @buffer[tables_size..], time_code.then(values.repeat_code))
+    return @buffer.store_le64(tables_size, header(@writer.end))
+  }
+
+  @finder.write(
+    edit @buffer[..tables_size],
+    edit @writer,
+    edit @buffer[tables_size..],
+    time_code,
+    bits,
+  )
+  @buffer.store_le64(tables_size, header(@writer.end))
 }
 
 // Returns an iterator over the points so far, oldest first. It borrows the chunk, so to read
@@ -188,13 +229,13 @@ pub type Points { chunk: read Chunk, decoder: Decoder }
 
 pub Points is Iterator {
   fn next(edit self) -> Point? {
-    if @decoder.at >= @chunk.end { return none }
-    @decoder.next(@chunk.buffer) else panic("a chunk holds only valid codes")
+    if @decoder.at >= @chunk.writer.end { return none }
+    @decoder.next(@chunk.padded_bytes()) else panic("a chunk holds only valid codes")
   }
 }
 
 // A reader's place in one chunk. It doesn't borrow the chunk, which can go on growing.
-pub type Cursor { first: Point? = none, decoder: Decoder = Decoder {} }
+pub type Cursor { first: Point = Point { time: 0, bits: 0 }, decoder: Decoder = Decoder {} }
 
 // Returns a cursor that's before the first point.
 pub fn Cursor.new() -> Cursor { Cursor {} }
@@ -208,9 +249,9 @@ pub fn Cursor.next(edit self, chunk: Chunk) -> Point? fails WrongChunk {
   claim never allocates
 
   if @decoder.at == header_bits { @first = chunk.first }
-  if @first != chunk.first or @decoder.at > chunk.end { fail WrongChunk {} }
-  if @decoder.at == chunk.end { return none }
-  @decoder.next(chunk.buffer) else fail WrongChunk {}
+  if @first != chunk.first or @decoder.at > chunk.writer.end { fail WrongChunk {} }
+  if @decoder.at == chunk.writer.end { return none }
+  @decoder.next(chunk.padded_bytes()) else fail WrongChunk {}
 }
 
 pub data WrongChunk {}
@@ -233,8 +274,8 @@ inline fn Decoder.next(edit self, buffer: [u8]) -> Point? {
   (change, value_at) = ticks.read(buffer, @at)
   time = @ticks.time_after(change)
   decoded = try @history.read(buffer, value_at)
+  @ticks.advance(time, is_first: @at == header_bits)
   @at = decoded.end
-  @ticks.advance(time)
   @history.advance(decoded.value, decoded.span)
   Point { time, bits: decoded.value }
 }

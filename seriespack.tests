@@ -94,9 +94,9 @@ test "the smallest chunk has room for any point" (point: Point) {
 test "a steady series costs two bits a point" {
   var chunk = Chunk.new(300)
   for i in 0..2 { chunk.append(1_800_000_000_000 + 15_000 * i, 21.3) }
-  start = chunk.end
+  start = chunk.writer.end
   for i in 2..1002 { chunk.append(1_800_000_000_000 + 15_000 * i, 21.3) }
-  expect chunk.end - start == 2 * 1000
+  expect chunk.writer.end - start == 2 * 1000
 }
 
 test "a refusal says why" {

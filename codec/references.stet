@@ -9,41 +9,114 @@
 // Any slot is a correct reference, so a wrong guess only loses to a better candidate. The reader
 // never sees these tables, so they can change without changing the format.
 
-import ./values { History, Slot }
+import ./stream { Field, Writer }
+import ./values { Latest, Slot, match_size, size_against_older, slot_count }
 
-pub type Finder { by_value: [Slot; 256] = [0; 256], by_low_half: [Slot; 256] = [0; 256] }
+// The tables are bytes, so that a chunk can keep them in one block of memory with its points. Each
+// entry of a hash table is a slot. The slots' values come last, and in reverse. That puts slot 0,
+// where every empty entry leads, beside the chunk's header, which is in the cache anyway.
+const by_value = 0
+const by_low_half = 256
+const entry_count = 512
+pub const tables_size = entry_count + 8 * slot_count
+
+type Entry = Int where 0 <= it < entry_count
+
+// The writer's counterpart of a History. Its tables are passed to it, and start as zeros.
+pub type Finder { pub readonly latest: Latest = Latest {} }
 
 pub fn Finder.new() -> Finder { Finder {} }
 
-pub inline fn Finder.remember(edit self, value: u64, slot: Slot) {
-  @by_value[hash(value)] = slot
-  @by_low_half[hash(value & 0xffff_ffff)] = slot
+// Returns a finder that has remembered the values up to `latest`.
+pub fn Finder.after(latest: Latest) -> Finder { Finder { latest } }
+
+// Puts a value in a slot, where later searches can find it.
+pub inline fn remember(edit tables: [u8], value: u64, slot: Slot) {
+  require tables.size == tables_size
+
+  tables.store_le64(place_of(slot), value)
+  tables[same_entry(value)] = slot
+  tables[similar_entry(value)] = slot
 }
 
-pub inline fn Finder.candidates(self, history: History, value: u64) -> [Slot; 3] {
-  [history.newest, @by_value[hash(value)], @by_low_half[hash(value & 0xffff_ffff)]]
+// Returns the size of the shortest code that any of the three candidates gives a changed value.
+pub fn Finder.least_size(self, tables: [u8], value: u64) -> Int {
+  require tables.size == tables_size, value != @latest.value
+
+  (_, same) = look_up(tables, same_entry(value))
+  (_, similar) = look_up(tables, similar_entry(value))
+  min(
+    @latest.size_against_previous(value),
+    min(size_against_older(value, same), size_against_older(value, similar)),
+  )
 }
 
-// Returns the candidate whose code is shortest, or the first of those that tie.
-pub inline fn Finder.cheapest(self, history: History, value: u64) -> Slot {
-  claim @candidates(history, value).has(result)
-  claim every slot in @candidates(history, value) {
-    history.code_for(value, result).size() <= history.code_for(value, slot).size()
+// Writes `lead`, and then a changed value against the cheapest candidate, or the first of those
+// that tie.
+//
+// With thousands of chunks, each lookup waits for memory twice, so this stops as soon as no other
+// candidate can win. The processor waits for several chunks at once only if few instructions come
+// between their lookups, so each way out writes its own code.
+pub inline fn Finder.write(
+  edit self,
+  edit tables: [u8],
+  edit writer: Writer,
+  edit bytes: [u8],
+  lead: Field,
+  value: u64,
+) {
+  require tables.size == tables_size, writer.end / 8 + 16 <= bytes.size
+  require lead.width <= 31, value != @latest.value
+  tested claim writer.end == old writer.end + lead.width + (old self).least_size(old tables, value)
+
+  previous = @latest
+  slot = previous.next_slot()
+  tables.prefetch(place_of(slot))
+  tables.prefetch(similar_entry(value))
+  @latest.value = value
+  @latest.slot = slot
+
+  size = previous.size_against_previous(value)
+  if size <= match_size {
+    remember(edit tables, value, slot)
+    code = previous.code_against_previous(value)
+    @latest.span = code.span
+    return writer.put_short(edit bytes, lead.then(code.head).then(code.body))
   }
 
-  [previous, same, similar] = @candidates(history, value)
+  (same_slot, same) = look_up(tables, same_entry(value))
+  if same == value {
+    remember(edit tables, value, slot)
+    return writer.put_short(edit bytes, lead.then(values.match_code(same_slot)))
+  }
 
-  // Each rank is a size, a place in the order and a slot, so the least is found without a branch.
-  least = min(
-    history.size_against_previous(value) * 1024 + previous,
-    min(
-      history.size_against_older(value, same) * 1024 + 256 + same,
-      history.size_against_older(value, similar) * 1024 + 512 + similar,
-    ),
-  )
+  (similar_slot, similar) = look_up(tables, similar_entry(value))
+  remember(edit tables, value, slot)
+  same_size = size_against_older(value, same)
+  similar_size = size_against_older(value, similar)
+  code = if size <= min(same_size, similar_size) {
+    previous.code_against_previous(value)
+  } else {
+    older_slot = if same_size <= similar_size { same_slot } else { similar_slot }
+    older = if same_size <= similar_size { same } else { similar }
+    previous.code_against_older(value, older_slot, older)
+  }
 
-  u8(least & 127)
+  @latest.span = code.span
+  writer.put_pair(edit bytes, lead.then(code.head), code.body)
 }
 
+// Returns the slot that an entry names, and the value in it.
+inline fn look_up(tables: [u8], entry: Entry) -> (Slot, u64) {
+  require tables.size == tables_size
+
+  slot = tables[entry] % slot_count
+  (slot, tables.load_le64(place_of(slot)))
+}
+
+inline fn place_of(slot: Slot) -> Int { tables_size - 8 - 8 * Int(slot) }
+inline fn same_entry(value: u64) -> Entry { by_value + hash(value) }
+inline fn similar_entry(value: u64) -> Entry { by_low_half + hash(value & 0xffff_ffff) }
+
 // Multiplies by 2^64 over the golden ratio, which mixes every bit into the top byte.
-inline fn hash(key: u64) -> u8 { u8((key *% 0x9e37_79b9_7f4a_7c15) >> 56) }
+inline fn hash(key: u64) -> Int { Int((key *% 0x9e37_79b9_7f4a_7c15) >> 56) }

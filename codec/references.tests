@@ -1,12 +1,19 @@
-// Returns the earlier reading that the last one would be stored against.
+// Returns the earlier reading that the last one is stored against.
 fn reference_after(earlier: [F64], reading: F64) -> F64 {
-  var history = History.new(), finder = Finder.new()
-  for value in earlier.map(x => x.bits()) {
-    history.advance(value, history.code_for(value, finder.cheapest(history, value)).span)
-    finder.remember(value, history.newest)
+  var tables = [u8(0); tables_size], finder = Finder.new(), history = values.History.new()
+  var reference = u64(0)
+  for value in (earlier + [reading]).map(x => x.bits()) {
+    reference = history.latest.value
+    if value == reference { continue }
+
+    var bytes = [u8(0); 16], writer = Writer.at(bytes, 0)
+    finder.write(edit tables, edit writer, edit bytes, Field { bits: 0, width: 0 }, value)
+    head = bytes.load_le64(0)
+    if head & 0b010 != 0 { reference = history.slots[Int((head >> 3) & 127)] }
+    history.advance(value, finder.latest.span)
   }
 
-  F64.from_bits(history.slots[finder.cheapest(history, reading.bits())])
+  F64.from_bits(reference)
 }
 
 test "an exact repeat is found, even behind a value with the same low bits" {

@@ -2,18 +2,56 @@
 
 pub type Width = Int where 0 <= it <= 64
 
-// Writes a field at a bit position, and returns the position after it. The field has to fit in
-// `width` bits, and the bits from `at` on have to be zero.
-pub inline fn put(edit bytes: [u8], at: Size, field: u64, width: Width) -> Int {
-  require at / 8 + 16 <= bytes.size
+// The low `width` bits of a word, whose other bits have to be zero.
+pub data Field { bits: u64, width: Width }
 
-  // Whole words are written, so that each load is of exactly what an earlier call stored. One that
-  // overlapped two stores would have to wait for both to reach the cache.
-  word_at = at / 64 * 8
-  offset = at % 64
-  bytes.store_le64(word_at, bytes.load_le64(word_at) | (field <<% offset))
-  bytes.store_le64(word_at + 8, (field >> 1) >> (63 - offset))
-  at + width
+// Joins two fields into one.
+pub inline fn Field.then(self, next: Field) -> Field {
+  require @width + next.width < 64
+
+  Field { bits: @bits | (next.bits <<% @width), width: @width + next.width }
+}
+
+// A field of up to this many bits fits in one word, wherever in a byte it starts.
+const max_short_width = 56
+
+// The place where the next field goes. The bits from `end` on have to be zero.
+pub type Writer {
+  pub readonly end: Size,
+  // The byte that `end` is in. With this copy, writing never waits to load the bytes from memory.
+  tail: u8,
+}
+
+pub inline fn Writer.at(bytes: [u8], end: Size) -> Writer {
+  require end / 8 < bytes.size
+
+  Writer { end, tail: bytes[end / 8] }
+}
+
+pub inline fn Writer.put_short(edit self, edit bytes: [u8], field: Field) {
+  require @end / 8 + 8 <= bytes.size, field.width <= max_short_width
+
+  offset = @end % 8
+  word = u64(@tail) | (field.bits <<% offset)
+  bytes.store_le64(@end / 8, word)
+  @tail = u8.wrap(word >> ((offset + field.width) & 56))
+  @end += field.width
+}
+
+// Writes a short field, and then one of any width.
+pub inline fn Writer.put_pair(edit self, edit bytes: [u8], head: Field, body: Field) {
+  require @end / 8 + 16 <= bytes.size, 1 <= head.width <= max_short_width
+
+  offset = @end % 8
+  body_at = offset + head.width
+  low = u64(@tail) | (head.bits <<% offset) | (body.bits <<% body_at)
+  high = body.bits >> (64 - body_at)
+  bytes.store_le64(@end / 8, low)
+  bytes.store_le64(@end / 8 + 8, high)
+
+  after = body_at + body.width
+  @tail = u8.wrap((if after < 64 { low } else { high }) >> (after & 56))
+  @end += head.width + body.width
 }
 
 // Returns the 64 bits that start at a bit position.

@@ -1,3 +1,5 @@
+fn field_of(word: u64, width: Width) -> Field { Field { bits: low_bits(word, width), width } }
+
 test low_bits {
   0xffff, 0           => 0
   0xffff, 5           => 0x1f
@@ -5,23 +7,34 @@ test low_bits {
 }
 
 test "the lowest bit comes first" {
-  var bytes = [u8(0); 24]
-  expect put(edit bytes, 0, 0b101, 3) == 3
-  expect put(edit bytes, 3, 0xff, 8) == 11
+  var bytes = [u8(0); 24], writer = Writer.at(bytes, 0)
+  writer.put_short(edit bytes, field_of(0b101, 3))
+  expect writer.end == 3
+  writer.put_short(edit bytes, field_of(0xff, 8))
+  expect writer.end == 11
   expect bytes[..3] == [0b1111_1101, 0b111, 0]
 }
 
 test "a full word is read back from every position" {
   for at in 0..130 {
-    var bytes = [u8(0); 40]
-    _ = put(edit bytes, at, 0x8123_4567_89ab_cdef, 64)
-    expect peek(bytes, at) == 0x8123_4567_89ab_cdef
+    for head in 1..=max_short_width {
+      var bytes = [u8(0); 40], writer = Writer.at(bytes, at)
+      writer.put_pair(edit bytes, field_of(0, head), field_of(0x8123_4567_89ab_cdef, 64))
+      expect peek(bytes, at + head) == 0x8123_4567_89ab_cdef
+      expect writer == Writer.at(bytes, at + head + 64)
+    }
   }
 }
 
 test "fields are read back, and don't disturb their neighbors" (fields: List<(u64, Width)>) {
-  var bytes = List.filled(fields.size * 8 + 16, u8(0)), end = 0
-  for (word, width) in fields { end = put(edit bytes, end, low_bits(word, width), width) }
+  var bytes = List.filled(fields.size * 8 + 16, u8(0)), writer = Writer.at(bytes, 0)
+  for (word, width) in fields {
+    if width <= max_short_width {
+      writer.put_short(edit bytes, field_of(word, width))
+    } else {
+      writer.put_pair(edit bytes, field_of(word, 1), field_of(word >> 1, width - 1))
+    }
+  }
 
   var at = 0
   for (word, width) in fields {
@@ -29,7 +42,7 @@ test "fields are read back, and don't disturb their neighbors" (fields: List<(u6
     at += width
   }
 
-  expect at == end and peek(bytes, end) == 0
+  expect at == writer.end and peek(bytes, at) == 0
 }
 
 test "the quick peek agrees on the low 57 bits" (bytes: [u8; 48], at: u8) {

@@ -5,19 +5,18 @@
 //   n zeros and a one, then n groups    for n from 0 to 8, so an unchanged spacing takes 1 bit
 //   9 zeros, then 64 bits               for anything larger
 
-import ./stream
+import ./stream { Field, Writer }
 
 const max_groups = 8
 const long_prefix = max_groups + 1
 const long_size = long_prefix + 64
 
+// The code for a change up to this takes at most 31 bits, so a value's code can begin in its word.
+pub const max_small_change = (1 << 24) - 1
+
 // What the writer and the reader both know about the times so far. A spacing is a u64, since two
 // Ints can be further apart than the largest Int.
-pub type Ticks {
-  pub readonly last: Int = Int.min_value(),
-  spacing: u64 = 0,
-  has_begun: Bool = false,
-}
+pub type Ticks { pub readonly last: Int = Int.min_value(), spacing: u64 = 0 }
 
 pub fn Ticks.new() -> Ticks { Ticks {} }
 
@@ -34,11 +33,10 @@ pub inline fn Ticks.time_after(self, change: u64) -> Int {
   @last +% Int.wrap(@spacing +% ((change >> 1) ^ (u64(0) -% (change & 1))))
 }
 
-pub inline fn Ticks.advance(edit self, time: Int) {
+pub inline fn Ticks.advance(edit self, time: Int, is_first: Bool) {
   // The first time has no spacing. Its distance from the start would cost the second a long code.
-  @spacing = if @has_begun { @spacing_to(time) } else { 0 }
+  @spacing = if is_first { 0 } else { @spacing_to(time) }
   @last = time
-  @has_begun = true
 }
 
 inline fn Ticks.spacing_to(self, time: Int) -> u64 { u64.wrap(time -% @last) }
@@ -49,13 +47,25 @@ pub inline fn size_of(change: u64) -> Int {
   if groups <= max_groups { 5 * groups + 1 } else { long_size }
 }
 
-// Writes a change at a bit position, and returns the position after it.
-pub inline fn write(edit bytes: [u8], at: Size, change: u64) -> Int {
-  require at / 8 + 18 <= bytes.size
+pub inline fn code_for(change: u64) -> Field {
+  require change <= max_small_change
 
   groups = groups_in(change)
-  if groups > max_groups { return stream.put(edit bytes, at + long_prefix, change, 64) }
-  stream.put(edit bytes, at, ((change <<% 1) | 1) <<% groups, 5 * groups + 1)
+  Field { bits: (2 * change + 1) <<% groups, width: 5 * groups + 1 }
+}
+
+// Writes the code for a change of any size.
+pub inline fn write(edit writer: Writer, edit bytes: [u8], change: u64) {
+  require writer.end / 8 + 16 <= bytes.size
+
+  groups = groups_in(change)
+  (prefix, width) = if groups <= max_groups {
+    (Field { bits: u64(1) << groups, width: groups + 1 }, 4 * groups)
+  } else {
+    (Field { bits: 0, width: long_prefix }, 64)
+  }
+
+  writer.put_pair(edit bytes, prefix, Field { bits: change, width })
 }
 
 // Returns the change at a bit position, and the position after it.

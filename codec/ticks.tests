@@ -2,7 +2,7 @@ fn changes_of(times: [Int]) -> List<u64> {
   var ticks = Ticks.new(), changes = List<u64>()
   for time in times {
     changes.push(ticks.change_to(time))
-    ticks.advance(time)
+    ticks.advance(time, is_first: changes.size == 1)
   }
 
   changes
@@ -31,11 +31,20 @@ test "changes of every width are read back from every offset, whatever follows" 
     largest = stream.low_bits(u64.max_value(), width)
     for change in [largest, largest - largest / 2] {
       for at in 0..64 {
-        var bytes = [u8(0); 40]
-        end = write(edit bytes, at, change)
-        _ = stream.put(edit bytes, end, u64.max_value(), 64)
+        var bytes = [u8(0); 40], writer = Writer.at(bytes, at)
+        write(edit writer, edit bytes, change)
+        end = writer.end
+        writer.put_pair(
+          edit bytes,
+          Field { bits: 1, width: 1 },
+          Field { bits: u64.max_value(), width: 64 },
+        )
         expect end == at + size_of(change)
         expect read(bytes, at) == (change, end)
+        if change <= max_small_change {
+          bits = stream.low_bits(stream.peek(bytes, at), end - at)
+          expect code_for(change) == Field { bits, width: end - at }
+        }
       }
     }
   }

@@ -12,10 +12,11 @@
 // rotation, from slot 1. At the start they all hold 0, and the span is the whole word. A value
 // that equals the previous one changes neither the slots nor the span, whichever form it has.
 
-import ./stream { Width, low_bits }
+import ./stream { Field, low_bits }
 
 pub const slot_count = 128
-pub const repeat_size = 1
+const repeat_size = 1
+pub const match_size = tag_size + slot_size
 
 const tag_size = 3
 const slot_size = 7
@@ -29,92 +30,101 @@ const has_span = 4
 pub type Slot = u8 where it < slot_count
 
 // The bits from `shift` up to, but not including, `shift + width`.
-pub data Span { shift: Int, width: Int } where 0 <= shift < 64 and 1 <= width <= 64 - shift
+pub data Span { shift: u8, width: u8 } where shift < 64 and 1 <= width <= 64 - shift
 
-// What the writer and the reader both know about the values so far.
+// The previous value, the slot that holds it, and the span that was last written.
+pub data Latest { value: u64 = 0, slot: Slot = 0, span: Span = Span { shift: 0, width: 64 } }
+
+pub inline fn Latest.next_slot(self) -> Slot { (@slot + 1) % slot_count }
+
+// What a reader knows about the values so far.
 pub type History {
+  pub readonly latest: Latest = Latest {},
   pub readonly slots: [u64; slot_count] = [0; slot_count],
-  pub readonly newest: Slot = 0,
-  pub readonly span: Span = Span { shift: 0, width: 64 },
 }
 
 // A value that's ready to be written. `span` is the one that's in force after it.
-pub data Code { head: u64, head_size: Width, body: u64, body_size: Width, span: Span }
+pub data Code { head: Field, body: Field, span: Span }
+
+pub inline fn Code.size(self) -> Int { @head.width + @body.width }
+
+pub const repeat_code = Field { bits: 0, width: repeat_size }
+
+// Returns the code for a value that's the same as the one in a slot.
+pub inline fn match_code(slot: Slot) -> Field {
+  Field { bits: has_changed + has_slot + (u64(slot) << tag_size), width: match_size }
+}
 
 // A value that was read, the span that's in force after it, and the position after its code.
 pub data Decoded { value: u64, span: Span, end: Int }
 
 pub fn History.new() -> History { History {} }
 
-pub inline fn History.previous(self) -> u64 { @slots[@newest] }
-
 // Records a value. A repeat takes no slot, so that a long flat stretch doesn't push out the rest.
 pub inline fn History.advance(edit self, value: u64, span: Span) {
-  if value == @previous() { return }
-  @newest = (@newest + 1) % slot_count
-  @slots[@newest] = value
-  @span = span
+  if value == @latest.value { return }
+  @latest = Latest { value, slot: @latest.next_slot(), span }
+  @slots[@latest.slot] = value
 }
 
-// The two sizes below are what `code_for` would come to, worked out without building the code.
-// Which form wins is hard to predict, so they, and the code for a changed value, avoid branches.
-pub inline fn History.size_against_previous(self, value: u64) -> Int {
-  claim result == @code_for(value, @newest).size()
+// Returns the shortest code against the previous value, for a value that differs from it.
+pub inline fn Latest.code_against_previous(self, value: u64) -> Code {
+  require value != @value
 
-  difference = value ^ @previous()
-  if difference == 0 { return repeat_size }
-  needed = span_of(difference)
-  tag_size + if @span.is_worth_keeping(needed) { @span.width } else { span_size + needed.width }
-}
-
-pub inline fn History.size_against_older(self, value: u64, slot: Slot) -> Int {
-  claim if slot != @newest { result == @code_for(value, slot).size() }
-  claim if slot == @newest { result >= @code_for(value, slot).size() }
-
-  // With no ones, the width comes out as -64, which leaves just the tag and the slot.
-  difference = value ^ @slots[slot]
-  width = difference.bit_width() - difference.trailing_zeros()
-  tag_size + slot_size + max(span_size + width, 0)
-}
-
-// Returns the shortest code for a value against the reference in a slot.
-pub inline fn History.code_for(self, value: u64, slot: Slot) -> Code {
   // The span loses none of the bits that differ.
-  claim @slots[slot] ^ (result.body <<% result.span.shift) == value
-  claim result.body.bit_width() <= result.body_size
+  tested claim @value ^ (result.body.bits <<% result.span.shift) == value
+  tested claim result.body.bits.bit_width() <= result.body.width
 
-  difference = value ^ @slots[slot]
-  is_older = slot != @newest
-  if difference == 0 {
-    head = if is_older { has_changed | has_slot | (u64(slot) << tag_size) } else { 0 }
-    head_size = if is_older { tag_size + slot_size } else { repeat_size }
-    return Code { head, head_size, body: 0, body_size: 0, span: @span }
-  }
-
-  needed = span_of(difference)
-  is_new = is_older | (not @span.is_worth_keeping(needed))
-  shift = if is_new { needed.shift } else { @span.shift }
-  width = if is_new { needed.width } else { @span.width }
-  span_fields = u64(shift + 64 * (width - 1)) * u64(Int(is_new))
-  fields = if is_older { u64(slot) | (span_fields << slot_size) } else { span_fields }
-  Code {
-    head: u64(has_changed + has_slot * Int(is_older) + has_span * Int(is_new))
-      | (fields << tag_size),
-    head_size: tag_size + slot_size * Int(is_older) + span_size * Int(is_new),
-    body: difference >> shift,
-    body_size: width,
-    span: Span { shift, width },
+  difference = value ^ @value
+  if @span.is_worth_keeping(span_of(difference)) {
+    code_in(@span, difference, Field { bits: has_changed, width: tag_size })
+  } else {
+    code_in_new_span(difference, Field { bits: has_changed, width: tag_size })
   }
 }
 
-pub inline fn Code.size(self) -> Int { @head_size + @body_size }
+// Returns the shortest code that names a slot, which holds `reference`.
+pub inline fn Latest.code_against_older(self, value: u64, slot: Slot, reference: u64) -> Code {
+  tested claim reference ^ (result.body.bits <<% result.span.shift) == value
+  tested claim result.body.bits.bit_width() <= result.body.width
+  tested claim result.size() == size_against_older(value, reference)
 
-// Writes a code at a bit position, and returns the position after it.
-pub inline fn write(edit bytes: [u8], at: Size, code: Code) -> Int {
-  require (at + code.head_size) / 8 + 16 <= bytes.size
+  if value == reference {
+    Code { head: match_code(slot), body: Field { bits: 0, width: 0 }, span: @span }
+  } else {
+    code_in_new_span(value ^ reference, match_code(slot))
+  }
+}
 
-  body_at = stream.put(edit bytes, at, code.head, code.head_size)
-  stream.put(edit bytes, body_at, code.body, code.body_size)
+// The two sizes below are what those codes come to, worked out without building them, and without
+// a branch.
+pub inline fn Latest.size_against_previous(self, value: u64) -> Int {
+  require value != @value
+  tested claim result == @code_against_previous(value).size()
+
+  needed = span_of(value ^ @value)
+  kept = tag_size + Int(@span.width)
+  fresh = tag_size + span_size + Int(needed.width)
+  if @span.is_worth_keeping(needed) { kept } else { fresh }
+}
+
+pub inline fn size_against_older(value: u64, reference: u64) -> Int {
+  // With no ones, the width comes out as -64, which leaves just the tag and the slot.
+  difference = value ^ reference
+  max(match_size + span_size + difference.bit_width() - difference.trailing_zeros(), match_size)
+}
+
+inline fn code_in(span: Span, difference: u64, head: Field) -> Code {
+  Code { head, body: Field { bits: difference >> span.shift, width: span.width }, span }
+}
+
+// `start` is the code's tag and any slot.
+inline fn code_in_new_span(difference: u64, start: Field) -> Code {
+  require difference != 0, start.width <= match_size
+
+  span = span_of(difference)
+  fields = Field { bits: u64(span.shift) + 64 * (u64(span.width) - 1), width: span_size }
+  code_in(span, difference, Field { ..start, bits: start.bits | has_span }.then(fields))
 }
 
 // Reads the code at a bit position. Returns none if its span doesn't fit in a word.
@@ -123,10 +133,10 @@ pub inline fn History.read(self, bytes: [u8], at: Size) -> Decoded? {
 
   head = stream.peek_57(bytes, at)
   if head & has_changed == 0 {
-    return Decoded { value: @previous(), span: @span, end: at + repeat_size }
+    return Decoded { value: @latest.value, span: @latest.span, end: at + repeat_size }
   }
 
-  var reference = @previous(), span = @span, head_size = tag_size
+  var reference = @latest.value, span = @latest.span, head_size = tag_size
   if head & has_slot != 0 {
     reference = @slots[Int(low_bits(head >> tag_size, slot_size))]
     head_size += slot_size
@@ -139,7 +149,7 @@ pub inline fn History.read(self, bytes: [u8], at: Size) -> Decoded? {
     fields = Int(low_bits(head >> head_size, span_size))
     (shift, width) = (fields % 64, fields / 64 + 1)
     if shift + width > 64 { return none }
-    span = Span { shift, width }
+    span = Span { shift: u8(shift), width: u8(width) }
     head_size += span_size
   }
 
@@ -152,12 +162,15 @@ inline fn span_of(difference: u64) -> Span {
   require difference != 0
 
   shift = difference.trailing_zeros()
-  Span { shift, width: difference.bit_width() - shift }
+  Span { shift: u8(shift), width: u8(difference.bit_width() - shift) }
 }
 
 // Whether this span covers the one that's needed, and wastes no more bits than a new one would
 // take.
 inline fn Span.is_worth_keeping(self, needed: Span) -> Bool {
-  covers = (@shift <= needed.shift) & (needed.shift + needed.width <= @shift + @width)
-  covers & (@width <= needed.width + span_size)
+  below = Int(needed.shift) - Int(@shift)
+  wasted = Int(@width) - Int(needed.width)
+
+  // As a u64, a negative number is too large.
+  (u64.wrap(below) <= u64.wrap(wasted)) & (u64.wrap(wasted) <= span_size)
 }

@@ -5,6 +5,12 @@ fn sample_history() -> History {
   history
 }
 
+fn History.code_for(self, value: u64, slot: Slot) -> Code {
+  if slot != @latest.slot { return @latest.code_against_older(value, slot, @slots[slot]) }
+  if value != @latest.value { return @latest.code_against_previous(value) }
+  Code { head: repeat_code, body: Field { bits: 0, width: 0 }, span: @latest.span }
+}
+
 fn sample_size(value: u64, slot: Slot) -> Int { sample_history().code_for(value, slot).size() }
 
 test "each form has the size that the format gives it" {
@@ -24,23 +30,28 @@ test "the last span is kept unless a new one is cheaper" {
 test "a repeat takes no slot, and the slots are reused in rotation" {
   var history = History.new()
   for value in 1..=slot_count + 1 {
-    for _ in 0..2 { history.advance(u64(value), history.span) }
+    for _ in 0..2 { history.advance(u64(value), history.latest.span) }
   }
 
-  expect history.newest == 1 and history.slots[..3] == [128, 129, 2]
+  expect history.latest.slot == 1 and history.slots[..3] == [128, 129, 2]
 }
 
 fn reads_back(history: History, value: u64, slot: Slot, at: u8) -> Bool {
-  var bytes = [u8(0); 64]
+  var bytes = [u8(0); 64], writer = stream.Writer.at(bytes, at)
   code = history.code_for(value, slot)
-  end = write(edit bytes, at, code)
-  _ = stream.put(edit bytes, end, u64.max_value(), 64)
+  writer.put_pair(edit bytes, code.head, code.body)
+  end = writer.end
+  writer.put_pair(
+    edit bytes,
+    Field { bits: 1, width: 1 },
+    Field { bits: u64.max_value(), width: 64 },
+  )
   end == at + code.size() and history.read(bytes, at) == Decoded { value, span: code.span, end }
 }
 
 test "any value is read back against any slot" (history: History, value: u64, slot: Slot, at: u8) {
   expect reads_back(history, value, slot, at)
-  expect reads_back(history, value, history.newest, at)
+  expect reads_back(history, value, history.latest.slot, at)
   expect reads_back(history, history.slots[slot], slot, at)
 }
 
@@ -58,6 +69,6 @@ test "a difference in every span is read back" {
 
 test "a span that runs off the word is refused" {
   var bytes = [u8(0); 32]
-  _ = stream.put(edit bytes, 0, 0b111111_000001_101, 15)
+  bytes.store_le64(0, 0b111111_000001_101)
   expect History.new().read(bytes, 0) is none
 }
