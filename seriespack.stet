@@ -114,7 +114,7 @@ pub fn Chunk.from_bytes(bytes: [u8]) -> Chunk fails Damaged {
     if decoder.at > end or point.time < last { fail :bad_point(chunk.count) }
     if chunk.count == 0 { chunk.first = point }
     chunk.count += 1
-    references.remember(edit chunk.buffer[..tables_size], point.bits, decoder.history.latest.slot)
+    chunk.finder.replay(edit chunk.buffer[..tables_size], decoder.history.latest)
   }
 
   // A stray bit here would be mixed into the next point that's appended.
@@ -122,7 +122,6 @@ pub fn Chunk.from_bytes(bytes: [u8]) -> Chunk fails Damaged {
 
   chunk.writer = Writer.at(chunk.padded_bytes(), end)
   chunk.ticks = decoder.ticks
-  chunk.finder = Finder.after(decoder.history.latest)
   chunk
 }
 

@@ -10,7 +10,7 @@
 // never sees these tables, so they can change without changing the format.
 
 import ./stream { Field, Writer }
-import ./values { Latest, Slot, match_size, size_against_older, slot_count }
+import ./values { Latest, Slot, least_mismatch_size, match_size, size_against_older, slot_count }
 
 // The tables are bytes, so that a chunk can keep them in one block of memory with its points. Each
 // entry of a hash table is a slot. The slots' values come last, and in reverse. That puts slot 0,
@@ -23,15 +23,26 @@ pub const tables_size = entry_count + 8 * slot_count
 type Entry = Int where 0 <= it < entry_count
 
 // The writer's counterpart of a History. Its tables are passed to it, and start as zeros.
-pub type Finder { pub readonly latest: Latest = Latest {} }
+pub type Finder {
+  pub readonly latest: Latest = Latest {},
+  // No slot's value has a higher rank. So a value that does, as a counter's next does, is in no
+  // slot.
+  top_rank: Int = rank(0),
+}
 
 pub fn Finder.new() -> Finder { Finder {} }
 
-// Returns a finder that has remembered the values up to `latest`.
-pub fn Finder.after(latest: Latest) -> Finder { Finder { latest } }
+// Takes in a value that was read, as if it had been written. `latest` is the reader's, after it.
+pub inline fn Finder.replay(edit self, edit tables: [u8], latest: Latest) {
+  require tables.size == tables_size
+
+  @latest = latest
+  @top_rank = max(@top_rank, rank(latest.value))
+  remember(edit tables, latest.value, latest.slot)
+}
 
 // Puts a value in a slot, where later searches can find it.
-pub inline fn remember(edit tables: [u8], value: u64, slot: Slot) {
+inline fn remember(edit tables: [u8], value: u64, slot: Slot) {
   require tables.size == tables_size
 
   tables.store_le64(place_of(slot), value)
@@ -76,8 +87,11 @@ pub inline fn Finder.write(
   @latest.value = value
   @latest.slot = slot
 
+  least_older_size = if rank(value) > @top_rank { least_mismatch_size } else { match_size }
+  @top_rank = max(@top_rank, rank(value))
+
   size = previous.size_against_previous(value)
-  if size <= match_size {
+  if size <= least_older_size {
     remember(edit tables, value, slot)
     code = previous.code_against_previous(value)
     @latest.span = code.span
@@ -113,6 +127,10 @@ inline fn look_up(tables: [u8], entry: Entry) -> (Slot, u64) {
   slot = tables[entry] % slot_count
   (slot, tables.load_le64(place_of(slot)))
 }
+
+// Orders positive numbers by size. It wraps, to put infinity and NaN markers below them, since one
+// of those at the top would stay there.
+inline fn rank(value: u64) -> Int { Int.wrap(value +% (1 << 52)) }
 
 inline fn place_of(slot: Slot) -> Int { tables_size - 8 - 8 * Int(slot) }
 inline fn same_entry(value: u64) -> Entry { by_value + hash(value) }

@@ -39,3 +39,11 @@ test "a reference is an earlier reading, or the zero that the slots start with" 
   reference = reference_after(earlier, 2.3)
   expect reference == 0.0 or earlier.has(reference)
 }
+
+test "a value that's higher than any before can still be nearest to an older one" {
+  expect reference_after([21.3, 20.1], 22.3) == 21.3
+}
+
+test "the highest value so far is found again" {
+  expect reference_after([1000.0, 1777.0, 1234.0], 1777.0) == 1777.0
+}

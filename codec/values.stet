@@ -16,11 +16,14 @@ import ./stream { Field, low_bits }
 
 pub const slot_count = 128
 const repeat_size = 1
-pub const match_size = tag_size + slot_size
 
 const tag_size = 3
 const slot_size = 7
 const span_size = 12
+
+// The size of a code that names a slot with the same value, and the least for any other slot.
+pub const match_size = tag_size + slot_size
+pub const least_mismatch_size = match_size + span_size + 1
 
 // The bits of a tag.
 const has_changed = 1

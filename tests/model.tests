@@ -105,7 +105,7 @@ fn Model.bytes(self) -> List<u8> {
 }
 
 type When = after(u8) | before(u8) | leap(u32) | at(Int)
-type Reading = again | tenths(u8) | flipped(u8, u8) | exactly(u64)
+type Reading = again | tenths(u8) | flipped(u8, u8) | exactly(u64) | plus(i16) | earlier(u8)
 type Step = append(When, Reading) | follow | grow(u8) | reload
 
 fn Model.point_for(self, when: When, reading: Reading) -> Point {
@@ -122,6 +122,8 @@ fn Model.point_for(self, when: When, reading: Reading) -> Point {
     :tenths(n) => (F64(n) / 10.0).bits()
     :flipped(mask, by) => last.bits ^ u64(mask).rotate_left(by % 64)
     :exactly(bits) => bits
+    :plus(step) => (last.value() + F64(step)).bits()
+    :earlier(age) => @changed[max(@changed.size - 1 - age, 0)]
   }
 
   Point { time, bits }
@@ -179,4 +181,21 @@ test "so does a long series that reuses every slot and fills its chunk" (seed: u
 
   model = check_against_model(steps, 2000)
   expect model.changed.size > 2 * 128 and model.bytes().size > 1990
+}
+
+// A search ends early for a value that's higher than any before it.
+test "so does a counter that sometimes falls back, or is missing" (seed: u8) {
+  var rng = random.new(Int(seed)), total = rng.below(1 << 24)
+  steps: List<Step> = List.filled_by(400, _ => {
+    total += rng.below(1 << rng.between(4, 18))
+    match rng.below(16) {
+      0 | 1 => Step.append(:after(15), :earlier(u8(rng.below(140))))
+      2 => Step.append(:after(15), :plus(i16(rng.between(-99, 99))))
+      3 if rng.below(4) == 0 => Step.append(:after(15), :exactly(0x7ff0_0000_0000_0002))
+      4 if rng.below(4) == 0 => Step.reload
+      else => Step.append(:after(15), :exactly(F64(total).bits()))
+    }
+  })
+
+  _ = check_against_model(steps, 2000)
 }
