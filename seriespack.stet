@@ -163,10 +163,6 @@ pub fn Chunk.append_bits(edit self, time: Int, bits: u64) fails Refusal {
 
   if time < @ticks.last { fail :out_of_order(@ticks.last) }
 
-  // A store that misses the cache holds up those behind it, but a prefetch doesn't.
-  @buffer.prefetch(tables_size)
-  @buffer.prefetch(tables_size + @writer.end / 8)
-
   change = @ticks.change_to(time)
   is_nearly_full = @writer.end / 8 + max_point_size >= @capacity
   if @count == 0 or is_nearly_full or change > ticks.max_small_change {

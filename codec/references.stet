@@ -20,6 +20,8 @@ const by_low_half = 256
 const entry_count = 512
 pub const tables_size = entry_count + 8 * slot_count
 
+const cache_line = 64
+
 type Entry = Int where 0 <= it < entry_count
 
 // The writer's counterpart of a History. Its tables are passed to it, and start as zeros.
@@ -82,8 +84,7 @@ pub inline fn Finder.write(
 
   previous = @latest
   slot = previous.next_slot()
-  tables.prefetch(place_of(slot))
-  tables.prefetch(similar_entry(value))
+  prefetch_stores(tables, bytes, writer, slot, value)
   @latest.value = value
   @latest.slot = slot
 
@@ -98,6 +99,7 @@ pub inline fn Finder.write(
     return writer.put_short(edit bytes, lead.then(code.head).then(code.body))
   }
 
+  prefetch_search(tables, slot)
   (same_slot, same) = look_up(tables, same_entry(value))
   if same == value {
     remember(edit tables, value, slot)
@@ -118,6 +120,22 @@ pub inline fn Finder.write(
 
   @latest.span = code.span
   writer.put_pair(edit bytes, lead.then(code.head), code.body)
+}
+
+// Fetches the lines that this value is stored to, and those that the next few will be.
+inline fn prefetch_stores(tables: [u8], bytes: [u8], writer: Writer, slot: Slot, value: u64) {
+  tables.prefetch(similar_entry(value))
+  tables.prefetch(place_of(slot))
+  tables.prefetch(place_of(slot) - 16)
+  bytes.prefetch(writer.end / 8 + 24)
+}
+
+// Fetches the slots that a match is likeliest to be in, and both hash tables whole. A search reads
+// only two of their eight lines, but lines that aren't touched every time drop out of the last
+// cache, and a later search then waits for main memory.
+inline fn prefetch_search(tables: [u8], slot: Slot) {
+  for line in 0..entry_count / cache_line { tables.prefetch(line * cache_line) }
+  tables.prefetch(place_of((slot + slot_count - 8) % slot_count))
 }
 
 // Returns the slot that an entry names, and the value in it.
