@@ -16,7 +16,7 @@ import hint
 import ./codec/references { Finder, tables_size }
 import ./codec/stream { Field, Writer }
 import ./codec/ticks { Ticks }
-import ./codec/values { History }
+import ./codec/values { Latest, Slots, slot_count }
 
 const version = 1
 const header_bits = 64
@@ -76,6 +76,7 @@ pub type Chunk {
   ticks: Ticks = Ticks.new(),
   finder: Finder = Finder.new(),
   first: Point = Point { time: 0, bits: 0 },  // A cursor knows its chunk by this.
+  last_point_at: Size = header_bits,
 }
   where buffer.size == tables_size + capacity + padding
     and header_bits <= writer.end <= 8 * capacity
@@ -105,16 +106,18 @@ pub fn Chunk.from_bytes(bytes: [u8]) -> Chunk fails Damaged {
   if end < header_bits or (end + 7) / 8 != bytes.size { fail :wrong_size }
 
   var chunk = Chunk.new(max(bytes.size, min_capacity)), decoder = Decoder {}
+  var slots: Slots = [0; slot_count]
   chunk.buffer[tables_size..tables_size + bytes.size].copy_from(bytes)
   while decoder.at < end {
     invariant chunk.count <= decoder.at
 
     last = decoder.ticks.last
-    point = decoder.next(chunk.padded_bytes()) else fail :bad_point(chunk.count)
+    chunk.last_point_at = decoder.at
+    point = decoder.next(edit slots, chunk.padded_bytes()) else fail :bad_point(chunk.count)
     if decoder.at > end or point.time < last { fail :bad_point(chunk.count) }
     if chunk.count == 0 { chunk.first = point }
     chunk.count += 1
-    chunk.finder.replay(edit chunk.buffer[..tables_size], decoder.history.latest)
+    chunk.finder.replay(edit chunk.buffer[..tables_size], decoder.latest)
   }
 
   // A stray bit here would be mixed into the next point that's appended.
@@ -172,6 +175,7 @@ pub fn Chunk.append_bits(edit self, time: Int, bits: u64) fails Refusal {
 
   @ticks.advance(time, is_first: false)
   @count += 1
+  @last_point_at = @writer.end
   @write_value(ticks.code_for(change), bits)
 }
 
@@ -188,6 +192,7 @@ simd fn Chunk.append_unusual(edit self, time: Int, bits: u64) fails Refusal {
   if @count == 0 { @first = Point { time, bits } }
   @ticks.advance(time, is_first: @count == 0)
   @count += 1
+  @last_point_at = @writer.end
   ticks.write(edit @writer, edit @buffer[tables_size..], change)
   @write_value(Field { bits: 0, width: 0 }, bits)
 }
@@ -220,17 +225,21 @@ inline fn Chunk.write_value(edit self, time_code: Field, bits: u64) {
 // between appends, use a Cursor.
 pub fn Chunk.points(self) -> Points { Points { chunk: self, decoder: Decoder {} } }
 
-pub type Points { chunk: read Chunk, decoder: Decoder }
+pub type Points { chunk: read Chunk, decoder: Decoder, slots: Slots = [0; slot_count] }
 
 pub Points is Iterator {
   fn next(edit self) -> Point? {
     if @decoder.at >= @chunk.writer.end { return none }
-    @decoder.next(@chunk.padded_bytes()) else panic("a chunk holds only valid codes")
+    @decoder.next(edit @slots, @chunk.padded_bytes()) else panic("a chunk holds only valid codes")
   }
 }
 
 // A reader's place in one chunk. It doesn't borrow the chunk, which can go on growing.
-pub type Cursor { first: Point = Point { time: 0, bits: 0 }, decoder: Decoder = Decoder {} }
+pub type Cursor {
+  first: Point = Point { time: 0, bits: 0 },
+  decoder: Decoder = Decoder {},
+  slots: Slots = [0; slot_count],
+}
 
 // Returns a cursor that's before the first point.
 pub fn Cursor.new() -> Cursor { Cursor {} }
@@ -246,7 +255,15 @@ pub fn Cursor.next(edit self, chunk: Chunk) -> Point? fails WrongChunk {
   if @decoder.at == header_bits { @first = chunk.first }
   if @first != chunk.first or @decoder.at > chunk.writer.end { fail WrongChunk {} }
   if @decoder.at == chunk.writer.end { return none }
-  @decoder.next(chunk.padded_bytes()) else fail WrongChunk {}
+  if @decoder.at != chunk.last_point_at {
+    return @decoder.next(edit @slots, chunk.padded_bytes()) else fail WrongChunk {}
+  }
+
+  // The chunk's record has its last point, so a cursor that keeps up never reads the bytes.
+  latest = chunk.finder.latest
+  @decoder = Decoder { at: chunk.writer.end, ticks: chunk.ticks, latest }
+  @slots[latest.slot] = latest.value
+  Point { time: chunk.ticks.last, bits: latest.value }
 }
 
 pub data WrongChunk {}
@@ -255,22 +272,19 @@ WrongChunk is Shown {
   fn text(self) -> Text { "the cursor has been reading another chunk" }
 }
 
-// The position of the next point, and what's needed to read it.
-type Decoder {
-  at: Size = header_bits,
-  ticks: Ticks = Ticks.new(),
-  history: History = History.new(),
-}
+// The position of the next point, and all that's needed to read it but the slots. Those are kept
+// apart, so that this fits in a cache line, or in registers.
+type Decoder { at: Size = header_bits, ticks: Ticks = Ticks.new(), latest: Latest = Latest {} }
 
 // Reads a point, or returns none if the bits aren't the code of one.
-inline fn Decoder.next(edit self, buffer: [u8]) -> Point? {
+inline fn Decoder.next(edit self, edit slots: Slots, buffer: [u8]) -> Point? {
   require @at / 8 + padding <= buffer.size
 
   (change, value_at) = ticks.read(buffer, @at)
   time = @ticks.time_after(change)
-  decoded = try @history.read(buffer, value_at)
+  decoded = try @latest.read(slots, buffer, value_at)
   @ticks.advance(time, is_first: @at == header_bits)
   @at = decoded.end
-  @history.advance(decoded.value, decoded.span)
+  @latest.advance(edit slots, decoded.value, decoded.span)
   Point { time, bits: decoded.value }
 }

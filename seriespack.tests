@@ -116,6 +116,22 @@ test "a cursor that has caught up goes on when the chunk grows" {
   }
 }
 
+test "a cursor that has kept up can fall behind, and catch up again" (lags: List<u8>) {
+  var chunk = Chunk.new(100_000), cursor = Cursor.new(), time = 0
+  for lag in lags.first_items(8) {
+    for count in [1, 1, 1, Int(lag)] {
+      points = List.filled_by(count, i => {
+        Point { time: (time + i) * (time + i), bits: (F64((time + i) / 2 % 37) / 10.0).bits() }
+      })
+
+      time += count
+      for point in points { chunk.append_bits(point.time, point.bits) }
+      for point in points { expect cursor.next(chunk) == point }
+      expect cursor.next(chunk) is none
+    }
+  }
+}
+
 test "each cursor keeps its own place" {
   points = List.filled_by(3, time => Point { time, bits: u64(time) })
   chunk = chunk_of(points)

@@ -24,7 +24,7 @@ const cache_line = 64
 
 type Entry = Int where 0 <= it < entry_count
 
-// The writer's counterpart of a History. Its tables are passed to it, and start as zeros.
+// What the writer knows about the values so far. Its tables are passed to it, and start as zeros.
 pub type Finder {
   pub readonly latest: Latest = Latest {},
   // No slot's value has a higher rank. So a value that does, as a counter's next does, is in no

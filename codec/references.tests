@@ -1,16 +1,16 @@
 // Returns the earlier reading that the last one is stored against.
 fn reference_after(earlier: [F64], reading: F64) -> F64 {
-  var tables = [u8(0); tables_size], finder = Finder.new(), history = values.History.new()
-  var reference = u64(0)
+  var tables = [u8(0); tables_size], finder = Finder.new()
+  var latest = Latest {}, slots = [u64(0); slot_count], reference = u64(0)
   for value in (earlier + [reading]).map(x => x.bits()) {
-    reference = history.latest.value
+    reference = latest.value
     if value == reference { continue }
 
     var bytes = [u8(0); 16], writer = Writer.at(bytes, 0)
     finder.write(edit tables, edit writer, edit bytes, Field { bits: 0, width: 0 }, value)
     head = bytes.load_le64(0)
-    if head & 0b010 != 0 { reference = history.slots[Int((head >> 3) & 127)] }
-    history.advance(value, finder.latest.span)
+    if head & 0b010 != 0 { reference = slots[Int((head >> 3) & 127)] }
+    latest.advance(edit slots, value, finder.latest.span)
   }
 
   F64.from_bits(reference)

@@ -40,11 +40,8 @@ pub data Latest { value: u64 = 0, slot: Slot = 0, span: Span = Span { shift: 0, 
 
 pub inline fn Latest.next_slot(self) -> Slot { (@slot + 1) % slot_count }
 
-// What a reader knows about the values so far.
-pub type History {
-  pub readonly latest: Latest = Latest {},
-  pub readonly slots: [u64; slot_count] = [0; slot_count],
-}
+// The value in each slot.
+pub type Slots = [u64; slot_count]
 
 // A value that's ready to be written. `span` is the one that's in force after it.
 pub data Code { head: Field, body: Field, span: Span }
@@ -61,13 +58,11 @@ pub inline fn match_code(slot: Slot) -> Field {
 // A value that was read, the span that's in force after it, and the position after its code.
 pub data Decoded { value: u64, span: Span, end: Int }
 
-pub fn History.new() -> History { History {} }
-
 // Records a value. A repeat takes no slot, so that a long flat stretch doesn't push out the rest.
-pub inline fn History.advance(edit self, value: u64, span: Span) {
-  if value == @latest.value { return }
-  @latest = Latest { value, slot: @latest.next_slot(), span }
-  @slots[@latest.slot] = value
+pub inline fn Latest.advance(edit self, edit slots: Slots, value: u64, span: Span) {
+  if value == @value { return }
+  self = Latest { value, slot: @next_slot(), span }
+  slots[@slot] = value
 }
 
 // Returns the shortest code against the previous value, for a value that differs from it.
@@ -131,17 +126,17 @@ inline fn code_in_new_span(difference: u64, start: Field) -> Code {
 }
 
 // Reads the code at a bit position. Returns none if its span doesn't fit in a word.
-pub inline fn History.read(self, bytes: [u8], at: Size) -> Decoded? {
+pub inline fn Latest.read(self, slots: Slots, bytes: [u8], at: Size) -> Decoded? {
   require at / 8 + 12 <= bytes.size
 
   head = stream.peek_57(bytes, at)
   if head & has_changed == 0 {
-    return Decoded { value: @latest.value, span: @latest.span, end: at + repeat_size }
+    return Decoded { value: @value, span: @span, end: at + repeat_size }
   }
 
-  var reference = @latest.value, span = @latest.span, head_size = tag_size
+  var reference = @value, span = @span, head_size = tag_size
   if head & has_slot != 0 {
-    reference = @slots[Int(low_bits(head >> tag_size, slot_size))]
+    reference = slots[Int(low_bits(head >> tag_size, slot_size))]
     head_size += slot_size
     if head & has_span == 0 {
       return Decoded { value: reference, span, end: at + head_size }

@@ -1,3 +1,9 @@
+type History { latest: Latest = Latest {}, slots: Slots = [0; slot_count] }
+
+fn History.new() -> History { History {} }
+fn History.advance(edit self, value: u64, span: Span) { @latest.advance(edit @slots, value, span) }
+fn History.read(self, bytes: [u8], at: Size) -> Decoded? { @latest.read(@slots, bytes, at) }
+
 // Slot 1 holds 0xf000 and slot 2, the newest, 0x0f00. The span is bits 8 to 23.
 fn sample_history() -> History {
   var history = History.new()
