@@ -13,22 +13,19 @@ pub module
 must only panic explicitly
 
 import hint
+import ./codec/decoder { Batch, Decoder, header_bits, padding }
 import ./codec/references { Finder, tables_size }
 import ./codec/stream { Field, Writer }
 import ./codec/ticks { Ticks }
-import ./codec/values { Latest, Slots, slot_count }
+import ./codec/values { Slots, slot_count }
 
 const version = 1
-const header_bits = 64
 
 // No point adds more bytes than this to a chunk.
 pub const max_point_size = 20
 
 // An empty chunk of this many bytes has room for any point.
 pub const min_capacity = header_bits / 8 + max_point_size
-
-// Spare bytes after the capacity, so that codes can be read and written a word at a time.
-const padding = 32
 
 // A size in bytes. The upper limit is far more than any machine has, and keeps bit positions small.
 pub type Capacity = Int where min_capacity <= it <= 1 << 48
@@ -105,26 +102,24 @@ pub fn Chunk.from_bytes(bytes: [u8]) -> Chunk fails Damaged {
   end = Int(word >> 8)
   if end < header_bits or (end + 7) / 8 != bytes.size { fail :wrong_size }
 
-  var chunk = Chunk.new(max(bytes.size, min_capacity)), decoder = Decoder {}
-  var slots: Slots = [0; slot_count]
+  var chunk = Chunk.new(max(bytes.size, min_capacity)), batch = Batch.new()
   chunk.buffer[tables_size..tables_size + bytes.size].copy_from(bytes)
-  while decoder.at < end {
-    invariant chunk.count <= decoder.at
+  while batch.decoder.at < end {
+    if not batch.refill(chunk.padded_bytes(), end) { fail :bad_point(chunk.count + batch.size) }
+    if chunk.count == 0 {
+      chunk.first = Point { time: batch.times[0], bits: batch.values[0] }
+    }
 
-    last = decoder.ticks.last
-    chunk.last_point_at = decoder.at
-    point = decoder.next(edit slots, chunk.padded_bytes()) else fail :bad_point(chunk.count)
-    if decoder.at > end or point.time < last { fail :bad_point(chunk.count) }
-    if chunk.count == 0 { chunk.first = point }
-    chunk.count += 1
-    chunk.finder.replay(edit chunk.buffer[..tables_size], decoder.latest)
+    chunk.count += batch.size
+    chunk.finder.replay(edit chunk.buffer[..tables_size], batch.slots, batch.decoder.latest)
   }
 
   // A stray bit here would be mixed into the next point that's appended.
   if stream.peek(chunk.padded_bytes(), end) != 0 { fail :bad_point(chunk.count) }
 
   chunk.writer = Writer.at(chunk.padded_bytes(), end)
-  chunk.ticks = decoder.ticks
+  chunk.last_point_at = batch.last_point_at
+  chunk.ticks = batch.decoder.ticks
   chunk
 }
 
@@ -223,14 +218,24 @@ inline fn Chunk.write_value(edit self, time_code: Field, bits: u64) {
 
 // Returns an iterator over the points so far, oldest first. It borrows the chunk, so to read
 // between appends, use a Cursor.
-pub fn Chunk.points(self) -> Points { Points { chunk: self, decoder: Decoder {} } }
+pub fn Chunk.points(self) -> Points { Points { chunk: self } }
 
-pub type Points { chunk: read Chunk, decoder: Decoder, slots: Slots = [0; slot_count] }
+pub type Points { chunk: read Chunk, batch: Batch = Batch.new(), taken: Size = 0 }
 
 pub Points is Iterator {
   fn next(edit self) -> Point? {
-    if @decoder.at >= @chunk.writer.end { return none }
-    @decoder.next(edit @slots, @chunk.padded_bytes()) else panic("a chunk holds only valid codes")
+    if @taken >= @batch.size {
+      if @batch.decoder.at >= @chunk.writer.end { return none }
+      if not @batch.refill(@chunk.padded_bytes(), @chunk.writer.end) {
+        panic("a chunk holds only valid codes")
+      }
+
+      @taken = 0
+    }
+
+    point = Point { time: @batch.times[@taken], bits: @batch.values[@taken] }
+    @taken += 1
+    point
   }
 }
 
@@ -256,7 +261,9 @@ pub fn Cursor.next(edit self, chunk: Chunk) -> Point? fails WrongChunk {
   if @first != chunk.first or @decoder.at > chunk.writer.end { fail WrongChunk {} }
   if @decoder.at == chunk.writer.end { return none }
   if @decoder.at != chunk.last_point_at {
-    return @decoder.next(edit @slots, chunk.padded_bytes()) else fail WrongChunk {}
+    is_first = @decoder.at == header_bits
+    if not @decoder.step(edit @slots, chunk.padded_bytes(), is_first) { fail WrongChunk {} }
+    return Point { time: @decoder.ticks.last, bits: @decoder.latest.value }
   }
 
   // The chunk's record has its last point, so a cursor that keeps up never reads the bytes.
@@ -270,21 +277,4 @@ pub data WrongChunk {}
 
 WrongChunk is Shown {
   fn text(self) -> Text { "the cursor has been reading another chunk" }
-}
-
-// The position of the next point, and all that's needed to read it but the slots. Those are kept
-// apart, so that this fits in a cache line, or in registers.
-type Decoder { at: Size = header_bits, ticks: Ticks = Ticks.new(), latest: Latest = Latest {} }
-
-// Reads a point, or returns none if the bits aren't the code of one.
-inline fn Decoder.next(edit self, edit slots: Slots, buffer: [u8]) -> Point? {
-  require @at / 8 + padding <= buffer.size
-
-  (change, value_at) = ticks.read(buffer, @at)
-  time = @ticks.time_after(change)
-  decoded = try @latest.read(slots, buffer, value_at)
-  @ticks.advance(time, is_first: @at == header_bits)
-  @at = decoded.end
-  @latest.advance(edit slots, decoded.value, decoded.span)
-  Point { time, bits: decoded.value }
 }

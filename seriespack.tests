@@ -260,6 +260,8 @@ test "a cursor fails at an impossible code in another chunk that begins the same
 
   // The cursor lands inside the second time, whose bits then read as a span that runs off the word.
   other = Chunk.from_bytes(saved("1 0  00001 0110111111111111 0"))
+  before = cursor
   expect cursor.next(other) fails WrongChunk {}
+  expect cursor == before
   expect "{WrongChunk {}}" == "the cursor has been reading another chunk"
 }

@@ -10,7 +10,9 @@
 // never sees these tables, so they can change without changing the format.
 
 import ./stream { Field, Writer }
-import ./values { Latest, Slot, least_mismatch_size, match_size, size_against_older, slot_count }
+import ./values {
+  Latest, Slot, Slots, least_mismatch_size, match_size, size_against_older, slot_count,
+}
 
 // The tables are bytes, so that a chunk can keep them in one block of memory with its points. Each
 // entry of a hash table is a slot. The slots' values come last, and in reverse. That puts slot 0,
@@ -34,13 +36,19 @@ pub type Finder {
 
 pub fn Finder.new() -> Finder { Finder {} }
 
-// Takes in a value that was read, as if it had been written. `latest` is the reader's, after it.
-pub inline fn Finder.replay(edit self, edit tables: [u8], latest: Latest) {
+// Takes in the values that a reader has put in its slots since this was last called, as if they'd
+// been written. There have to be fewer than `slot_count`.
+pub simd fn Finder.replay(edit self, edit tables: [u8], slots: Slots, latest: Latest) {
   require tables.size == tables_size
 
-  @latest = latest
-  @top_rank = max(@top_rank, rank(latest.value))
-  remember(edit tables, latest.value, latest.slot)
+  var slot = @latest.slot, top_rank = @top_rank
+  for _ in 0..(latest.slot -% slot) % slot_count {
+    slot = (slot + 1) % slot_count
+    top_rank = max(top_rank, rank(slots[slot]))
+    remember(edit tables, slots[slot], slot)
+  }
+
+  self = Finder { latest, top_rank }
 }
 
 // Puts a value in a slot, where later searches can find it.

@@ -69,6 +69,17 @@ pub inline fn peek_57(bytes: [u8], at: Size) -> u64 {
   bytes.load_le64(at / 8) >> (at % 8)
 }
 
+// Returns the field of a given width at a bit position.
+pub inline fn read(bytes: [u8], at: Size, width: Width) -> u64 {
+  require at / 8 + 9 <= bytes.size
+
+  if width <= 57 {
+    peek_57(bytes, at) & ((u64(1) << width) - 1)
+  } else {
+    low_bits(peek(bytes, at), width)
+  }
+}
+
 pub inline fn low_bits(word: u64, width: Width) -> u64 {
   if width == 0 { 0 } else { word & (u64.max_value() >> (64 - width)) }
 }

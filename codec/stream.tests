@@ -45,6 +45,12 @@ test "fields are read back, and don't disturb their neighbors" (fields: List<(u6
   expect at == writer.end and peek(bytes, at) == 0
 }
 
+test "a field of any width is read from any position" (bytes: [u8; 48], at: u8) {
+  for width in 0..=64 {
+    expect read(bytes, at, width) == low_bits(peek(bytes, at), width)
+  }
+}
+
 test "the quick peek agrees on the low 57 bits" (bytes: [u8; 48], at: u8) {
   expect low_bits(peek_57(bytes, at), 57) == low_bits(peek(bytes, at), 57)
 }

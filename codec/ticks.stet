@@ -29,9 +29,15 @@ pub inline fn Ticks.change_to(self, time: Int) -> u64 {
 }
 
 // Returns the time that a number stands for.
-pub inline fn Ticks.time_after(self, change: u64) -> Int {
-  @last +% Int.wrap(@spacing +% ((change >> 1) ^ (u64(0) -% (change & 1))))
+pub inline fn Ticks.time_after(self, change: u64) -> Int { @after(signed(change)).last }
+
+// Returns what's known after a time that isn't the first, given its signed change in spacing.
+pub inline fn Ticks.after(self, change: Int) -> Ticks {
+  spacing = @spacing +% u64.wrap(change)
+  Ticks { last: @last +% Int.wrap(spacing), spacing }
 }
+
+pub inline fn signed(change: u64) -> Int { Int.wrap((change >> 1) ^ (u64(0) -% (change & 1))) }
 
 pub inline fn Ticks.advance(edit self, time: Int, is_first: Bool) {
   // The first time has no spacing. Its distance from the start would cost the second a long code.
@@ -68,21 +74,28 @@ pub inline fn write(edit writer: Writer, edit bytes: [u8], change: u64) {
   writer.put_pair(edit bytes, prefix, Field { bits: change, width })
 }
 
-// Returns the change at a bit position, and the position after it.
-pub inline fn read(bytes: [u8], at: Size) -> (u64, Int) {
-  require at / 8 + 11 <= bytes.size
+// Returns the signed change at a bit position, the position after it, and a word whose low 32 bits
+// are the ones that come next.
+pub inline fn read(bytes: [u8], at: Size) -> (Int, Int, u64) {
+  require at / 8 + 18 <= bytes.size
 
+  // In a regular series these branches are predicted, so the next read needn't wait for this one.
   word = stream.peek_57(bytes, at)
-
-  // In a regular series this branch is predicted, so the next read needn't wait for this one.
-  if word & 1 == 1 { return (0, at + 1) }
-
-  groups = word.trailing_zeros()
-  if groups > max_groups {
-    return (stream.peek(bytes, at + long_prefix), at + long_size)
+  if word & 1 == 1 { return (0, at + 1, word >> 1) }
+  if word & 2 == 2 {
+    return (one_group_changes[Int((word >> 2) & 15)], at + 6, word >> 6)
   }
 
-  (stream.low_bits(word >> (groups + 1), 4 * groups), at + 5 * groups + 1)
+  groups = word.trailing_zeros()
+  (change, end) = if groups <= max_groups {
+    (stream.low_bits(word >> (groups + 1), 4 * groups), at + 5 * groups + 1)
+  } else {
+    (stream.peek(bytes, at + long_prefix), at + long_size)
+  }
+
+  (signed(change), end, stream.peek_57(bytes, end))
 }
+
+const one_group_changes: [i8; 16] = [0, -1, 1, -2, 2, -3, 3, -4, 4, -5, 5, -6, 6, -7, 7, -8]
 
 inline fn groups_in(change: u64) -> Int { (change.bit_width() + 3) / 4 }

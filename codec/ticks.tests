@@ -40,7 +40,8 @@ test "changes of every width are read back from every offset, whatever follows" 
           Field { bits: u64.max_value(), width: 64 },
         )
         expect end == at + size_of(change)
-        expect read(bytes, at) == (change, end)
+        (read_change, read_end, next) = read(bytes, at)
+        expect read_change == signed(change) and read_end == end and u32.wrap(next) == 0xffff_ffff
         if change <= max_small_change {
           bits = stream.low_bits(stream.peek(bytes, at), end - at)
           expect code_for(change) == Field { bits, width: end - at }

@@ -55,9 +55,6 @@ pub inline fn match_code(slot: Slot) -> Field {
   Field { bits: has_changed + has_slot + (u64(slot) << tag_size), width: match_size }
 }
 
-// A value that was read, the span that's in force after it, and the position after its code.
-pub data Decoded { value: u64, span: Span, end: Int }
-
 // Records a value. A repeat takes no slot, so that a long flat stretch doesn't push out the rest.
 pub inline fn Latest.advance(edit self, edit slots: Slots, value: u64, span: Span) {
   if value == @value { return }
@@ -125,34 +122,44 @@ inline fn code_in_new_span(difference: u64, start: Field) -> Code {
   code_in(span, difference, Field { ..start, bits: start.bits | has_span }.then(fields))
 }
 
-// Reads the code at a bit position. Returns none if its span doesn't fit in a word.
-pub inline fn Latest.read(self, slots: Slots, bytes: [u8], at: Size) -> Decoded? {
+// Takes in the code at a bit position, whose first 22 bits are in `head`, and returns the position
+// after it. Returns none, and changes nothing, if its span doesn't fit in a word.
+pub inline fn Latest.read(edit self, edit slots: Slots, bytes: [u8], at: Size, head: u64) -> Int? {
   require at / 8 + 12 <= bytes.size
 
-  head = stream.peek_57(bytes, at)
-  if head & has_changed == 0 {
-    return Decoded { value: @value, span: @span, end: at + repeat_size }
+  if low_bits(head, tag_size) == has_changed {
+    return @read_body(edit slots, bytes, at + tag_size, @value, @span)
   }
 
-  var reference = @value, span = @span, head_size = tag_size
-  if head & has_slot != 0 {
-    reference = slots[Int(low_bits(head >> tag_size, slot_size))]
-    head_size += slot_size
-    if head & has_span == 0 {
-      return Decoded { value: reference, span, end: at + head_size }
-    }
+  // A gauge mixes repeats and matches at random, so no branch tells them apart.
+  named = slots[Int(low_bits(head >> tag_size, slot_size))]
+  if head & (has_changed + has_span) != has_changed + has_span {
+    value = if head & has_changed != 0 { named } else { @value }
+    @slot = (@slot + u8(Int(value != @value))) % slot_count
+    @value = value
+    slots[@slot] = value
+    return at + repeat_size + (match_size - repeat_size) * Int(head & has_changed)
   }
 
-  if head & has_span != 0 {
-    fields = Int(low_bits(head >> head_size, span_size))
-    (shift, width) = (fields % 64, fields / 64 + 1)
-    if shift + width > 64 { return none }
-    span = Span { shift: u8(shift), width: u8(width) }
-    head_size += span_size
-  }
+  reference = if head & has_slot != 0 { named } else { @value }
+  span_at = if head & has_slot != 0 { match_size } else { tag_size }
+  fields = Int(low_bits(head >> span_at, span_size))
+  (shift, width) = (fields % 64, fields / 64 + 1)
+  if shift + width > 64 { return none }
+  span = Span { shift: u8(shift), width: u8(width) }
+  @read_body(edit slots, bytes, at + span_at + span_size, reference, span)
+}
 
-  body = low_bits(stream.peek(bytes, at + head_size), span.width)
-  Decoded { value: reference ^ (body <<% span.shift), span, end: at + head_size + span.width }
+inline fn Latest.read_body(
+  edit self,
+  edit slots: Slots,
+  bytes: [u8],
+  at: Size,
+  reference: u64,
+  span: Span,
+) -> Int {
+  @advance(edit slots, reference ^ (stream.read(bytes, at, span.width) <<% span.shift), span)
+  at + span.width
 }
 
 // Returns the narrowest span that covers all the ones of a difference.

@@ -2,7 +2,14 @@ type History { latest: Latest = Latest {}, slots: Slots = [0; slot_count] }
 
 fn History.new() -> History { History {} }
 fn History.advance(edit self, value: u64, span: Span) { @latest.advance(edit @slots, value, span) }
-fn History.read(self, bytes: [u8], at: Size) -> Decoded? { @latest.read(@slots, bytes, at) }
+
+data Decoded { value: u64, span: Span, end: Int }
+
+fn History.read(self, bytes: [u8], at: Size) -> Decoded? {
+  var latest = @latest, slots = @slots
+  end = try latest.read(edit slots, bytes, at, low_bits(stream.peek(bytes, at), 22))
+  Decoded { value: latest.value, span: latest.span, end }
+}
 
 // Slot 1 holds 0xf000 and slot 2, the newest, 0x0f00. The span is bits 8 to 23.
 fn sample_history() -> History {
@@ -52,7 +59,10 @@ fn reads_back(history: History, value: u64, slot: Slot, at: u8) -> Bool {
     Field { bits: 1, width: 1 },
     Field { bits: u64.max_value(), width: 64 },
   )
-  end == at + code.size() and history.read(bytes, at) == Decoded { value, span: code.span, end }
+
+  // A value that equals the previous one leaves the span, whichever form it has.
+  span = if value == history.latest.value { history.latest.span } else { code.span }
+  end == at + code.size() and history.read(bytes, at) == Decoded { value, span, end }
 }
 
 test "any value is read back against any slot" (history: History, value: u64, slot: Slot, at: u8) {

@@ -1,0 +1,139 @@
+// Reads points from packed bytes, one at a time or in batches.
+
+import hint
+import ./stream
+import ./ticks { Ticks }
+import ./values { Latest, Slots, slot_count }
+
+// The first point comes after the chunk's header.
+pub const header_bits = 64
+
+// Spare bytes after the points, so that codes can be read and written a word at a time.
+pub const padding = 32
+
+// The position of the next point, and all that's needed to read it but the slots. Those are kept
+// apart, so that this fits in a cache line, or in registers.
+pub data Decoder { at: Size = header_bits, ticks: Ticks = Ticks.new(), latest: Latest = Latest {} }
+
+// Moves past a point, whose time and value are then the latest. Returns false, and changes nothing,
+// if the bits aren't the code of one.
+pub inline fn Decoder.step(edit self, edit slots: Slots, bytes: [u8], is_first: Bool) -> Bool {
+  require @at / 8 + padding <= bytes.size
+
+  (change, value_at, head) = ticks.read(bytes, @at)
+  @at = @latest.read(edit slots, bytes, value_at, head) else return false
+  @ticks.advance(@ticks.after(change).last, is_first)
+  true
+}
+
+// This is less than `slot_count`, so each new value of a batch is still in its slot at the end.
+const batch_size = 64
+
+// A reader that decodes many points in one tight loop, which has the registers to itself.
+pub type Batch {
+  pub readonly decoder: Decoder = Decoder {},
+  pub readonly slots: Slots = [0; slot_count],
+  // Where the last point starts, once the decoder has reached the end.
+  pub readonly last_point_at: Size = header_bits,
+  pub readonly size: Int = 0,
+  pub readonly times: [Int; batch_size] = [0; batch_size],
+  pub readonly values: [u64; batch_size] = [0; batch_size],
+} where 0 <= size <= batch_size
+
+pub fn Batch.new() -> Batch { Batch {} }
+
+// Replaces the batch's points with the next ones, of which there's at least one. Returns false at a
+// bad point, and the batch then has the good ones before it. A point is bad if its code is
+// impossible or runs past `end`, or if its time goes back.
+pub inline fn Batch.refill(edit self, bytes: [u8], end: Size) -> Bool {
+  require @decoder.at < end, end / 8 + padding <= bytes.size
+
+  @size = 0
+  if @decoder.at == header_bits { return @read_first(bytes, end) }
+  @read_repeats(bytes, end)
+  @size >= group_size or @read_any(bytes, end)
+}
+
+fn Batch.read_first(edit self, bytes: [u8], end: Size) -> Bool {
+  require @decoder.at < end, end / 8 + padding <= bytes.size
+
+  hint.no_inline()
+
+  if not @decoder.step(edit @slots, bytes, is_first: true) or @decoder.at > end { return false }
+  @times[0] = @decoder.ticks.last
+  @values[0] = @decoder.latest.value
+  @size = 1
+  true
+}
+
+// Fills the batch with points of any kind, or reads to the end.
+simd fn Batch.read_any(edit self, bytes: [u8], end: Size) -> Bool {
+  require @decoder.at < end, end / 8 + padding <= bytes.size, @size < batch_size
+
+  hint.no_inline()
+
+  var size = @size
+  while size < batch_size and @decoder.at < end {
+    last = @decoder.ticks.last
+    @last_point_at = @decoder.at
+    if not @decoder.step(edit @slots, bytes, is_first: false) or @decoder.ticks.last < last {
+      @size = size
+      return false
+    }
+
+    @times[size] = @decoder.ticks.last
+    @values[size] = @decoder.latest.value
+    size += 1
+  }
+
+  // Only the last point can have run past the end.
+  @size = size - Int(@decoder.at > end)
+  @decoder.at <= end
+}
+
+// A short time code and a repeated value take at most 7 bits, so one word holds a group of them.
+const group_size = 8
+const group_bits = 7 * group_size
+
+// Reads points for as long as their value repeats and their time has a short code, as in a steady
+// series. It always leaves the last point, and any that's bad.
+simd fn Batch.read_repeats(edit self, bytes: [u8], end: Size) {
+  require @decoder.at < end, end / 8 + padding <= bytes.size
+
+  hint.no_inline()
+
+  var at = @decoder.at, times = @decoder.ticks, size = 0
+  while size + group_size <= batch_size and at + group_bits < end {
+    // The one on top shows how many bits have been shifted out.
+    var word = stream.peek_57(bytes, at) | (1 << 63), count = 0
+    for k in 0..group_size {
+      change = repeat_changes[Int(word & 127)]
+      next = times.after(change)
+      if change == not_a_repeat or next.last < times.last { break }
+      times = next
+      @times[size + k] = times.last
+      word = if word & 1 == 1 { word >> 2 } else { word >> 7 }
+      count += 1
+    }
+
+    for k in 0..group_size { @values[size + k] = @decoder.latest.value }
+    at += word.leading_zeros()
+    size += count
+    if count < group_size { break }
+  }
+
+  @decoder.at = at
+  @decoder.ticks = times
+  @size = size
+}
+
+// For each 7 bits, the change in spacing of the repeat that they begin with.
+const repeat_changes: [i8; 128] = make_repeat_changes()
+const not_a_repeat = -128
+
+fn make_repeat_changes() -> [i8; 128] {
+  var changes = [i8(not_a_repeat); 128]
+  for rest in 0..32 { changes[4 * rest + 0b01] = 0 }
+  for number in 0..16 { changes[4 * number + 0b10] = i8(ticks.signed(u64(number))) }
+  changes
+}
