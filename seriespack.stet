@@ -159,6 +159,11 @@ pub fn Chunk.append_bits(edit self, time: Int, bits: u64) fails Refusal {
     succeeds
   }
 
+  // Every point is written to these two lines. Asking for them before any branch on the point lets
+  // the processor start on the next few chunks, even while it's guessing those branches wrongly.
+  @padded_bytes().prefetch(0)
+  @padded_bytes().prefetch(@writer.end / 8)
+
   if time < @ticks.last { fail :out_of_order(@ticks.last) }
 
   change = @ticks.change_to(time)

@@ -96,7 +96,8 @@ pub inline fn Finder.write(
   @latest.value = value
   @latest.slot = slot
 
-  least_older_size = if rank(value) > @top_rank { least_mismatch_size } else { match_size }
+  is_highest = rank(value) > @top_rank
+  least_older_size = if is_highest { least_mismatch_size } else { match_size }
   @top_rank = max(@top_rank, rank(value))
 
   size = previous.size_against_previous(value)
@@ -107,14 +108,15 @@ pub inline fn Finder.write(
     return writer.put_short(edit bytes, lead.then(code.head).then(code.body))
   }
 
-  prefetch_search(tables, slot)
+  tables.prefetch(place_of(0))
+  if not is_highest { prefetch_matches(tables, slot) }
   (same_slot, same) = look_up(tables, same_entry(value))
+  (similar_slot, similar) = look_up(tables, similar_entry(value))
   if same == value {
     remember(edit tables, value, slot)
     return writer.put_short(edit bytes, lead.then(values.match_code(same_slot)))
   }
 
-  (similar_slot, similar) = look_up(tables, similar_entry(value))
   remember(edit tables, value, slot)
   same_size = size_against_older(value, same)
   similar_size = size_against_older(value, similar)
@@ -132,18 +134,21 @@ pub inline fn Finder.write(
 
 // Fetches the lines that this value is stored to, and those that the next few will be.
 inline fn prefetch_stores(tables: [u8], bytes: [u8], writer: Writer, slot: Slot, value: u64) {
+  tables.prefetch(same_entry(value))
   tables.prefetch(similar_entry(value))
   tables.prefetch(place_of(slot))
   tables.prefetch(place_of(slot) - 16)
   bytes.prefetch(writer.end / 8 + 24)
 }
 
-// Fetches the slots that a match is likeliest to be in, and both hash tables whole. A search reads
-// only two of their eight lines, but lines that aren't touched every time drop out of the last
+// Fetches the slots that a match is likeliest to be in, and the table of matches whole. A search
+// reads only one of its four lines, but lines that aren't touched every time drop out of the last
 // cache, and a later search then waits for main memory.
-inline fn prefetch_search(tables: [u8], slot: Slot) {
-  for line in 0..entry_count / cache_line { tables.prefetch(line * cache_line) }
-  tables.prefetch(place_of((slot + slot_count - 8) % slot_count))
+inline fn prefetch_matches(tables: [u8], slot: Slot) {
+  for at in by_value..by_low_half by cache_line { tables.prefetch(at) }
+  for age in 8..=32 by 8 {
+    tables.prefetch(place_of(u8((Int(slot) + slot_count - age) % slot_count)))
+  }
 }
 
 // Returns the slot that an entry names, and the value in it.
