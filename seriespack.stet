@@ -266,8 +266,7 @@ pub fn Cursor.next(edit self, chunk: Chunk) -> Point? fails WrongChunk {
   if @first != chunk.first or @decoder.at > chunk.writer.end { fail WrongChunk {} }
   if @decoder.at == chunk.writer.end { return none }
   if @decoder.at != chunk.last_point_at {
-    is_first = @decoder.at == header_bits
-    if not @decoder.step(edit @slots, chunk.padded_bytes(), is_first) { fail WrongChunk {} }
+    if not @decode_next(chunk) { fail WrongChunk {} }
     return Point { time: @decoder.ticks.last, bits: @decoder.latest.value }
   }
 
@@ -276,6 +275,16 @@ pub fn Cursor.next(edit self, chunk: Chunk) -> Point? fails WrongChunk {
   @decoder = Decoder { at: chunk.writer.end, ticks: chunk.ticks, latest }
   @slots[latest.slot] = latest.value
   Point { time: chunk.ticks.last, bits: latest.value }
+}
+
+// Moves past a point by reading its bytes. This is out of line, which leaves a caller's loop over
+// many cursors short enough for the processor to wait for several at once.
+simd fn Cursor.decode_next(edit self, chunk: Chunk) -> Bool {
+  require @decoder.at < chunk.writer.end
+
+  hint.no_inline()
+
+  @decoder.step(edit @slots, chunk.padded_bytes(), is_first: @decoder.at == header_bits)
 }
 
 pub data WrongChunk {}
