@@ -66,9 +66,9 @@ keep their bytes.
 - A point is refused as out of order exactly when it's earlier than the chunk's last time. Any other
   is accepted if 20 bytes are free, and its time becomes the last.
 - A refused point leaves the chunk exactly as it was.
-- The search for a reference returns the one of its three candidates whose code is shortest. That
-  the candidates are good ones (codec/references.stet), and that appending writes that code, is only
-  tested.
+- A changed value is written in as many bits as the shortest code that its three candidates give,
+  provided that the chunk's note of its highest value is right. That note, and that the candidates
+  are good ones (codec/references.stet), are only tested.
 - A time can be recovered from its change in spacing, and a value from its reference and the bits
   that are kept of their XOR.
 - `append_bits` and a cursor never panic, and nor does loading any bytes, which always finishes. No
@@ -81,6 +81,8 @@ The compiler also checks that appending, and reading with a cursor, never alloca
   reload. tests/model.tests compares the bytes with a plain coder's, under generated appends,
   refusals, reads and reloads. Other tests cover negative zero, NaN patterns and extreme times.
 - That a steady series costs 2 bits a point, and that a chunk is full only if the point doesn't fit.
-- Which damaged bytes are refused, and that a cursor notices the wrong chunk.
+- Which damaged bytes are refused, and that a cursor notices the wrong chunk. tests/reader.tests
+  compares loading and reading with a plain reader's, on random codes and damaged ones.
 
-`points()` checks at run time that each code is valid, and would panic at one that wasn't.
+`points()` checks at run time that each point is valid and in order, and would panic at one that
+wasn't.

@@ -104,20 +104,26 @@ pub fn Chunk.from_bytes(bytes: [u8]) -> Chunk fails Damaged {
 
   var chunk = Chunk.new(max(bytes.size, min_capacity)), batch = Batch.new()
   chunk.buffer[tables_size..tables_size + bytes.size].copy_from(bytes)
+  var count = 0
   while batch.decoder.at < end {
-    if not batch.refill(chunk.padded_bytes(), end) { fail :bad_point(chunk.count + batch.size) }
-    if chunk.count == 0 {
+    invariant 0 <= count <= batch.decoder.at <= end
+    invariant count > 0 or batch.decoder.ticks.last == Int.min_value()
+    decreases end - batch.decoder.at
+
+    if not batch.refill(chunk.padded_bytes(), end) { fail :bad_point(count + batch.size) }
+    if count == 0 {
       chunk.first = Point { time: batch.times[0], bits: batch.values[0] }
     }
 
-    chunk.count += batch.size
+    count += batch.size
     chunk.finder.replay(edit chunk.buffer[..tables_size], batch.slots, batch.decoder.latest)
   }
 
   // A stray bit here would be mixed into the next point that's appended.
-  if stream.peek(chunk.padded_bytes(), end) != 0 { fail :bad_point(chunk.count) }
+  if stream.peek(chunk.padded_bytes(), end) != 0 { fail :bad_point(count) }
 
   chunk.writer = Writer.at(chunk.padded_bytes(), end)
+  chunk.count = count
   chunk.last_point_at = batch.last_point_at
   chunk.ticks = batch.decoder.ticks
   chunk
@@ -150,14 +156,12 @@ pub fn Chunk.append_bits(edit self, time: Int, bits: u64) fails Refusal {
 
   claim never allocates
   claim never panics
-  tested claim (fails :out_of_order(_)) == is_late
-  tested claim if fails { identical(self, old self) }
-  tested claim if succeeds { @count == old @count + 1 and @last_time() == time }
+  claim (fails :out_of_order(_)) == is_late
+  claim if fails { identical(self, old self) }
+  claim if succeeds { @count == old @count + 1 and @last_time() == time }
 
   // A point that's in order is accepted whenever there's room for the largest.
-  tested claim if not is_late and (old self).bytes().size + max_point_size <= old @capacity {
-    succeeds
-  }
+  claim if not is_late and (old self).bytes().size + max_point_size <= old @capacity { succeeds }
 
   // Every point is written to these two lines. Asking for them before any branch on the point lets
   // the processor start on the next few chunks, even while it's guessing those branches wrongly.
@@ -174,9 +178,9 @@ pub fn Chunk.append_bits(edit self, time: Int, bits: u64) fails Refusal {
   }
 
   @ticks.advance(time, is_first: false)
-  @count += 1
   @last_point_at = @writer.end
   @write_value(ticks.code_for(change), bits)
+  @count += 1
 }
 
 // Appends a point that's in order, but is the first, or may not fit, or is far off schedule.
@@ -199,12 +203,15 @@ simd fn Chunk.append_unusual(edit self, time: Int, bits: u64) fails Refusal {
 
 fn Chunk.size_of_value(self, bits: u64) -> Int {
   if bits == @finder.latest.value { return values.repeat_code.width }
-  @finder.least_size(@buffer[..tables_size], bits)
+  @finder.size_of(@buffer[..tables_size], bits)
 }
 
 // Writes what's left of the time's code, the value's code, and the chunk's new size.
 inline fn Chunk.write_value(edit self, time_code: Field, bits: u64) {
   require time_code.width <= 31
+
+  // The proof that a value's code is the shortest of the three assumes this.
+  tested claim (old self).finder.tops_candidates((old self).buffer[..tables_size], bits)
 
   if bits == @finder.latest.value {
     @writer.put_short(edit @buffer[tables_size..], time_code.then(values.repeat_code))

@@ -19,6 +19,7 @@ pub data Decoder { at: Size = header_bits, ticks: Ticks = Ticks.new(), latest: L
 // if the bits aren't the code of one.
 pub inline fn Decoder.step(edit self, edit slots: Slots, bytes: [u8], is_first: Bool) -> Bool {
   require @at / 8 + padding <= bytes.size
+  claim if result { @at > old @at }
 
   (change, value_at, head) = ticks.read(bytes, @at)
   @at = @latest.read(edit slots, bytes, value_at, head) else return false
@@ -47,6 +48,9 @@ pub fn Batch.new() -> Batch { Batch {} }
 // impossible or runs past `end`, or if its time goes back.
 pub inline fn Batch.refill(edit self, bytes: [u8], end: Size) -> Bool {
   require @decoder.at < end, end / 8 + padding <= bytes.size
+  claim if result {
+    1 <= @size <= @decoder.at - old @decoder.at and @decoder.at <= end
+  }
 
   @size = 0
   if @decoder.at == header_bits { return @read_first(bytes, end) }
@@ -56,6 +60,7 @@ pub inline fn Batch.refill(edit self, bytes: [u8], end: Size) -> Bool {
 
 fn Batch.read_first(edit self, bytes: [u8], end: Size) -> Bool {
   require @decoder.at < end, end / 8 + padding <= bytes.size
+  claim if result { @size == 1 and old @decoder.at < @decoder.at <= end }
 
   hint.no_inline()
 
@@ -69,11 +74,17 @@ fn Batch.read_first(edit self, bytes: [u8], end: Size) -> Bool {
 // Fills the batch with points of any kind, or reads to the end.
 simd fn Batch.read_any(edit self, bytes: [u8], end: Size) -> Bool {
   require @decoder.at < end, end / 8 + padding <= bytes.size, @size < batch_size
+  claim if result {
+    1 <= @size - old @size <= @decoder.at - old @decoder.at and @decoder.at <= end
+  }
 
   hint.no_inline()
 
   var size = @size
   while size < batch_size and @decoder.at < end {
+    invariant 0 <= size - @size <= @decoder.at - old @decoder.at
+    invariant size > @size or @decoder.at < end
+
     last = @decoder.ticks.last
     @last_point_at = @decoder.at
     if not @decoder.step(edit @slots, bytes, is_first: false) or @decoder.ticks.last < last {
@@ -99,14 +110,19 @@ const group_bits = 7 * group_size
 // series. It always leaves the last point, and any that's bad.
 simd fn Batch.read_repeats(edit self, bytes: [u8], end: Size) {
   require @decoder.at < end, end / 8 + padding <= bytes.size
+  claim old @decoder.at + @size <= @decoder.at < end
 
   hint.no_inline()
 
   var at = @decoder.at, times = @decoder.ticks, size = 0
   while size + group_size <= batch_size and at + group_bits < end {
+    invariant @decoder.at + size <= at < end
+
     // The one on top shows how many bits have been shifted out.
     var word = stream.peek_57(bytes, at) | (1 << 63), count = 0
     for k in 0..group_size {
+      invariant count == k and k <= word.leading_zeros() <= 7 * k
+
       change = repeat_changes[Int(word & 127)]
       next = times.after(change)
       if change == not_a_repeat or next.last < times.last { break }

@@ -60,16 +60,40 @@ inline fn remember(edit tables: [u8], value: u64, slot: Slot) {
   tables[similar_entry(value)] = slot
 }
 
-// Returns the size of the shortest code that any of the three candidates gives a changed value.
-pub fn Finder.least_size(self, tables: [u8], value: u64) -> Int {
+// The size of the shortest code that any of the three candidates gives a changed value.
+spec fn Finder.least_size(self, tables: [u8], value: u64) -> Int {
   require tables.size == tables_size, value != @latest.value
+
+  (same_slot, same) = look_up(tables, same_entry(value))
+  (similar_slot, similar) = look_up(tables, similar_entry(value))
+  min(
+    @latest.code_against_previous(value).size(),
+    min(
+      @latest.code_against_older(value, same_slot, same).size(),
+      @latest.code_against_older(value, similar_slot, similar).size(),
+    ),
+  )
+}
+
+// Whether the two older candidates rank no higher than `top_rank`, as every slot's value should.
+pub spec fn Finder.tops_candidates(self, tables: [u8], value: u64) -> Bool {
+  require tables.size == tables_size
+
+  rank(look_up(tables, same_entry(value)).1) <= @top_rank
+    and rank(look_up(tables, similar_entry(value)).1) <= @top_rank
+}
+
+// Returns how many bits `write` takes for a changed value.
+pub fn Finder.size_of(self, tables: [u8], value: u64) -> Int {
+  require tables.size == tables_size, value != @latest.value
+  claim if @tops_candidates(tables, value) { result == @least_size(tables, value) }
+
+  size = @latest.size_against_previous(value)
+  if rank(value) > @top_rank and size <= least_mismatch_size { return size }
 
   (_, same) = look_up(tables, same_entry(value))
   (_, similar) = look_up(tables, similar_entry(value))
-  min(
-    @latest.size_against_previous(value),
-    min(size_against_older(value, same), size_against_older(value, similar)),
-  )
+  min(size, min(size_against_older(value, same), size_against_older(value, similar)))
 }
 
 // Writes `lead`, and then a changed value against the cheapest candidate, or the first of those
@@ -88,7 +112,7 @@ pub inline fn Finder.write(
 ) {
   require tables.size == tables_size, writer.end / 8 + 16 <= bytes.size
   require lead.width <= 31, value != @latest.value
-  tested claim writer.end == old writer.end + lead.width + (old self).least_size(old tables, value)
+  claim writer.end == old writer.end + lead.width + (old self).size_of(old tables, value)
 
   previous = @latest
   slot = previous.next_slot()

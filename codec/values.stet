@@ -67,8 +67,8 @@ pub inline fn Latest.code_against_previous(self, value: u64) -> Code {
   require value != @value
 
   // The span loses none of the bits that differ.
-  tested claim @value ^ (result.body.bits <<% result.span.shift) == value
-  tested claim result.body.bits.bit_width() <= result.body.width
+  claim @value ^ (result.body.bits <<% result.span.shift) == value
+  claim result.body.bits.bit_width() <= result.body.width
 
   difference = value ^ @value
   if @span.is_worth_keeping(span_of(difference)) {
@@ -80,9 +80,9 @@ pub inline fn Latest.code_against_previous(self, value: u64) -> Code {
 
 // Returns the shortest code that names a slot, which holds `reference`.
 pub inline fn Latest.code_against_older(self, value: u64, slot: Slot, reference: u64) -> Code {
-  tested claim reference ^ (result.body.bits <<% result.span.shift) == value
-  tested claim result.body.bits.bit_width() <= result.body.width
-  tested claim result.size() == size_against_older(value, reference)
+  claim reference ^ (result.body.bits <<% result.span.shift) == value
+  claim result.body.bits.bit_width() <= result.body.width
+  claim result.size() == size_against_older(value, reference)
 
   if value == reference {
     Code { head: match_code(slot), body: Field { bits: 0, width: 0 }, span: @span }
@@ -95,7 +95,7 @@ pub inline fn Latest.code_against_older(self, value: u64, slot: Slot, reference:
 // a branch.
 pub inline fn Latest.size_against_previous(self, value: u64) -> Int {
   require value != @value
-  tested claim result == @code_against_previous(value).size()
+  claim result == @code_against_previous(value).size()
 
   needed = span_of(value ^ @value)
   kept = tag_size + Int(@span.width)
@@ -104,6 +104,8 @@ pub inline fn Latest.size_against_previous(self, value: u64) -> Int {
 }
 
 pub inline fn size_against_older(value: u64, reference: u64) -> Int {
+  claim if value != reference { result >= least_mismatch_size }
+
   // With no ones, the width comes out as -64, which leaves just the tag and the slot.
   difference = value ^ reference
   max(match_size + span_size + difference.bit_width() - difference.trailing_zeros(), match_size)
