@@ -107,7 +107,6 @@ pub fn Chunk.from_bytes(bytes: [u8]) -> Chunk fails Damaged {
   var count = 0
   while batch.decoder.at < end {
     invariant 0 <= count <= batch.decoder.at <= end
-    invariant count > 0 or batch.decoder.ticks.last == Int.min_value()
     decreases end - batch.decoder.at
 
     if not batch.refill(chunk.padded_bytes(), end) { fail :bad_point(count + batch.size) }

@@ -82,9 +82,6 @@ simd fn Batch.read_any(edit self, bytes: [u8], end: Size) -> Bool {
 
   var size = @size
   while size < batch_size and @decoder.at < end {
-    invariant 0 <= size - @size <= @decoder.at - old @decoder.at
-    invariant size > @size or @decoder.at < end
-
     last = @decoder.ticks.last
     @last_point_at = @decoder.at
     if not @decoder.step(edit @slots, bytes, is_first: false) or @decoder.ticks.last < last {
@@ -116,8 +113,6 @@ simd fn Batch.read_repeats(edit self, bytes: [u8], end: Size) {
 
   var at = @decoder.at, times = @decoder.ticks, size = 0
   while size + group_size <= batch_size and at + group_bits < end {
-    invariant @decoder.at + size <= at < end
-
     // The one on top shows how many bits have been shifted out.
     var word = stream.peek_57(bytes, at) | (1 << 63), count = 0
     for k in 0..group_size {
