@@ -12,7 +12,6 @@ pub module
 // Every index, shift and sum has to be proved safe, so that no point or saved bytes can crash it.
 must only panic explicitly
 
-import hint
 import ./codec/decoder { Batch, Decoder, header_bits, padding }
 import ./codec/references { Finder, tables_size }
 import ./codec/stream { Field, Writer }
@@ -172,7 +171,6 @@ pub fn Chunk.append_bits(edit self, time: Int, bits: u64) fails Refusal {
   change = @ticks.change_to(time)
   is_nearly_full = @writer.end / 8 + max_point_size >= @capacity
   if @count == 0 or is_nearly_full or change > ticks.max_small_change {
-    hint.cold_path()
     return @append_unusual(time, bits)
   }
 
@@ -184,8 +182,6 @@ pub fn Chunk.append_bits(edit self, time: Int, bits: u64) fails Refusal {
 
 // Appends a point that's in order, but is the first, or may not fit, or is far off schedule.
 simd fn Chunk.append_unusual(edit self, time: Int, bits: u64) fails Refusal {
-  hint.no_inline()
-
   change = @ticks.change_to(time)
   if @writer.end / 8 + max_point_size >= @capacity {
     size = ticks.size_of(change) + @size_of_value(bits)
@@ -283,12 +279,10 @@ pub fn Cursor.next(edit self, chunk: Chunk) -> Point? fails WrongChunk {
   Point { time: chunk.ticks.last, bits: latest.value }
 }
 
-// Moves past a point by reading its bytes. This is out of line, which leaves a caller's loop over
-// many cursors short enough for the processor to wait for several at once.
+// Moves past a point by reading its bytes. A `simd fn` this long isn't inlined, which leaves a
+// caller's loop over many cursors short enough for the processor to wait for several at once.
 simd fn Cursor.decode_next(edit self, chunk: Chunk) -> Bool {
   require @decoder.at < chunk.writer.end
-
-  hint.no_inline()
 
   @decoder.step(edit @slots, chunk.padded_bytes(), is_first: @decoder.at == header_bits)
 }

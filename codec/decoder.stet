@@ -1,6 +1,5 @@
 // Reads points from packed bytes, one at a time or in batches.
 
-import hint
 import ./stream
 import ./ticks { Ticks }
 import ./values { Latest, Slots, slot_count }
@@ -62,8 +61,6 @@ fn Batch.read_first(edit self, bytes: [u8], end: Size) -> Bool {
   require @decoder.at < end, end / 8 + padding <= bytes.size
   claim if result { @size == 1 and old @decoder.at < @decoder.at <= end }
 
-  hint.no_inline()
-
   if not @decoder.step(edit @slots, bytes, is_first: true) or @decoder.at > end { return false }
   @times[0] = @decoder.ticks.last
   @values[0] = @decoder.latest.value
@@ -77,8 +74,6 @@ simd fn Batch.read_any(edit self, bytes: [u8], end: Size) -> Bool {
   claim if result {
     1 <= @size - old @size <= @decoder.at - old @decoder.at and @decoder.at <= end
   }
-
-  hint.no_inline()
 
   var size = @size
   while size < batch_size and @decoder.at < end {
@@ -108,8 +103,6 @@ const group_bits = 7 * group_size
 simd fn Batch.read_repeats(edit self, bytes: [u8], end: Size) {
   require @decoder.at < end, end / 8 + padding <= bytes.size
   claim old @decoder.at + @size <= @decoder.at < end
-
-  hint.no_inline()
 
   var at = @decoder.at, times = @decoder.ticks, size = 0
   while size + group_size <= batch_size and at + group_bits < end {
