@@ -46,18 +46,26 @@ stale series, use `append_bits` and `point.bits`.
 It has no checksum, so damaged bytes may load as wrong points.
 
 ## Size and speed
-These are from test/millions.stet, with ten million points of each series, on one core of a 2.1 GHz
-Xeon. The times of all but the first series are up to 2 ms early or late. Unpacked, a point is 128
-bits.
+These are from test/millions.stet, with ten million points of each series, on one core of a busy,
+shared 2.1 GHz Xeon. The times of all but the first series are up to 2 ms early or late. Unpacked, a
+point is 128 bits.
 
 | Series | Bits a point | Append | Load | Read |
 |-|-:|-:|-:|-:|
-| One value, on time | 2.0 | 5 ns | 3 ns | 4 ns |
-| One value | 6.5 | 5 ns | 8 ns | 8 ns |
-| A temperature that drifts in steps of 0.1 | 12.9 | 15 ns | 13 ns | 12 ns |
-| A counter | 20.2 | 20 ns | 12 ns | 10 ns |
-| A noisy percentage | 25.4 | 24 ns | 18 ns | 16 ns |
-| Random bits | 72.5 | 21 ns | 12 ns | 9 ns |
+| One value, on time | 2.0 | 10 ns | 3 ns | 5 ns |
+| One value | 6.5 | 10 ns | 6 ns | 7 ns |
+| A temperature that drifts in steps of 0.1 | 12.9 | 24 ns | 14 ns | 14 ns |
+| A counter | 20.2 | 27 ns | 17 ns | 15 ns |
+| A noisy percentage | 25.4 | 32 ns | 17 ns | 19 ns |
+| Random bits | 72.5 | 37 ns | 16 ns | 14 ns |
+
+test/day.stet is a day of a monitoring program, with 10,000 series and 57.6 million points. On that
+machine it takes 3.6 s to append them, 0.2 s to follow a tenth of them with cursors, and 1.1 s to
+load and read them all. Its peak is 146 MB, most of which is the finished chunks' bytes.
+
+With that many chunks, appending mostly waits for memory, and a program that begins with
+`cores.use_huge_pages()` may save about a sixth of it. A cursor is quickest when it keeps up, so use
+`points()` to read a whole chunk.
 
 A chunk takes about 1.7 KB beyond its capacity, and a cursor 1.1 KB. To store many finished chunks,
 keep their bytes.
