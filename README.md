@@ -75,8 +75,7 @@ keep their bytes.
   is accepted if 20 bytes are free, and its time becomes the last.
 - A refused point leaves the chunk exactly as it was.
 - A changed value is written in as many bits as the shortest code that its three candidates give,
-  provided that the chunk's note of its highest value is right. That note, and that the candidates
-  are good ones (codec/references.stet), are only tested.
+  in a loaded chunk too. That the candidates are good ones (codec/references.stet) is only tested.
 - A time can be recovered from its change in spacing, and a value from its reference and the bits
   that are kept of their XOR.
 - `append_bits` and a cursor never panic, and nor does loading any bytes, which always finishes. No

@@ -78,6 +78,7 @@ pub type Chunk {
     and header_bits <= writer.end <= 8 * capacity
   claim @count <= @writer.end
   claim if @count == 0 { @ticks.last == Int.min_value() }
+  claim @finder.tops(@buffer[..tables_size])
 
 // Returns an empty chunk that can hold `capacity` bytes.
 pub fn Chunk.new(capacity: Capacity) -> Chunk {
@@ -101,30 +102,37 @@ pub fn Chunk.from_bytes(bytes: [u8]) -> Chunk fails Damaged {
   end = Int(word >> 8)
   if end < header_bits or (end + 7) / 8 != bytes.size { fail :wrong_size }
 
-  var chunk = Chunk.new(max(bytes.size, min_capacity)), batch = Batch.new()
-  chunk.buffer[tables_size..tables_size + bytes.size].copy_from(bytes)
-  var count = 0
+  capacity = max(bytes.size, min_capacity)
+  var buffer = List.filled(tables_size + capacity + padding, u8(0))
+  buffer[tables_size..tables_size + bytes.size].copy_from(bytes)
+  var batch = Batch.new(), finder = Finder.new(), count = 0, first = Point { time: 0, bits: 0 }
   while batch.decoder.at < end {
     invariant 0 <= count <= batch.decoder.at <= end
+    invariant finder.tops(buffer[..tables_size])
     decreases end - batch.decoder.at
 
-    if not batch.refill(chunk.padded_bytes(), end) { fail :bad_point(count + batch.size) }
+    if not batch.refill(buffer[tables_size..], end) { fail :bad_point(count + batch.size) }
     if count == 0 {
-      chunk.first = Point { time: batch.times[0], bits: batch.values[0] }
+      first = Point { time: batch.times[0], bits: batch.values[0] }
     }
 
     count += batch.size
-    chunk.finder.replay(edit chunk.buffer[..tables_size], batch.slots, batch.decoder.latest)
+    finder.replay(edit buffer[..tables_size], batch.slots, batch.decoder.latest)
   }
 
   // A stray bit here would be mixed into the next point that's appended.
-  if stream.peek(chunk.padded_bytes(), end) != 0 { fail :bad_point(count) }
+  if stream.peek(buffer[tables_size..], end) != 0 { fail :bad_point(count) }
 
-  chunk.writer = Writer.at(chunk.padded_bytes(), end)
-  chunk.count = count
-  chunk.last_point_at = batch.last_point_at
-  chunk.ticks = batch.decoder.ticks
-  chunk
+  Chunk {
+    capacity,
+    count,
+    writer: Writer.at(buffer[tables_size..], end),
+    buffer,
+    ticks: batch.decoder.ticks,
+    finder,
+    first,
+    last_point_at: batch.last_point_at,
+  }
 }
 
 inline fn header(end: Size) -> u64 { (u64(end) << 8) | version }
@@ -204,9 +212,6 @@ fn Chunk.size_of_value(self, bits: u64) -> Int {
 // Writes what's left of the time's code, the value's code, and the chunk's new size.
 inline fn Chunk.write_value(edit self, time_code: Field, bits: u64) {
   require time_code.width <= 31
-
-  // The proof that a value's code is the shortest of the three assumes this.
-  tested claim (old self).finder.tops_candidates((old self).buffer[..tables_size], bits)
 
   if bits == @finder.latest.value {
     @writer.put_short(edit @buffer[tables_size..], time_code.then(values.repeat_code))

@@ -36,13 +36,28 @@ pub type Finder {
 
 pub fn Finder.new() -> Finder { Finder {} }
 
+pub spec fn value_in(tables: [u8], slot: Slot) -> u64 {
+  require tables.size == tables_size
+
+  tables.load_le64(place_of(slot))
+}
+
+// Whether `top_rank` is right, which a search relies on to stop early.
+pub spec fn Finder.tops(self, tables: [u8]) -> Bool {
+  tables.size == tables_size and every slot: Slot { rank(value_in(tables, slot)) <= @top_rank }
+}
+
 // Takes in the values that a reader has put in its slots since this was last called, as if they'd
 // been written. There have to be fewer than `slot_count`.
 pub simd fn Finder.replay(edit self, edit tables: [u8], slots: Slots, latest: Latest) {
   require tables.size == tables_size
+  proved require @tops(tables)
+  claim @tops(tables)
 
   var slot = @latest.slot, top_rank = @top_rank
   for _ in 0..(latest.slot -% slot) % slot_count {
+    invariant every other: Slot { rank(value_in(tables, other)) <= top_rank }
+
     slot = (slot + 1) % slot_count
     top_rank = max(top_rank, rank(slots[slot]))
     remember(edit tables, slots[slot], slot)
@@ -54,6 +69,9 @@ pub simd fn Finder.replay(edit self, edit tables: [u8], slots: Slots, latest: La
 // Puts a value in a slot, where later searches can find it.
 inline fn remember(edit tables: [u8], value: u64, slot: Slot) {
   require tables.size == tables_size
+  claim every other: Slot {
+    value_in(tables, other) == if other == slot { value } else { value_in(old tables, other) }
+  }
 
   tables.store_le64(place_of(slot), value)
   tables[same_entry(value)] = slot
@@ -61,7 +79,7 @@ inline fn remember(edit tables: [u8], value: u64, slot: Slot) {
 }
 
 // The size of the shortest code that any of the three candidates gives a changed value.
-spec fn Finder.least_size(self, tables: [u8], value: u64) -> Int {
+pub spec fn Finder.least_size(self, tables: [u8], value: u64) -> Int {
   require tables.size == tables_size, value != @latest.value
 
   (same_slot, same) = look_up(tables, same_entry(value))
@@ -75,18 +93,11 @@ spec fn Finder.least_size(self, tables: [u8], value: u64) -> Int {
   )
 }
 
-// Whether the two older candidates rank no higher than `top_rank`, as every slot's value should.
-pub spec fn Finder.tops_candidates(self, tables: [u8], value: u64) -> Bool {
-  require tables.size == tables_size
-
-  rank(look_up(tables, same_entry(value)).1) <= @top_rank
-    and rank(look_up(tables, similar_entry(value)).1) <= @top_rank
-}
-
 // Returns how many bits `write` takes for a changed value.
 pub fn Finder.size_of(self, tables: [u8], value: u64) -> Int {
   require tables.size == tables_size, value != @latest.value
-  claim if @tops_candidates(tables, value) { result == @least_size(tables, value) }
+  proved require @tops(tables)
+  claim result == @least_size(tables, value)
 
   size = @latest.size_against_previous(value)
   if rank(value) > @top_rank and size <= least_mismatch_size { return size }
@@ -112,7 +123,9 @@ pub inline fn Finder.write(
 ) {
   require tables.size == tables_size, writer.end / 8 + 16 <= bytes.size
   require lead.width <= 31, value != @latest.value
-  claim writer.end == old writer.end + lead.width + (old self).size_of(old tables, value)
+  proved require @tops(tables)
+  claim @tops(tables)
+  claim writer.end == old writer.end + lead.width + (old self).least_size(old tables, value)
 
   previous = @latest
   slot = previous.next_slot()
