@@ -82,13 +82,19 @@ pub type Chunk {
 
 // Returns an empty chunk that can hold `capacity` bytes.
 pub fn Chunk.new(capacity: Capacity) -> Chunk {
+  claim result.capacity == capacity and result.count == 0 and result.size_in_bits() == header_bits
+
   var buffer = List.filled(tables_size + capacity + padding, u8(0))
   buffer.store_le64(tables_size, header(header_bits))
   Chunk { capacity, writer: Writer.at(buffer[tables_size..], header_bits), buffer }
 }
 
 // Returns the chunk as it stands, to be saved or sent. It's at most `capacity` bytes.
-pub fn Chunk.bytes(self) -> [u8] { @padded_bytes()[..(@writer.end + 7) / 8] }
+pub fn Chunk.bytes(self) -> [u8] {
+  claim result.size == (@size_in_bits() + 7) / 8 and result.size <= @capacity
+
+  @padded_bytes()[..(@writer.end + 7) / 8]
+}
 
 inline fn Chunk.padded_bytes(self) -> [u8] { @buffer[tables_size..] }
 
@@ -139,6 +145,8 @@ inline fn header(end: Size) -> u64 { (u64(end) << 8) | version }
 
 // Raises the capacity, if it's lower. This allocates. The points and any cursors are unaffected.
 pub fn Chunk.grow_to(edit self, capacity: Capacity) {
+  claim @capacity == max(old @capacity, capacity)
+
   if capacity <= @capacity { return }
   @buffer.grow_to(tables_size + capacity + padding, 0)
   @capacity = capacity
@@ -149,22 +157,66 @@ pub fn Chunk.last_time(self) -> Int? {
   if @count == 0 { none } else { @ticks.last }
 }
 
+// The size of the header and the points. `bytes` rounds it up to a whole byte.
+pub spec fn Chunk.size_in_bits(self) -> Int { @writer.end }
+
+// The bits that a point would take: its time's code, and its value's against the cheapest
+// candidate.
+pub spec fn Chunk.cost_of(self, point: Point) -> Int {
+  ticks.size_of(@ticks.change_to(point.time)) + @cost_of_value(point.bits)
+}
+
+spec fn Chunk.cost_of_value(self, bits: u64) -> Int {
+  if bits == @finder.latest.value { 1 } else { @finder.least_size(@buffer[..tables_size], bits) }
+}
+
+// Why a point has to be refused, or none if it has to be accepted.
+pub spec fn Chunk.refusal_of(self, point: Point) -> Refusal? {
+  if @last_time() is some(last) and point.time < last { return :out_of_order(last) }
+  if @size_in_bits() + @cost_of(point) > 8 * @capacity { :full } else { none }
+}
+
+// Whether this is what `before` has to become when it accepts a point.
+pub spec fn Chunk.is_after(self, before: Chunk, point: Point) -> Bool {
+  @count == before.count + 1
+    and @last_time() == point.time
+    and @capacity == before.capacity
+    and @size_in_bits() == before.size_in_bits() + before.cost_of(point)
+}
+
 // Adds a point. It's refused if it's earlier than the last one, or else if its code doesn't fit.
 pub fn Chunk.append(edit self, time: Int, value: F64) fails Refusal {
+  spec point = Point { time, bits: value.bits() }
+
   claim never allocates
+  claim never panics
+  claim if fails refusal {
+    (old self).refusal_of(point) == refusal and identical(self, old self)
+  }
+
+  claim if succeeds {
+    (old self).refusal_of(point) is none and @is_after(old self, point)
+  }
 
   @append_bits(time, value.bits())
 }
 
 // Like `append`, for a reading's bit pattern. Use this to keep a particular NaN.
 pub fn Chunk.append_bits(edit self, time: Int, bits: u64) fails Refusal {
+  spec point = Point { time, bits }
   spec is_late = (old self).last_time() is some(last) and time < last
 
   claim never allocates
   claim never panics
+  claim if fails refusal {
+    (old self).refusal_of(point) == refusal and identical(self, old self)
+  }
+
+  claim if succeeds {
+    (old self).refusal_of(point) is none and @is_after(old self, point)
+  }
+
   claim (fails :out_of_order(_)) == is_late
-  claim if fails { identical(self, old self) }
-  claim if succeeds { @count == old @count + 1 and @last_time() == time }
 
   // A point that's in order is accepted whenever there's room for the largest.
   claim if not is_late and (old self).bytes().size + max_point_size <= old @capacity { succeeds }

@@ -86,6 +86,27 @@ test "a chunk is full only when the point at hand doesn't fit" {
   expect chunk.points().count() == 44
 }
 
+// Refusal is decided on another path near the end, so this ends at every distance from it.
+test "a point of any size is accepted exactly when it fits" (point: Point, second: Point) {
+  points = in_order([point, second, Point { time: point.time, bits: point.bits ^ 0x30 }])
+  for repeats in 0..90 {
+    var roomy = chunk_of(List.filled(1 + repeats, points[0]))
+    roomy.grow_to(200)
+    for next in points[1..] {
+      var tight = Chunk.from_bytes(roomy.bytes()), short = copy tight
+      roomy.append_bits(next.time, next.bits)
+      size = max(roomy.bytes().size, min_capacity)
+      tight.grow_to(size)
+      expect tight.append_bits(next.time, next.bits) succeeds
+      expect tight.bytes() == roomy.bytes()
+      if size > short.capacity {
+        short.grow_to(size - 1)
+        expect short.append_bits(next.time, next.bits) fails :full
+      }
+    }
+  }
+}
+
 test "the smallest chunk has room for any point" (point: Point) {
   var chunk = Chunk.new(min_capacity)
   expect chunk.append_bits(point.time, point.bits) succeeds
