@@ -14,7 +14,7 @@ must only panic explicitly
 
 import ./codec/decoder { Batch, Decoder, header_bits, padding }
 import ./codec/references { Finder, tables_size }
-import ./codec/stream { Field, Writer }
+import ./codec/stream { Field, Writer, have_same_bits }
 import ./codec/ticks { Ticks }
 import ./codec/values { Slots, slot_count }
 
@@ -79,13 +79,14 @@ pub type Chunk {
   claim @count <= @writer.end
   claim if @count == 0 { @ticks.last == Int.min_value() }
   claim @finder.tops(@buffer[..tables_size])
+  claim @writer.is_ready(@buffer[tables_size..])
 
 // Returns an empty chunk that can hold `capacity` bytes.
 pub fn Chunk.new(capacity: Capacity) -> Chunk {
   claim result.capacity == capacity and result.count == 0 and result.size_in_bits() == header_bits
 
   var buffer = List.filled(tables_size + capacity + padding, u8(0))
-  buffer.store_le64(tables_size, header(header_bits))
+  write_header(edit buffer[tables_size..], header_bits)
   Chunk { capacity, writer: Writer.at(buffer[tables_size..], header_bits), buffer }
 }
 
@@ -128,6 +129,7 @@ pub fn Chunk.from_bytes(bytes: [u8]) -> Chunk fails Damaged {
 
   // A stray bit here would be mixed into the next point that's appended.
   if stream.peek(buffer[tables_size..], end) != 0 { fail :bad_point(count) }
+  proof stream.zeros_fill_byte(buffer[tables_size..], end)
 
   Chunk {
     capacity,
@@ -141,7 +143,13 @@ pub fn Chunk.from_bytes(bytes: [u8]) -> Chunk fails Damaged {
   }
 }
 
-inline fn header(end: Size) -> u64 { (u64(end) << 8) | version }
+inline fn write_header(edit bytes: [u8], end: Size) {
+  require 8 <= bytes.size, end < 1 << 56
+  claim every i in 8..bytes.size { bytes[i] == (old bytes)[i] }
+  claim have_same_bits(old bytes, bytes, header_bits, 8 * bytes.size)
+
+  bytes.store_le64(0, (u64(end) << 8) | version)
+}
 
 // Raises the capacity, if it's lower. This allocates. The points and any cursors are unaffected.
 pub fn Chunk.grow_to(edit self, capacity: Capacity) {
@@ -163,11 +171,7 @@ pub spec fn Chunk.size_in_bits(self) -> Int { @writer.end }
 // The bits that a point would take: its time's code, and its value's against the cheapest
 // candidate.
 pub spec fn Chunk.cost_of(self, point: Point) -> Int {
-  ticks.size_of(@ticks.change_to(point.time)) + @cost_of_value(point.bits)
-}
-
-spec fn Chunk.cost_of_value(self, bits: u64) -> Int {
-  if bits == @finder.latest.value { 1 } else { @finder.least_size(@buffer[..tables_size], bits) }
+  ticks.size_of(@ticks.change_to(point.time)) + @finder.cost_of(@buffer[..tables_size], point.bits)
 }
 
 // Why a point has to be refused, or none if it has to be accepted.
@@ -182,6 +186,7 @@ pub spec fn Chunk.is_after(self, before: Chunk, point: Point) -> Bool {
     and @last_time() == point.time
     and @capacity == before.capacity
     and @size_in_bits() == before.size_in_bits() + before.cost_of(point)
+    and have_same_bits(before.padded_bytes(), @padded_bytes(), header_bits, before.size_in_bits())
 }
 
 // Adds a point. It's refused if it's earlier than the last one, or else if its code doesn't fit.
@@ -236,12 +241,23 @@ pub fn Chunk.append_bits(edit self, time: Int, bits: u64) fails Refusal {
 
   @ticks.advance(time, is_first: false)
   @last_point_at = @writer.end
-  @write_value(ticks.code_for(change), bits)
+  write_value(edit @finder, edit @writer, edit @buffer, ticks.code_for(change), bits)
   @count += 1
 }
 
 // Appends a point that's in order, but is the first, or may not fit, or is far off schedule.
 simd fn Chunk.append_unusual(edit self, time: Int, bits: u64) fails Refusal {
+  spec point = Point { time, bits }
+
+  proved require @ticks.last <= time
+  claim if fails refusal {
+    (old self).refusal_of(point) == refusal and identical(self, old self)
+  }
+
+  claim if succeeds {
+    (old self).refusal_of(point) is none and @is_after(old self, point)
+  }
+
   change = @ticks.change_to(time)
   if @writer.end / 8 + max_point_size >= @capacity {
     size = ticks.size_of(change) + @size_of_value(bits)
@@ -253,7 +269,7 @@ simd fn Chunk.append_unusual(edit self, time: Int, bits: u64) fails Refusal {
   @count += 1
   @last_point_at = @writer.end
   ticks.write(edit @writer, edit @buffer[tables_size..], change)
-  @write_value(Field { bits: 0, width: 0 }, bits)
+  write_value(edit @finder, edit @writer, edit @buffer, Field { bits: 0, width: 0 }, bits)
 }
 
 fn Chunk.size_of_value(self, bits: u64) -> Int {
@@ -261,23 +277,36 @@ fn Chunk.size_of_value(self, bits: u64) -> Int {
   @finder.size_of(@buffer[..tables_size], bits)
 }
 
-// Writes what's left of the time's code, the value's code, and the chunk's new size.
-inline fn Chunk.write_value(edit self, time_code: Field, bits: u64) {
-  require time_code.width <= 31
+// Writes what's left of the time's code, the value's code, and the chunk's new size. It's given a
+// chunk's parts, since a chunk with half a point in it would break the claims on its type.
+inline fn write_value(
+  edit finder: Finder,
+  edit writer: Writer,
+  edit buffer: [u8],
+  time_code: Field,
+  bits: u64,
+) {
+  require time_code.width <= 31, header_bits <= writer.end
+  require tables_size + writer.end / 8 + 16 <= buffer.size
+  proved require finder.tops(buffer[..tables_size]), writer.is_ready(buffer[tables_size..])
+  proved require time_code.is_clean()
+  claim finder.tops(buffer[..tables_size]) and writer.is_ready(buffer[tables_size..])
+  claim writer.end
+    == old writer.end + time_code.width + (old finder).cost_of((old buffer)[..tables_size], bits)
+  claim have_same_bits(
+    (old buffer)[tables_size..],
+    buffer[tables_size..],
+    header_bits,
+    old writer.end,
+  )
 
-  if bits == @finder.latest.value {
-    @writer.put_short(edit @buffer[tables_size..], time_code.then(values.repeat_code))
-    return @buffer.store_le64(tables_size, header(@writer.end))
+  if bits == finder.latest.value {
+    writer.put_short(edit buffer[tables_size..], time_code.then(values.repeat_code))
+    return write_header(edit buffer[tables_size..], writer.end)
   }
 
-  @finder.write(
-    edit @buffer[..tables_size],
-    edit @writer,
-    edit @buffer[tables_size..],
-    time_code,
-    bits,
-  )
-  @buffer.store_le64(tables_size, header(@writer.end))
+  finder.write(edit buffer[..tables_size], edit writer, edit buffer[tables_size..], time_code, bits)
+  write_header(edit buffer[tables_size..], writer.end)
 }
 
 // Returns an iterator over the points so far, oldest first. It borrows the chunk, so to read

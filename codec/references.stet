@@ -9,7 +9,7 @@
 // Any slot is a correct reference, so a wrong guess only loses to a better candidate. The reader
 // never sees these tables, so they can change without changing the format.
 
-import ./stream { Field, Writer }
+import ./stream { Field, Writer, have_same_bits }
 import ./values {
   Latest, Slot, Slots, least_mismatch_size, match_size, size_against_older, slot_count,
 }
@@ -79,7 +79,7 @@ inline fn remember(edit tables: [u8], value: u64, slot: Slot) {
 }
 
 // The size of the shortest code that any of the three candidates gives a changed value.
-pub spec fn Finder.least_size(self, tables: [u8], value: u64) -> Int {
+spec fn Finder.least_size(self, tables: [u8], value: u64) -> Int {
   require tables.size == tables_size, value != @latest.value
 
   (same_slot, same) = look_up(tables, same_entry(value))
@@ -91,6 +91,13 @@ pub spec fn Finder.least_size(self, tables: [u8], value: u64) -> Int {
       @latest.code_against_older(value, similar_slot, similar).size(),
     ),
   )
+}
+
+// The bits that any value takes. A repeat takes one.
+pub spec fn Finder.cost_of(self, tables: [u8], value: u64) -> Int {
+  require tables.size == tables_size
+
+  if value == @latest.value { 1 } else { @least_size(tables, value) }
 }
 
 // Returns how many bits `write` takes for a changed value.
@@ -123,8 +130,9 @@ pub inline fn Finder.write(
 ) {
   require tables.size == tables_size, writer.end / 8 + 16 <= bytes.size
   require lead.width <= 31, value != @latest.value
-  proved require @tops(tables)
-  claim @tops(tables)
+  proved require @tops(tables), writer.is_ready(bytes), lead.is_clean()
+  claim @tops(tables) and writer.is_ready(bytes)
+  claim have_same_bits(old bytes, bytes, 0, old writer.end)
   claim writer.end == old writer.end + lead.width + (old self).least_size(old tables, value)
 
   previous = @latest

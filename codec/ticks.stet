@@ -5,7 +5,7 @@
 //   n zeros and a one, then n groups    for n from 0 to 8, so an unchanged spacing takes 1 bit
 //   9 zeros, then 64 bits               for anything larger
 
-import ./stream { Field, Writer }
+import ./stream { Field, Writer, have_same_bits }
 
 const max_groups = 8
 const long_prefix = max_groups + 1
@@ -55,6 +55,7 @@ pub inline fn size_of(change: u64) -> Int {
 
 pub inline fn code_for(change: u64) -> Field {
   require change <= max_small_change
+  claim result.is_clean() and result.width == size_of(change)
 
   groups = groups_in(change)
   Field { bits: (2 * change + 1) <<% groups, width: 5 * groups + 1 }
@@ -63,6 +64,9 @@ pub inline fn code_for(change: u64) -> Field {
 // Writes the code for a change of any size.
 pub inline fn write(edit writer: Writer, edit bytes: [u8], change: u64) {
   require writer.end / 8 + 16 <= bytes.size
+  proved require writer.is_ready(bytes)
+  claim writer.is_ready(bytes) and writer.end == old writer.end + size_of(change)
+  claim have_same_bits(old bytes, bytes, 0, old writer.end)
 
   groups = groups_in(change)
   (prefix, width) = if groups <= max_groups {

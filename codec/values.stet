@@ -35,6 +35,11 @@ pub type Slot = u8 where it < slot_count
 // The bits from `shift` up to, but not including, `shift + width`.
 pub data Span { shift: u8, width: u8 } where shift < 64 and 1 <= width <= 64 - shift
 
+// Whether every one of a word is inside the span.
+pub spec fn Span.covers(self, word: u64) -> Bool {
+  @shift <= word.trailing_zeros() and word.bit_width() <= @shift + @width
+}
+
 // The previous value, the slot that holds it, and the span that was last written.
 pub data Latest { value: u64 = 0, slot: Slot = 0, span: Span = Span { shift: 0, width: 64 } }
 
@@ -52,6 +57,8 @@ pub const repeat_code = Field { bits: 0, width: repeat_size }
 
 // Returns the code for a value that's the same as the one in a slot.
 pub inline fn match_code(slot: Slot) -> Field {
+  claim result.is_clean()
+
   Field { bits: has_changed + has_slot + (u64(slot) << tag_size), width: match_size }
 }
 
@@ -68,7 +75,7 @@ pub inline fn Latest.code_against_previous(self, value: u64) -> Code {
 
   // The span loses none of the bits that differ.
   claim @value ^ (result.body.bits <<% result.span.shift) == value
-  claim result.body.bits.bit_width() <= result.body.width
+  claim result.head.is_clean() and result.body.is_clean()
 
   difference = value ^ @value
   if @span.is_worth_keeping(span_of(difference)) {
@@ -81,7 +88,7 @@ pub inline fn Latest.code_against_previous(self, value: u64) -> Code {
 // Returns the shortest code that names a slot, which holds `reference`.
 pub inline fn Latest.code_against_older(self, value: u64, slot: Slot, reference: u64) -> Code {
   claim reference ^ (result.body.bits <<% result.span.shift) == value
-  claim result.body.bits.bit_width() <= result.body.width
+  claim result.head.is_clean() and result.body.is_clean()
   claim result.size() == size_against_older(value, reference)
 
   if value == reference {
@@ -112,6 +119,9 @@ pub inline fn size_against_older(value: u64, reference: u64) -> Int {
 }
 
 inline fn code_in(span: Span, difference: u64, head: Field) -> Code {
+  proved require span.covers(difference)
+  claim result.body.is_clean() and result.body.bits <<% span.shift == difference by bits
+
   Code { head, body: Field { bits: difference >> span.shift, width: span.width }, span }
 }
 
@@ -167,6 +177,7 @@ inline fn Latest.read_body(
 // Returns the narrowest span that covers all the ones of a difference.
 inline fn span_of(difference: u64) -> Span {
   require difference != 0
+  claim result.covers(difference)
 
   shift = difference.trailing_zeros()
   Span { shift: u8(shift), width: u8(difference.bit_width() - shift) }
