@@ -7,6 +7,9 @@ import cursor/low_bits as bit_stream { bit_at, low_mask, word_at }
 // The number in `width` bits at a position. Any that are past the end of the bytes count as zeros.
 pub spec fn bits_at(bytes: [u8], at: Int, width: Int) -> u64 {
   opaque
+
+  claim result <= low_mask(width)
+
   word_at(bytes, at) & low_mask(width)
 }
 

@@ -5,11 +5,32 @@
 //   n zeros and a one, then n groups    for n from 0 to 8, so an unchanged spacing takes 1 bit
 //   9 zeros, then 64 bits               for anything larger
 
-import ./stream { Field, Writer, have_same_bits }
+part proofs/ticks
+
+import cursor/low_bits as bit_stream { low_mask }
+import ./stream { Field, Writer, bits_at, have_same_bits }
 
 const max_groups = 8
 const long_prefix = max_groups + 1
 const long_size = long_prefix + 64
+
+// The format once more, as a plain reader for claims to use. This is the number at a bit position.
+pub spec fn change_at(bytes: [u8], at: Int) -> u64 {
+  zeros = zeros_at(bytes, at)
+  if zeros < 9 { bits_at(bytes, at + zeros + 1, 4 * zeros) } else { bits_at(bytes, at + 9, 64) }
+}
+
+pub spec fn size_at(bytes: [u8], at: Int) -> Int {
+  zeros = zeros_at(bytes, at)
+  if zeros < 9 { zeros + 1 + 4 * zeros } else { 9 + 64 }
+}
+
+spec fn zeros_at(bytes: [u8], at: Int) -> Int { min(bits_at(bytes, at, 9).trailing_zeros(), 9) }
+
+// Whether the shortest code for a change is at a bit position.
+pub spec fn has_code_at(bytes: [u8], at: Int, change: u64) -> Bool {
+  change_at(bytes, at) == change and size_at(bytes, at) == size_of(change)
+}
 
 // The code for a change up to this takes at most 31 bits, so a value's code can begin in its word.
 pub const max_small_change = (1 << 24) - 1
@@ -37,7 +58,11 @@ pub inline fn Ticks.after(self, change: Int) -> Ticks {
   Ticks { last: @last +% Int.wrap(spacing), spacing }
 }
 
-pub inline fn signed(change: u64) -> Int { Int.wrap((change >> 1) ^ (u64(0) -% (change & 1))) }
+pub inline fn signed(change: u64) -> Int {
+  claim result == if change % 2 == 0 { Int(change / 2) } else { -Int(change / 2) - 1 }
+
+  Int.wrap((change >> 1) ^ (u64(0) -% (change & 1)))
+}
 
 pub inline fn Ticks.advance(edit self, time: Int, is_first: Bool) {
   // The first time has no spacing. Its distance from the start would cost the second a long code.
@@ -67,6 +92,7 @@ pub inline fn write(edit writer: Writer, edit bytes: [u8], change: u64) {
   proved require writer.is_ready(bytes)
   claim writer.is_ready(bytes) and writer.end == old writer.end + size_of(change)
   claim have_same_bits(old bytes, bytes, 0, old writer.end)
+  claim has_code_at(bytes, old writer.end, change)
 
   groups = groups_in(change)
   (prefix, width) = if groups <= max_groups {
@@ -76,15 +102,19 @@ pub inline fn write(edit writer: Writer, edit bytes: [u8], change: u64) {
   }
 
   writer.put_pair(edit bytes, prefix, Field { bits: change, width })
+  proof if groups <= max_groups { prefix_has_zeros(bytes, old writer.end, groups) }
 }
 
 // Returns the signed change at a bit position, the position after it, and a word whose low 32 bits
 // are the ones that come next.
 pub inline fn read(bytes: [u8], at: Size) -> (Int, Int, u64) {
   require at / 8 + 18 <= bytes.size
+  claim result.0 == signed(change_at(bytes, at)) and result.1 == at + size_at(bytes, at)
+  claim result.2 & low_mask(32) == bits_at(bytes, result.1, 32)
 
   // In a regular series these branches are predicted, so the next read needn't wait for this one.
   word = stream.peek_57(bytes, at)
+  proof word_has_code(bytes, at, word)
   if word & 1 == 1 { return (0, at + 1, word >> 1) }
   if word & 2 == 2 {
     return (one_group_changes[Int((word >> 2) & 15)], at + 6, word >> 6)
@@ -97,6 +127,7 @@ pub inline fn read(bytes: [u8], at: Size) -> (Int, Int, u64) {
     (stream.peek(bytes, at + long_prefix), at + long_size)
   }
 
+  proof stream.field_in_peek(bytes, end, stream.peek_57(bytes, end), 57, 0, 32)
   (signed(change), end, stream.peek_57(bytes, end))
 }
 

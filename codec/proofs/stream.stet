@@ -218,3 +218,24 @@ proof fn zero_word_has_zero_byte(word: u64, byte: u8, offset: Int) {
   require 0 <= offset < 8, word & 255 == byte, word >> offset == 0
   claim byte >> offset == 0 by bits
 }
+
+// If the low `known` bits of a word are the stream's, so is any field among them.
+pub proof fn field_in_peek(bytes: [u8], at: Int, word: u64, known: Int, offset: Int, width: Int) {
+  require 0 <= offset < 64, 0 <= width, offset + width <= known <= 64
+  require word & low_mask(known) == bits_at(bytes, at, known)
+  claim bits_at(bytes, at + offset, width) == (word >> offset) & low_mask(width)
+
+  unfold bits_at(bytes, at, known)
+  field_in_word(bytes, at, offset, width)
+  mask_narrows(word, known, offset + width)
+  mask_narrows(word_at(bytes, at), known, offset + width)
+  mask_moves(word, offset, width)
+  mask_moves(word_at(bytes, at), offset, width)
+}
+
+proof fn mask_moves(word: u64, offset: Int, width: Int) {
+  require 0 <= offset < 64, 0 <= width, offset + width <= 64
+  claim (word & low_mask(offset + width)) >> offset == (word >> offset) & low_mask(width) by {
+    cases offset
+  }
+}
