@@ -338,6 +338,7 @@ pub type Cursor {
   decoder: Decoder = Decoder {},
   slots: Slots = [0; slot_count],
 }
+  claim @slots[@decoder.latest.slot] == @decoder.latest.value
 
 // Returns a cursor that's before the first point.
 pub fn Cursor.new() -> Cursor { Cursor {} }

@@ -18,9 +18,12 @@ pub data Decoder { at: Size = header_bits, ticks: Ticks = Ticks.new(), latest: L
 // if the bits aren't the code of one.
 pub inline fn Decoder.step(edit self, edit slots: Slots, bytes: [u8], is_first: Bool) -> Bool {
   require @at / 8 + padding <= bytes.size
+  proved require slots[@latest.slot] == @latest.value
+  claim slots[@latest.slot] == @latest.value
   claim if result { @at > old @at }
 
   (change, value_at, head) = ticks.read(bytes, @at)
+  proof stream.field_in_peek(bytes, value_at, head, 32, 0, 22)
   @at = @latest.read(edit slots, bytes, value_at, head) else return false
   @ticks.advance(@ticks.after(change).last, is_first)
   true
@@ -39,6 +42,7 @@ pub type Batch {
   pub readonly times: [Int; batch_size] = [0; batch_size],
   pub readonly values: [u64; batch_size] = [0; batch_size],
 } where 0 <= size <= batch_size
+  claim @slots[@decoder.latest.slot] == @decoder.latest.value
 
 pub fn Batch.new() -> Batch { Batch {} }
 

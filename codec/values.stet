@@ -12,7 +12,10 @@
 // rotation, from slot 1. At the start they all hold 0, and the span is the whole word. A value
 // that equals the previous one changes neither the slots nor the span, whichever form it has.
 
-import ./stream { Field, low_bits }
+part proofs/values
+
+import cursor/low_bits as bit_stream { low_mask }
+import ./stream { Field, bits_at, have_same_bits, low_bits }
 
 pub const slot_count = 128
 const repeat_size = 1
@@ -47,6 +50,40 @@ pub inline fn Latest.next_slot(self) -> Slot { (@slot + 1) % slot_count }
 
 // The value in each slot.
 pub type Slots = [u64; slot_count]
+
+// What's known after a value's code, and the position where that ends.
+pub spec data Read { latest: Latest, end: Int }
+
+// The format once more, as a plain reader for claims to use. It's none for an impossible code.
+pub spec fn Latest.read_at(self, slots: [u64], bytes: [u8], at: Int) -> Read? {
+  opaque
+
+  require slots.size == slot_count
+  claim if result is some(read) { at < read.end <= at + 86 }
+
+  if bits_at(bytes, at, 1) == 0 { return Read { latest: self, end: at + 1 } }
+  names_slot = bits_at(bytes, at + 1, 1) == 1
+  names_span = bits_at(bytes, at + 2, 1) == 1
+  reference = if names_slot { slots[Int(bits_at(bytes, at + 3, 7))] } else { @value }
+  rest = if names_slot { at + 10 } else { at + 3 }
+  if names_span {
+    (shift, width) = (bits_at(bytes, rest, 6), bits_at(bytes, rest + 6, 6) + 1)
+    if shift + width > 64 { return none }
+    return @body_at(bytes, rest + 12, reference, Span { shift: u8(shift), width: u8(width) })
+  }
+
+  if names_slot { return Read { latest: @after(reference, @span), end: rest } }
+  @body_at(bytes, rest, reference, @span)
+}
+
+spec fn Latest.body_at(self, bytes: [u8], at: Int, reference: u64, span: Span) -> Read {
+  value = reference ^ (bits_at(bytes, at, span.width) <<% span.shift)
+  Read { latest: @after(value, span), end: at + span.width }
+}
+
+pub spec fn Latest.after(self, value: u64, span: Span) -> Latest {
+  if value == @value { self } else { Latest { value, slot: (@slot + 1) % 128, span } }
+}
 
 // A value that's ready to be written. `span` is the one that's in force after it.
 pub data Code { head: Field, body: Field, span: Span }
@@ -138,6 +175,16 @@ inline fn code_in_new_span(difference: u64, start: Field) -> Code {
 // after it. Returns none, and changes nothing, if its span doesn't fit in a word.
 pub inline fn Latest.read(edit self, edit slots: Slots, bytes: [u8], at: Size, head: u64) -> Int? {
   require at / 8 + 12 <= bytes.size
+  proved require head & low_mask(22) == bits_at(bytes, at, 22), slots[@slot] == @value
+  claim match (old self).read_at(old slots, bytes, at) {
+    some(read) => result == read.end and self == read.latest
+    none => result is none and self == old self
+  }
+
+  claim slots == (old slots).with_item_at(@slot, @value)
+
+  proof word_has_head(bytes, at, head)
+  proof unfold @read_at(slots, bytes, at)
 
   if low_bits(head, tag_size) == has_changed {
     return @read_body(edit slots, bytes, at + tag_size, @value, @span)
@@ -170,6 +217,11 @@ inline fn Latest.read_body(
   reference: u64,
   span: Span,
 ) -> Int {
+  require at / 8 + 9 <= bytes.size
+  proved require slots[@slot] == @value
+  claim Read { latest: self, end: result } == (old self).body_at(bytes, at, reference, span)
+  claim slots == (old slots).with_item_at(@slot, @value)
+
   @advance(edit slots, reference ^ (stream.read(bytes, at, span.width) <<% span.shift), span)
   at + span.width
 }
