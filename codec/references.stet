@@ -11,7 +11,7 @@
 
 import ./stream { Field, Writer, have_same_bits }
 import ./values {
-  Latest, Slot, Slots, least_mismatch_size, match_size, size_against_older, slot_count,
+  Latest, Read, Slot, Slots, least_mismatch_size, match_size, size_against_older, slot_count,
 }
 
 // The tables are bytes, so that a chunk can keep them in one block of memory with its points. Each
@@ -36,10 +36,21 @@ pub type Finder {
 
 pub fn Finder.new() -> Finder { Finder {} }
 
-pub spec fn value_in(tables: [u8], slot: Slot) -> u64 {
+spec fn value_in(tables: [u8], slot: Slot) -> u64 {
   require tables.size == tables_size
 
   tables.load_le64(place_of(slot))
+}
+
+// The value in each slot.
+pub spec fn slots_in(tables: [u8]) -> [u64] {
+  opaque
+
+  require tables.size == tables_size
+  claim result.size == slot_count
+  claim every slot in 0..slot_count { result[slot] == value_in(tables, u8(slot)) }
+
+  range_list(0, slot_count).map(slot => value_in(tables, u8(slot)))
 }
 
 // Whether `top_rank` is right, which a search relies on to stop early.
@@ -72,6 +83,8 @@ inline fn remember(edit tables: [u8], value: u64, slot: Slot) {
   claim every other: Slot {
     value_in(tables, other) == if other == slot { value } else { value_in(old tables, other) }
   }
+
+  claim slots_in(tables) == slots_in(old tables).with_item_at(slot, value)
 
   tables.store_le64(place_of(slot), value)
   tables[same_entry(value)] = slot
@@ -135,6 +148,14 @@ pub inline fn Finder.write(
   claim have_same_bits(old bytes, bytes, 0, old writer.end)
   claim writer.end == old writer.end + lead.width + (old self).least_size(old tables, value)
 
+  // A reader that has the same slots gets the value back, and then has the same slots again.
+  claim lead.is_at(bytes, old writer.end)
+  claim (old @latest).read_at(slots_in(old tables), bytes, old writer.end + lead.width)
+    == Read { latest: @latest, end: writer.end }
+  claim @latest.value == value
+  claim slots_in(tables) == slots_in(old tables).with_item_at(@latest.slot, value)
+
+  spec (start, slots) = (writer.end, slots_in(tables))
   previous = @latest
   slot = previous.next_slot()
   prefetch_stores(tables, bytes, writer, slot, value)
@@ -150,7 +171,14 @@ pub inline fn Finder.write(
     remember(edit tables, value, slot)
     code = previous.code_against_previous(value)
     @latest.span = code.span
-    return writer.put_short(edit bytes, lead.then(code.head).then(code.body))
+    writer.put_short(edit bytes, lead.then(code.head).then(code.body))
+    proof {
+      stream.both_are_there(lead.then(code.head), code.body, bytes, start)
+      stream.both_are_there(lead, code.head, bytes, start)
+      values.previous_code_reads_back(previous, slots, value, bytes, start + lead.width)
+    }
+
+    return
   }
 
   tables.prefetch(place_of(0))
@@ -159,7 +187,13 @@ pub inline fn Finder.write(
   (similar_slot, similar) = look_up(tables, similar_entry(value))
   if same == value {
     remember(edit tables, value, slot)
-    return writer.put_short(edit bytes, lead.then(values.match_code(same_slot)))
+    writer.put_short(edit bytes, lead.then(values.match_code(same_slot)))
+    proof {
+      stream.both_are_there(lead, values.match_code(same_slot), bytes, start)
+      values.match_reads_back(previous, slots, same_slot, bytes, start + lead.width)
+    }
+
+    return
   }
 
   remember(edit tables, value, slot)
@@ -175,6 +209,15 @@ pub inline fn Finder.write(
 
   @latest.span = code.span
   writer.put_pair(edit bytes, lead.then(code.head), code.body)
+  proof {
+    stream.both_are_there(lead, code.head, bytes, start)
+    if size <= min(same_size, similar_size) {
+      values.previous_code_reads_back(previous, slots, value, bytes, start + lead.width)
+    } else {
+      chosen = if same_size <= similar_size { same_slot } else { similar_slot }
+      values.older_code_reads_back(previous, slots, value, chosen, bytes, start + lead.width)
+    }
+  }
 }
 
 // Fetches the lines that this value is stored to, and those that the next few will be.

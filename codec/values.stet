@@ -90,6 +90,10 @@ pub data Code { head: Field, body: Field, span: Span }
 
 pub inline fn Code.size(self) -> Int { @head.width + @body.width }
 
+pub spec fn Code.is_at(self, bytes: [u8], at: Int) -> Bool {
+  @head.is_at(bytes, at) and @body.is_at(bytes, at + @head.width)
+}
+
 pub const repeat_code = Field { bits: 0, width: repeat_size }
 
 // Returns the code for a value that's the same as the one in a slot.

@@ -239,3 +239,18 @@ proof fn mask_moves(word: u64, offset: Int, width: Int) {
     cases offset
   }
 }
+
+pub proof fn both_are_there(first: Field, next: Field, bytes: [u8], at: Int) {
+  require first.width + next.width < 64, first.is_clean(), next.is_clean()
+  require first.then(next).is_at(bytes, at)
+  claim first.is_at(bytes, at) and next.is_at(bytes, at + first.width)
+
+  field_splits(bytes, at, first.width, next.width)
+  joined_bits_split(first, next)
+}
+
+proof fn joined_bits_split(first: Field, next: Field) {
+  require first.width + next.width < 64, first.is_clean(), next.is_clean()
+  claim first.then(next).bits & low_mask(first.width) == first.bits by bits
+  claim first.then(next).bits >> first.width == next.bits by { cases first.width }
+}
