@@ -12,7 +12,8 @@ pub module
 // Every index, shift and sum has to be proved safe, so that no point or saved bytes can crash it.
 must only panic explicitly
 
-import ./codec/decoder { Batch, Decoder, header_bits, padding }
+import ./codec/decoder { Batch, Decoder, padding }
+import ./codec/format { header_bits }
 import ./codec/references { Finder, tables_size }
 import ./codec/stream { Field, Writer, have_same_bits }
 import ./codec/ticks { Ticks }

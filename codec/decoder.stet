@@ -1,11 +1,9 @@
 // Reads points from packed bytes, one at a time or in batches.
 
+import ./format { State, header_bits }
 import ./stream
 import ./ticks { Ticks }
 import ./values { Latest, Slots, slot_count }
-
-// The first point comes after the chunk's header.
-pub const header_bits = 64
 
 // Spare bytes after the points, so that codes can be read and written a word at a time.
 pub const padding = 32
@@ -14,13 +12,21 @@ pub const padding = 32
 // apart, so that this fits in a cache line, or in registers.
 pub data Decoder { at: Size = header_bits, ticks: Ticks = Ticks.new(), latest: Latest = Latest {} }
 
+pub spec fn Decoder.state(self, slots: Slots) -> State {
+  State { at: @at, ticks: @ticks, latest: @latest, slots }
+}
+
 // Moves past a point, whose time and value are then the latest. Returns false, and changes nothing,
 // if the bits aren't the code of one.
 pub inline fn Decoder.step(edit self, edit slots: Slots, bytes: [u8], is_first: Bool) -> Bool {
+  spec next = (old self).state(old slots).next(bytes, is_first)
+
   require @at / 8 + padding <= bytes.size
   proved require slots[@latest.slot] == @latest.value
   claim slots[@latest.slot] == @latest.value
   claim if result { @at > old @at }
+  claim result == next.is_valid
+  claim if result { @state(slots) == next } else { self == old self and slots == old slots }
 
   (change, value_at, head) = ticks.read(bytes, @at)
   proof stream.field_in_peek(bytes, value_at, head, 32, 0, 22)

@@ -41,6 +41,12 @@ pub type Ticks { pub readonly last: Int = Int.min_value(), spacing: u64 = 0 }
 
 pub fn Ticks.new() -> Ticks { Ticks {} }
 
+// What's known after the time that a number stands for, in the format's own words.
+pub spec fn Ticks.next(self, change: u64, is_first: Bool) -> Ticks {
+  spacing = @spacing +% u64.wrap(signed(change))
+  Ticks { last: @last +% Int.wrap(spacing), spacing: if is_first { 0 } else { spacing } }
+}
+
 // Returns the number that stands for the next time. The arithmetic wraps, so every time has one.
 pub inline fn Ticks.change_to(self, time: Int) -> u64 {
   claim @time_after(result) == time
