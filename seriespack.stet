@@ -116,6 +116,7 @@ pub fn Chunk.from_bytes(bytes: [u8]) -> Chunk fails Damaged {
   var batch = Batch.new(), finder = Finder.new(), count = 0, first = Point { time: 0, bits: 0 }
   while batch.decoder.at < end {
     invariant 0 <= count <= batch.decoder.at <= end
+    invariant batch.has_read(buffer[tables_size..], end) and count == batch.count()
     invariant finder.tops(buffer[..tables_size])
     decreases end - batch.decoder.at
 
@@ -315,6 +316,7 @@ inline fn write_value(
 pub fn Chunk.points(self) -> Points { Points { chunk: self } }
 
 pub type Points { chunk: read Chunk, batch: Batch = Batch.new(), taken: Size = 0 }
+  claim @batch.has_read(@chunk.padded_bytes(), @chunk.writer.end)
 
 pub Points is Iterator {
   fn next(edit self) -> Point? {

@@ -1,7 +1,10 @@
 // Reads points from packed bytes, one at a time or in batches.
 
-import ./format { State, header_bits }
-import ./stream
+part proofs/decoder
+
+import cursor/low_bits as bit_stream { low_mask }
+import ./format { State, has_points, header_bits, state_after }
+import ./stream { bits_at }
 import ./ticks { Ticks }
 import ./values { Latest, Slots, slot_count }
 
@@ -47,8 +50,36 @@ pub type Batch {
   pub readonly size: Int = 0,
   pub readonly times: [Int; batch_size] = [0; batch_size],
   pub readonly values: [u64; batch_size] = [0; batch_size],
+  // How many points came before these.
+  pub readonly start: ProofOnly<Int> = proof_only(0),
 } where 0 <= size <= batch_size
   claim @slots[@decoder.latest.slot] == @decoder.latest.value
+
+// How many points have been read.
+pub spec fn Batch.count(self) -> Int { @start + @size }
+
+// Whether the batch has the points, and then the state, that the plain reader gets from the bytes.
+pub spec fn Batch.has_read(self, bytes: [u8], end: Int) -> Bool {
+  0 <= @start
+    and @decoder.at <= end
+    and @decoder.state(@slots) == state_after(bytes, @count())
+    and @holds_points(bytes, @size)
+    and if @count() == 0 or @decoder.at == end {
+      @last_point_at == state_after(bytes, @count() - 1).at
+    }
+}
+
+spec fn Batch.holds_points(self, bytes: [u8], size: Int) -> Bool {
+  size <= batch_size and every i in 0..size {
+    @times[i] == state_after(bytes, @start + i + 1).ticks.last
+      and @values[i] == state_after(bytes, @start + i + 1).latest.value
+  }
+}
+
+// Whether the point after the batch's is the first bad one.
+pub spec fn Batch.is_before_bad_point(self, bytes: [u8], end: Int) -> Bool {
+  has_points(bytes, end - 1, @count()) and not has_points(bytes, end, @count() + 1)
+}
 
 pub fn Batch.new() -> Batch { Batch {} }
 
@@ -57,10 +88,15 @@ pub fn Batch.new() -> Batch { Batch {} }
 // impossible or runs past `end`, or if its time goes back.
 pub inline fn Batch.refill(edit self, bytes: [u8], end: Size) -> Bool {
   require @decoder.at < end, end / 8 + padding <= bytes.size
+  proved require @has_read(bytes, end)
+  claim @start == (old self).count()
   claim if result {
     1 <= @size <= @decoder.at - old @decoder.at and @decoder.at <= end
   }
 
+  claim if result { @has_read(bytes, end) } else { @is_before_bad_point(bytes, end) }
+
+  @start = proof_only(@count())
   @size = 0
   if @decoder.at == header_bits { return @read_first(bytes, end) }
   @read_repeats(bytes, end)
@@ -69,8 +105,12 @@ pub inline fn Batch.refill(edit self, bytes: [u8], end: Size) -> Bool {
 
 fn Batch.read_first(edit self, bytes: [u8], end: Size) -> Bool {
   require @decoder.at < end, end / 8 + padding <= bytes.size
+  proved require @has_read(bytes, end), @count() == 0
+  claim @start == old @start
   claim if result { @size == 1 and old @decoder.at < @decoder.at <= end }
+  claim if result { @has_read(bytes, end) } else { @is_before_bad_point(bytes, end) }
 
+  proof format.one_more(bytes, 0)
   if not @decoder.step(edit @slots, bytes, is_first: true) or @decoder.at > end { return false }
   @times[0] = @decoder.ticks.last
   @values[0] = @decoder.latest.value
@@ -81,12 +121,26 @@ fn Batch.read_first(edit self, bytes: [u8], end: Size) -> Bool {
 // Fills the batch with points of any kind, or reads to the end.
 simd fn Batch.read_any(edit self, bytes: [u8], end: Size) -> Bool {
   require @decoder.at < end, end / 8 + padding <= bytes.size, @size < batch_size
+  proved require @has_read(bytes, end), @count() > 0
+  claim @start == old @start
+  claim if result { @has_read(bytes, end) } else { @is_before_bad_point(bytes, end) }
   claim if result {
     1 <= @size - old @size <= @decoder.at - old @decoder.at and @decoder.at <= end
   }
 
   var size = @size
   while size < batch_size and @decoder.at < end {
+    invariant @start == old @start and @size == old @size and @size <= size <= batch_size
+    invariant @decoder.state(@slots) == state_after(bytes, @start + size)
+    invariant @holds_points(bytes, size)
+    invariant if size == @size {
+      @decoder.at < end
+    } else {
+      @last_point_at == state_after(bytes, @start + size - 1).at
+        and has_points(bytes, end - 1, @start + size - 1)
+    }
+
+    proof format.one_more(bytes, @start + size)
     last = @decoder.ticks.last
     @last_point_at = @decoder.at
     if not @decoder.step(edit @slots, bytes, is_first: false) or @decoder.ticks.last < last {
@@ -112,18 +166,38 @@ const group_bits = 7 * group_size
 // series. It always leaves the last point, and any that's bad.
 simd fn Batch.read_repeats(edit self, bytes: [u8], end: Size) {
   require @decoder.at < end, end / 8 + padding <= bytes.size
+  proved require @has_read(bytes, end), @start > 0, @size == 0
   claim old @decoder.at + @size <= @decoder.at < end
+  claim @start == old @start and @has_read(bytes, end)
 
   var at = @decoder.at, times = @decoder.ticks, size = 0
   while size + group_size <= batch_size and at + group_bits < end {
+    invariant @start == old @start and @decoder == old @decoder and @slots == old @slots
+    invariant state_after(bytes, @start + size)
+      == State { ..@decoder.state(@slots), at, ticks: times }
+    invariant @holds_points(bytes, size)
+
+    spec peeked = stream.peek_57(bytes, at)
+
     // The one on top shows how many bits have been shifted out.
     var word = stream.peek_57(bytes, at) | (1 << 63), count = 0
     for k in 0..group_size {
       invariant count == k and k <= word.leading_zeros() <= 7 * k
+      invariant @start == old @start and @decoder == old @decoder and @slots == old @slots
+      invariant word == (peeked | (1 << 63)) >> word.leading_zeros()
+      invariant state_after(bytes, @start + size + k)
+        == State { ..@decoder.state(@slots), at: at + word.leading_zeros(), ticks: times }
+      invariant @holds_points(bytes, size)
+      invariant every i in size..size + k {
+        @times[i] == state_after(bytes, @start + i + 1).ticks.last
+          and @decoder.latest.value == state_after(bytes, @start + i + 1).latest.value
+      }
 
       change = repeat_changes[Int(word & 127)]
       next = times.after(change)
       if change == not_a_repeat or next.last < times.last { break }
+      proof group_has_code(bytes, at, peeked, word.leading_zeros())
+      proof repeat_is_read(bytes, @start + size + k, word)
       times = next
       @times[size + k] = times.last
       word = if word & 1 == 1 { word >> 2 } else { word >> 7 }

@@ -65,3 +65,18 @@ proof fn word_has_code(bytes: [u8], at: Int, word: u64) {
     stream.field_in_peek(bytes, at, word, 57, groups + 1, 4 * groups)
   }
 }
+
+// The two shortest codes, from the first 7 bits at their position.
+pub proof fn short_code_is_read(bytes: [u8], at: Int, word: u64) {
+  require word & 127 == bits_at(bytes, at, 7)
+  claim if word & 1 == 1 { size_at(bytes, at) == 1 and change_at(bytes, at) == 0 }
+  claim if word & 3 == 2 {
+    size_at(bytes, at) == 6 and change_at(bytes, at) == (word >> 2) & 15
+  }
+
+  prefix_has_zeros(bytes, at, 0)
+  prefix_has_zeros(bytes, at, 1)
+  stream.field_in_peek(bytes, at, word, 7, 0, 1)
+  stream.field_in_peek(bytes, at, word, 7, 0, 2)
+  stream.field_in_peek(bytes, at, word, 7, 2, 4)
+}

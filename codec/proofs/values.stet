@@ -208,3 +208,10 @@ proof fn older_head_is_right(latest: Latest, value: u64, slot: Slot, reference: 
   unfold is_head_for(code.head, code.span, latest)
   new_span_is_named(value ^ reference, slot)
 }
+
+pub proof fn repeat_reads_back(latest: Latest, slots: [u64], bytes: [u8], at: Int) {
+  require slots.size == slot_count, repeat_code.is_at(bytes, at)
+  claim latest.read_at(slots, bytes, at) == Read { latest, end: at + 1 }
+
+  unfold latest.read_at(slots, bytes, at)
+}
