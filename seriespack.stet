@@ -12,12 +12,14 @@ pub module
 // Every index, shift and sum has to be proved safe, so that no point or saved bytes can crash it.
 must only panic explicitly
 
+part proofs/seriespack
+
 import ./codec/decoder { Batch, Decoder, padding }
-import ./codec/format { header_bits }
-import ./codec/references { Finder, tables_size }
+import ./codec/format { State, has_points, header_bits, state_after }
+import ./codec/references { Finder, slots_in, tables_size }
 import ./codec/stream { Field, Writer, have_same_bits }
 import ./codec/ticks { Ticks }
-import ./codec/values { Slots, slot_count }
+import ./codec/values { Read, Slots, slot_count }
 
 const version = 1
 
@@ -81,6 +83,38 @@ pub type Chunk {
   claim if @count == 0 { @ticks.last == Int.min_value() }
   claim @finder.tops(@buffer[..tables_size])
   claim @writer.is_ready(@buffer[tables_size..])
+  // The record has just what the plain reader gets from the bytes.
+  claim state_after(@buffer[tables_size..], @count) == State {
+    at: @writer.end,
+    ticks: @ticks,
+    latest: @finder.latest,
+    slots: slots_in(@buffer[..tables_size]),
+  }
+  claim @last_point_at == state_after(@buffer[tables_size..], @count - 1).at
+  claim if @count > 0 { @first == point_in(@buffer[tables_size..], 0) }
+
+// The chunk's points, as the plain reader in codec/format.stet finds them in its bytes.
+pub spec fn Chunk.contents(self) -> [Point] { points_in(@padded_bytes(), @count) }
+
+pub spec fn points_in(bytes: [u8], count: Int) -> [Point] {
+  opaque
+
+  claim result.size == max(count, 0)
+  claim every i in 0..count { result[i] == point_in(bytes, i) }
+
+  range_list(0, count).map(i => point_in(bytes, i))
+}
+
+spec fn point_in(bytes: [u8], index: Int) -> Point {
+  state = state_after(bytes, index + 1)
+  Point { time: state.ticks.last, bits: state.latest.value }
+}
+
+// Whether this is `before`, or a later copy of it.
+pub spec fn Chunk.continues(self, before: Chunk) -> Bool {
+  before.size_in_bits() <= @size_in_bits()
+    and have_same_bits(before.padded_bytes(), @padded_bytes(), header_bits, before.size_in_bits())
+}
 
 // Returns an empty chunk that can hold `capacity` bytes.
 pub fn Chunk.new(capacity: Capacity) -> Chunk {
@@ -118,6 +152,9 @@ pub fn Chunk.from_bytes(bytes: [u8]) -> Chunk fails Damaged {
     invariant 0 <= count <= batch.decoder.at <= end
     invariant batch.has_read(buffer[tables_size..], end) and count == batch.count()
     invariant finder.tops(buffer[..tables_size])
+    invariant finder.latest == batch.decoder.latest
+      and slots_in(buffer[..tables_size]) == batch.slots
+    invariant if count > 0 { first == point_in(buffer[tables_size..], 0) }
     decreases end - batch.decoder.at
 
     if not batch.refill(buffer[tables_size..], end) { fail :bad_point(count + batch.size) }
@@ -125,6 +162,7 @@ pub fn Chunk.from_bytes(bytes: [u8]) -> Chunk fails Damaged {
       first = Point { time: batch.times[0], bits: batch.values[0] }
     }
 
+    proof format.few_slots_change(buffer[tables_size..], count, count + batch.size)
     count += batch.size
     finder.replay(edit buffer[..tables_size], batch.slots, batch.decoder.latest)
   }
@@ -156,10 +194,17 @@ inline fn write_header(edit bytes: [u8], end: Size) {
 // Raises the capacity, if it's lower. This allocates. The points and any cursors are unaffected.
 pub fn Chunk.grow_to(edit self, capacity: Capacity) {
   claim @capacity == max(old @capacity, capacity)
+  claim @contents() == (old self).contents() and @continues(old self)
 
   if capacity <= @capacity { return }
   @buffer.grow_to(tables_size + capacity + padding, 0)
   @capacity = capacity
+  proof {
+    spec before = (old self).padded_bytes()
+    stream.same_bytes_have_same_bits(before, @buffer[tables_size..], header_bits, @writer.end)
+    format.same_points(before, @buffer[tables_size..], @writer.end, @count)
+    prove @buffer[..tables_size] == (old @buffer)[..tables_size]
+  }
 }
 
 // Returns the time of the last point, or none if the chunk is empty.
@@ -188,7 +233,8 @@ pub spec fn Chunk.is_after(self, before: Chunk, point: Point) -> Bool {
     and @last_time() == point.time
     and @capacity == before.capacity
     and @size_in_bits() == before.size_in_bits() + before.cost_of(point)
-    and have_same_bits(before.padded_bytes(), @padded_bytes(), header_bits, before.size_in_bits())
+    and @contents() == before.contents() + [point]
+    and @continues(before)
 }
 
 // Adds a point. It's refused if it's earlier than the last one, or else if its code doesn't fit.
@@ -245,6 +291,13 @@ pub fn Chunk.append_bits(edit self, time: Int, bits: u64) fails Refusal {
   @last_point_at = @writer.end
   write_value(edit @finder, edit @writer, edit @buffer, ticks.code_for(change), bits)
   @count += 1
+  proof {
+    ticks.small_code_reads_back(change, @buffer[tables_size..], old @writer.end)
+    point_is_added(old self, @buffer[tables_size..], point, Read {
+      latest: @finder.latest,
+      end: @writer.end,
+    })
+  }
 }
 
 // Appends a point that's in order, but is the first, or may not fit, or is far off schedule.
@@ -271,7 +324,15 @@ simd fn Chunk.append_unusual(edit self, time: Int, bits: u64) fails Refusal {
   @count += 1
   @last_point_at = @writer.end
   ticks.write(edit @writer, edit @buffer[tables_size..], change)
+  spec (timed, value_at) = (@buffer[tables_size..], @writer.end)
   write_value(edit @finder, edit @writer, edit @buffer, Field { bits: 0, width: 0 }, bits)
+  proof {
+    ticks.same_code(timed, @buffer[tables_size..], header_bits, value_at, old @writer.end)
+    point_is_added(old self, @buffer[tables_size..], point, Read {
+      latest: @finder.latest,
+      end: @writer.end,
+    })
+  }
 }
 
 fn Chunk.size_of_value(self, bits: u64) -> Int {
@@ -288,27 +349,41 @@ inline fn write_value(
   time_code: Field,
   bits: u64,
 ) {
+  spec tables = (old buffer)[..tables_size]
+  spec start = old writer.end
+  spec slots = slots_in(tables)
+
   require time_code.width <= 31, header_bits <= writer.end
   require tables_size + writer.end / 8 + 16 <= buffer.size
-  proved require finder.tops(buffer[..tables_size]), writer.is_ready(buffer[tables_size..])
-  proved require time_code.is_clean()
+  proved require finder.tops(tables), slots[finder.latest.slot] == finder.latest.value
+  proved require writer.is_ready(buffer[tables_size..]), time_code.is_clean()
   claim finder.tops(buffer[..tables_size]) and writer.is_ready(buffer[tables_size..])
-  claim writer.end
-    == old writer.end + time_code.width + (old finder).cost_of((old buffer)[..tables_size], bits)
-  claim have_same_bits(
-    (old buffer)[tables_size..],
-    buffer[tables_size..],
-    header_bits,
-    old writer.end,
-  )
+  claim writer.end == start + time_code.width + (old finder).cost_of(tables, bits)
+  claim have_same_bits((old buffer)[tables_size..], buffer[tables_size..], header_bits, start)
+  claim time_code.is_at(buffer[tables_size..], start)
+  claim (old finder.latest).read_at(slots, buffer[tables_size..], start + time_code.width)
+    == Read { latest: finder.latest, end: writer.end }
+  claim finder.latest.value == bits
+  claim slots_in(buffer[..tables_size]) == slots.with_item_at(finder.latest.slot, bits)
 
   if bits == finder.latest.value {
     writer.put_short(edit buffer[tables_size..], time_code.then(values.repeat_code))
-    return write_header(edit buffer[tables_size..], writer.end)
+    spec repeated = buffer[tables_size..]
+    write_header(edit buffer[tables_size..], writer.end)
+    proof {
+      stream.both_are_there(time_code, values.repeat_code, repeated, start)
+      values.repeat_reads_back(finder.latest, slots, repeated, start + time_code.width)
+      codes_stay(repeated, buffer[tables_size..], start, time_code, finder.latest, slots)
+      prove buffer[..tables_size] == tables
+    }
+
+    return
   }
 
   finder.write(edit buffer[..tables_size], edit writer, edit buffer[tables_size..], time_code, bits)
+  spec written = buffer[tables_size..]
   write_header(edit buffer[tables_size..], writer.end)
+  proof codes_stay(written, buffer[tables_size..], start, time_code, old finder.latest, slots)
 }
 
 // Returns an iterator over the points so far, oldest first. It borrows the chunk, so to read

@@ -5,7 +5,7 @@ part proofs/format
 
 import ./stream { have_same_bits }
 import ./ticks { Ticks }
-import ./values { Latest, Read, slot_count }
+import ./values { Latest, Read, Slot, slot_count, turns }
 
 // The first point comes after the chunk's header.
 pub const header_bits = 64

@@ -11,7 +11,7 @@
 
 import ./stream { Field, Writer, have_same_bits }
 import ./values {
-  Latest, Read, Slot, Slots, least_mismatch_size, match_size, size_against_older, slot_count,
+  Latest, Read, Slot, Slots, least_mismatch_size, match_size, size_against_older, slot_count, turns,
 }
 
 // The tables are bytes, so that a chunk can keep them in one block of memory with its points. Each
@@ -63,10 +63,22 @@ pub spec fn Finder.tops(self, tables: [u8]) -> Bool {
 pub simd fn Finder.replay(edit self, edit tables: [u8], slots: Slots, latest: Latest) {
   require tables.size == tables_size
   proved require @tops(tables)
-  claim @tops(tables)
+  proved require every slot: Slot {
+    slots[slot] == slots_in(tables)[slot]
+      or 0 < turns(@latest.slot, slot) <= turns(@latest.slot, latest.slot)
+  }
+
+  claim @tops(tables) and @latest == latest and slots_in(tables) == slots
 
   var slot = @latest.slot, top_rank = @top_rank
-  for _ in 0..(latest.slot -% slot) % slot_count {
+  prove (latest.slot -% slot) % slot_count == turns(slot, latest.slot)
+  for _done in 0..(latest.slot -% slot) % slot_count {
+    invariant turns(@latest.slot, slot) == _done
+    invariant every other: Slot {
+      slots[other] == value_in(tables, other)
+        or _done < turns(@latest.slot, other) <= turns(@latest.slot, latest.slot)
+    }
+
     invariant every other: Slot { rank(value_in(tables, other)) <= top_rank }
 
     slot = (slot + 1) % slot_count

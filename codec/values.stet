@@ -48,6 +48,11 @@ pub data Latest { value: u64 = 0, slot: Slot = 0, span: Span = Span { shift: 0, 
 
 pub inline fn Latest.next_slot(self) -> Slot { (@slot + 1) % slot_count }
 
+// How many slots further on in the rotation one is than another.
+pub spec fn turns(from: Slot, to: Slot) -> Int {
+  if from <= to { Int(to) - Int(from) } else { Int(to) - Int(from) + slot_count }
+}
+
 // The value in each slot.
 pub type Slots = [u64; slot_count]
 
@@ -60,6 +65,7 @@ pub spec fn Latest.read_at(self, slots: [u64], bytes: [u8], at: Int) -> Read? {
 
   require slots.size == slot_count
   claim if result is some(read) { at < read.end <= at + 86 }
+  claim if result is some(read) { read.latest == @after(read.latest.value, read.latest.span) }
 
   if bits_at(bytes, at, 1) == 0 { return Read { latest: self, end: at + 1 } }
   names_slot = bits_at(bytes, at + 1, 1) == 1

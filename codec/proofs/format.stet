@@ -60,3 +60,47 @@ proof fn same_next(state: State, a: [u8], b: [u8], end: Int, is_first: Bool) {
     state.at + ticks.size_at(a, state.at),
   )
 }
+
+// A time's code and a value's code that follow some points make one more.
+pub proof fn point_follows(before: [u8], bytes: [u8], count: Int, time: Int, read: Read) {
+  spec state = state_after(before, count)
+  spec change = state.ticks.change_to(time)
+
+  require 0 <= count, state.is_valid, state.ticks.last <= time
+  require have_same_bits(before, bytes, header_bits, state.at)
+  require ticks.has_code_at(bytes, state.at, change)
+  require state.latest.read_at(state.slots, bytes, state.at + ticks.size_of(change)) == read
+
+  claim every n in 0..=count { state_after(bytes, n) == state_after(before, n) }
+  claim state_after(bytes, count + 1) == State {
+    at: read.end,
+    ticks: state.ticks.next(change, is_first: count == 0),
+    latest: read.latest,
+    slots: state.slots.with_item_at(read.latest.slot, read.latest.value),
+  }
+
+  same_points(before, bytes, state.at, count)
+  one_more(bytes, count)
+}
+
+// A few points change only the slots that they fill, in rotation.
+pub proof fn few_slots_change(bytes: [u8], fewer: Int, count: Int) {
+  spec before = state_after(bytes, fewer)
+  spec after = state_after(bytes, count)
+
+  require 0 <= fewer <= count < fewer + slot_count, after.is_valid
+  decreases count
+
+  claim turns(before.latest.slot, after.latest.slot) <= count - fewer
+  claim every slot: Slot {
+    after.slots[slot] == before.slots[slot]
+      or 0 < turns(before.latest.slot, slot) <= turns(before.latest.slot, after.latest.slot)
+  }
+
+  if fewer < count {
+    last = state_after(bytes, count - 1)
+    one_more(bytes, count - 1)
+    few_slots_change(bytes, fewer, count - 1)
+    prove after.latest == last.latest or after.latest.slot == (last.latest.slot + 1) % slot_count
+  }
+}
