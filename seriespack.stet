@@ -17,7 +17,7 @@ part proofs/seriespack
 import ./codec/decoder { Batch, Decoder, padding }
 import ./codec/format { State, has_points, header_bits, state_after }
 import ./codec/references { Finder, slots_in, tables_size }
-import ./codec/stream { Field, Writer, have_same_bits }
+import ./codec/stream { Field, Writer, bits_at, have_same_bits }
 import ./codec/ticks { Ticks }
 import ./codec/values { Read, Slots, slot_count }
 
@@ -83,6 +83,7 @@ pub type Chunk {
   claim if @count == 0 { @ticks.last == Int.min_value() }
   claim @finder.tops(@buffer[..tables_size])
   claim @writer.is_ready(@buffer[tables_size..])
+  claim has_header(@buffer[tables_size..], @writer.end)
   // The record has just what the plain reader gets from the bytes.
   claim state_after(@buffer[tables_size..], @count) == State {
     at: @writer.end,
@@ -125,10 +126,31 @@ pub fn Chunk.new(capacity: Capacity) -> Chunk {
   Chunk { capacity, writer: Writer.at(buffer[tables_size..], header_bits), buffer }
 }
 
+// Whether bytes are a whole chunk of `count` points, with nothing but zeros after the last.
+pub spec fn is_saved_chunk(bytes: [u8], count: Int) -> Bool {
+  end = end_of(bytes)
+  has_header(bytes, end)
+    and bytes.size == (end + 7) / 8
+    and 0 <= count
+    and state_after(bytes, count).is_valid
+    and state_after(bytes, count).at == end
+    and bits_at(bytes, end, 64) == 0
+}
+
+spec fn has_header(bytes: [u8], end: Int) -> Bool {
+  bytes.size >= 8 and bytes[0] == 1 and end_of(bytes) == end
+}
+
+spec fn end_of(bytes: [u8]) -> Int {
+  if bytes.size < 8 { 0 } else { Int(bytes.load_le64(0) >> 8) }
+}
+
 // Returns the chunk as it stands, to be saved or sent. It's at most `capacity` bytes.
 pub fn Chunk.bytes(self) -> [u8] {
   claim result.size == (@size_in_bits() + 7) / 8 and result.size <= @capacity
+  claim is_saved_chunk(result, @count) and points_in(result, @count) == @contents()
 
+  proof bytes_are_saved(self, @padded_bytes()[..(@writer.end + 7) / 8])
   @padded_bytes()[..(@writer.end + 7) / 8]
 }
 
@@ -138,6 +160,15 @@ inline fn Chunk.padded_bytes(self) -> [u8] { @buffer[tables_size..] }
 pub fn Chunk.from_bytes(bytes: [u8]) -> Chunk fails Damaged {
   claim never panics
   claim terminates
+  claim every count: Size {
+    if is_saved_chunk(bytes, count) { succeeds and result.count == count }
+  }
+
+  claim if succeeds {
+    is_saved_chunk(bytes, result.count) and result.bytes() == bytes
+  }
+
+  claim if succeeds { result.contents() == points_in(bytes, result.count) }
 
   word = bytes.le64(0) else fail :wrong_size
   if bytes[0] != version { fail :unknown_version(bytes[0]) }
@@ -147,29 +178,48 @@ pub fn Chunk.from_bytes(bytes: [u8]) -> Chunk fails Damaged {
   capacity = max(bytes.size, min_capacity)
   var buffer = List.filled(tables_size + capacity + padding, u8(0))
   buffer[tables_size..tables_size + bytes.size].copy_from(bytes)
+  spec padded = buffer[tables_size..]
+  proof padding_changes_nothing(bytes, padded, end)
+
   var batch = Batch.new(), finder = Finder.new(), count = 0, first = Point { time: 0, bits: 0 }
   while batch.decoder.at < end {
     invariant 0 <= count <= batch.decoder.at <= end
-    invariant batch.has_read(buffer[tables_size..], end) and count == batch.count()
+    invariant buffer[tables_size..] == padded
+    invariant batch.has_read(padded, end) and count == batch.count()
     invariant finder.tops(buffer[..tables_size])
     invariant finder.latest == batch.decoder.latest
       and slots_in(buffer[..tables_size]) == batch.slots
-    invariant if count > 0 { first == point_in(buffer[tables_size..], 0) }
+    invariant if count > 0 { first == point_in(padded, 0) }
     decreases end - batch.decoder.at
 
-    if not batch.refill(buffer[tables_size..], end) { fail :bad_point(count + batch.size) }
+    if not batch.refill(buffer[tables_size..], end) {
+      prove every n: Size { not is_saved_chunk(bytes, n) } by {
+        if is_saved_chunk(bytes, n) { only_one_count(bytes, padded, end, batch.count(), n) }
+      }
+
+      fail :bad_point(count + batch.size)
+    }
+
     if count == 0 {
       first = Point { time: batch.times[0], bits: batch.values[0] }
     }
 
-    proof format.few_slots_change(buffer[tables_size..], count, count + batch.size)
+    proof format.few_slots_change(padded, count, count + batch.size)
     count += batch.size
     finder.replay(edit buffer[..tables_size], batch.slots, batch.decoder.latest)
   }
 
   // A stray bit here would be mixed into the next point that's appended.
   if stream.peek(buffer[tables_size..], end) != 0 { fail :bad_point(count) }
-  proof stream.zeros_fill_byte(buffer[tables_size..], end)
+  proof {
+    stream.zeros_fill_byte(padded, end)
+    same_contents(padded, bytes, end, count)
+    prove every n: Size {
+      if is_saved_chunk(bytes, n) { n == count }
+    } by {
+      only_one_count(bytes, padded, end, count, n)
+    }
+  }
 
   Chunk {
     capacity,
@@ -185,6 +235,7 @@ pub fn Chunk.from_bytes(bytes: [u8]) -> Chunk fails Damaged {
 
 inline fn write_header(edit bytes: [u8], end: Size) {
   require 8 <= bytes.size, end < 1 << 56
+  claim has_header(bytes, end)
   claim every i in 8..bytes.size { bytes[i] == (old bytes)[i] }
   claim have_same_bits(old bytes, bytes, header_bits, 8 * bytes.size)
 
@@ -360,6 +411,7 @@ inline fn write_value(
   claim finder.tops(buffer[..tables_size]) and writer.is_ready(buffer[tables_size..])
   claim writer.end == start + time_code.width + (old finder).cost_of(tables, bits)
   claim have_same_bits((old buffer)[tables_size..], buffer[tables_size..], header_bits, start)
+  claim has_header(buffer[tables_size..], writer.end)
   claim time_code.is_at(buffer[tables_size..], start)
   claim (old finder.latest).read_at(slots, buffer[tables_size..], start + time_code.width)
     == Read { latest: finder.latest, end: writer.end }

@@ -254,3 +254,23 @@ proof fn joined_bits_split(first: Field, next: Field) {
   claim first.then(next).bits & low_mask(first.width) == first.bits by bits
   claim first.then(next).bits >> first.width == next.bits by { cases first.width }
 }
+
+pub proof fn only_zeros_follow(bytes: [u8], end: Int) {
+  require 0 <= end, bytes.size == (end + 7) / 8, byte_or_zero(bytes, end / 8) >> (end % 8) == 0
+  claim bits_at(bytes, end, 64) == 0
+
+  prove every at in end..end + 64 { bit_at(bytes, at) == 0 } by {
+    if at / 8 == end / 8 {
+      high_bit_is_zero(byte_or_zero(bytes, end / 8), end % 8, at % 8)
+    }
+  }
+
+  zero_has_no_bits()
+  bit_stream.matching_word_is_unique(0, bytes, end)
+  unfold bits_at(bytes, end, 64)
+}
+
+proof fn high_bit_is_zero(byte: u8, offset: Int, k: Int) {
+  require 0 <= offset <= k < 8, byte >> offset == 0
+  claim byte >> k == 0 by bits
+}
