@@ -105,3 +105,20 @@ proof fn only_one_count(bytes: [u8], padded: [u8], end: Int, read: Int, count: I
     format.earlier_points(padded, count, read)
   }
 }
+
+// A reader of a chunk meets only good points, and reaches the end with the last of them.
+proof fn reader_is_inside(chunk: Chunk, count: Int) {
+  spec bytes = chunk.padded_bytes()
+  spec end = chunk.writer.end
+
+  require 0 <= count
+
+  claim has_points(bytes, end, count) == (count <= chunk.count)
+  claim if count < chunk.count { state_after(bytes, count).at < end }
+
+  if count <= chunk.count {
+    format.earlier_points(bytes, count, chunk.count)
+  } else if state_after(bytes, count).is_valid {
+    format.earlier_points(bytes, chunk.count, count)
+  }
+}
