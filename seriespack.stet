@@ -489,8 +489,19 @@ pub type Cursor {
 }
   claim @slots[@decoder.latest.slot] == @decoder.latest.value
 
+// Whether the cursor has given the first `count` points of a chunk.
+pub spec fn Cursor.has_read(self, chunk: Chunk, count: Int) -> Bool {
+  0 <= count <= chunk.count
+    and @decoder.state(@slots) == state_after(chunk.padded_bytes(), count)
+    and (count == 0 or @first == chunk.first)
+}
+
 // Returns a cursor that's before the first point.
-pub fn Cursor.new() -> Cursor { Cursor {} }
+pub fn Cursor.new() -> Cursor {
+  claim every chunk: Chunk { result.has_read(chunk, 0) }
+
+  Cursor {}
+}
 
 // Returns the next point, or none if the cursor has caught up. Ask again after more are appended.
 //
@@ -499,6 +510,15 @@ pub fn Cursor.new() -> Cursor { Cursor {} }
 pub fn Cursor.next(edit self, chunk: Chunk) -> Point? fails WrongChunk {
   claim never panics
   claim never allocates
+  claim every count: Size {
+    if (old self).has_read(chunk, count) {
+      succeeds
+        and result == chunk.contents().get(count)
+        and @has_read(chunk, min(count + 1, chunk.count))
+    }
+  }
+
+  proof places_are_distinct(chunk)
 
   if @decoder.at == header_bits { @first = chunk.first }
   if @first != chunk.first or @decoder.at > chunk.writer.end { fail WrongChunk {} }

@@ -122,3 +122,32 @@ proof fn reader_is_inside(chunk: Chunk, count: Int) {
     format.earlier_points(bytes, chunk.count, count)
   }
 }
+
+// A cursor's position tells it whether it's at the first point, the last one or the end. A step
+// from any point gets past that point, and so does a copy of the record from the last.
+proof fn places_are_distinct(chunk: Chunk) {
+  claim every count in 0..=chunk.count { chunk.is_place(count) }
+
+  prove every count in 0..=chunk.count { chunk.is_place(count) } by {
+    bytes = chunk.padded_bytes()
+    reader_is_inside(chunk, count)
+    if count < chunk.count {
+      reader_is_inside(chunk, count + 1)
+      format.one_more(bytes, count)
+      format.earlier_points(bytes, count, chunk.count - 1)
+    }
+  }
+}
+
+spec fn Chunk.is_place(self, count: Int) -> Bool {
+  state = state_after(@padded_bytes(), count)
+  next = state_after(@padded_bytes(), count + 1)
+  state.at <= @writer.end
+    and (state.at == header_bits) == (count == 0)
+    and (state.at == @writer.end) == (count == @count)
+    and if count < @count {
+      next.is_valid
+        and next == state.next(@padded_bytes(), is_first: count == 0)
+        and (state.at == @last_point_at) == (count == @count - 1)
+    }
+}
