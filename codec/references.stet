@@ -9,6 +9,8 @@
 // Any slot is a correct reference, so a wrong guess only loses to a better candidate. The reader
 // never sees these tables, so they can change without changing the format.
 
+part proofs/references
+
 import ./stream { Field, Writer, have_same_bits }
 import ./values {
   Latest, Read, Slot, Slots, least_mismatch_size, match_size, size_against_older, slot_count, turns,

@@ -82,6 +82,15 @@ pub spec fn Latest.read_at(self, slots: [u64], bytes: [u8], at: Int) -> Read? {
   @body_at(bytes, rest, reference, @span)
 }
 
+// The slot that a code names, if it names one.
+pub spec fn slot_at(bytes: [u8], at: Int) -> Slot? {
+  if bits_at(bytes, at, 1) == 1 and bits_at(bytes, at + 1, 1) == 1 {
+    u8(bits_at(bytes, at + 3, 7))
+  } else {
+    none
+  }
+}
+
 spec fn Latest.body_at(self, bytes: [u8], at: Int, reference: u64, span: Span) -> Read {
   value = reference ^ (bits_at(bytes, at, span.width) <<% span.shift)
   Read { latest: @after(value, span), end: at + span.width }

@@ -215,3 +215,30 @@ pub proof fn repeat_reads_back(latest: Latest, slots: [u64], bytes: [u8], at: In
 
   unfold latest.read_at(slots, bytes, at)
 }
+
+// No code that the format allows for a changed value is shorter than the one that's made for it,
+// against the same reference.
+pub proof fn sizes_are_least(latest: Latest, slots: [u64], bytes: [u8], at: Int, read: Read) {
+  spec value = read.latest.value
+
+  require slots.size == slot_count, latest.read_at(slots, bytes, at) == read, value != latest.value
+
+  claim read.end - at >= match slot_at(bytes, at) {
+    some(slot) => size_against_older(value, slots[slot])
+    none => latest.size_against_previous(value)
+  }
+
+  unfold latest.read_at(slots, bytes, at)
+  span = read.latest.span
+  reference = if slot_at(bytes, at) is some(slot) { slots[slot] } else { latest.value }
+  if value != reference {
+    body = bits_at(bytes, read.end - span.width, span.width)
+    prove value ^ reference == body <<% span.shift
+    body_is_in_span(body, span)
+  }
+}
+
+proof fn body_is_in_span(body: u64, span: Span) {
+  require body <= low_mask(span.width)
+  claim span.covers(body <<% span.shift) by bits
+}
