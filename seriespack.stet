@@ -260,6 +260,8 @@ pub fn Chunk.grow_to(edit self, capacity: Capacity) {
 
 // Returns the time of the last point, or none if the chunk is empty.
 pub fn Chunk.last_time(self) -> Int? {
+  claim result == @contents().last()?.time
+
   if @count == 0 { none } else { @ticks.last }
 }
 

@@ -151,3 +151,59 @@ spec fn Chunk.is_place(self, count: Int) -> Bool {
         and (state.at == @last_point_at) == (count == @count - 1)
     }
 }
+
+pub proof fn cursor_keeps_its_place(cursor: Cursor, before: Chunk, chunk: Chunk, count: Int) {
+  require cursor.has_read(before, count), chunk.continues(before)
+  claim cursor.has_read(chunk, count)
+
+  format.same_points(before.padded_bytes(), chunk.padded_bytes(), before.writer.end, before.count)
+  reader_is_inside(chunk, before.count)
+}
+
+// A chunk that's loaded from another's bytes can stand in for it.
+pub proof fn same_bytes_continue(before: Chunk, chunk: Chunk) {
+  require chunk.bytes() == before.bytes()
+  claim chunk.continues(before)
+
+  prove end_of(chunk.bytes()) == chunk.writer.end and end_of(before.bytes()) == before.writer.end
+  prove every i in 0..before.bytes().size {
+    before.padded_bytes()[i] == before.bytes()[i] and chunk.padded_bytes()[i] == chunk.bytes()[i]
+  }
+
+  stream.same_bytes_have_same_bits(
+    before.padded_bytes(),
+    chunk.padded_bytes(),
+    header_bits,
+    before.writer.end,
+  )
+}
+
+pub proof fn times_never_go_back(chunk: Chunk) {
+  spec points = chunk.contents()
+
+  claim every i in 1..points.size { points[i - 1].time <= points[i].time }
+
+  prove every i in 1..points.size { points[i - 1].time <= points[i].time } by {
+    reader_is_inside(chunk, i + 1)
+    format.earlier_points(chunk.padded_bytes(), i, i + 1)
+  }
+}
+
+// A repeated value costs 2 bits if it's on time, and at most 7 if its spacing is off by 7 or less.
+pub proof fn steady_point_is_cheap(chunk: Chunk, point: Point) {
+  spec last = chunk.contents()[chunk.count - 1]
+  spec spacing = last.time - chunk.contents()[chunk.count - 2].time
+  spec off = point.time - last.time - spacing
+
+  require chunk.count >= 2, point.bits == last.bits
+
+  claim if off == 0 { chunk.cost_of(point) == 2 }
+  claim if -7 <= off <= 7 { chunk.cost_of(point) <= 7 }
+
+  format.one_more(chunk.padded_bytes(), chunk.count - 1)
+  ticks.small_change_is_short(
+    state_after(chunk.padded_bytes(), chunk.count - 1).ticks,
+    ticks.change_at(chunk.padded_bytes(), chunk.last_point_at),
+    point.time,
+  )
+}

@@ -80,3 +80,11 @@ pub proof fn short_code_is_read(bytes: [u8], at: Int, word: u64) {
   stream.field_in_peek(bytes, at, word, 7, 0, 2)
   stream.field_in_peek(bytes, at, word, 7, 2, 4)
 }
+
+pub proof fn small_change_is_short(before: Ticks, change: u64, time: Int) {
+  spec ticks = before.next(change, is_first: false)
+  spec off = (time - ticks.last) - (ticks.last - before.last)
+
+  claim if off == 0 { size_of(ticks.change_to(time)) == 1 }
+  claim if -7 <= off <= 7 { size_of(ticks.change_to(time)) <= 6 }
+}

@@ -1,0 +1,103 @@
+// The rules that take several calls, each as a function that makes them. It's only here for its
+// claims, which name nothing but what a caller can see, so they hold whatever the format is.
+
+import ./seriespack { Chunk, Cursor, Point }
+
+pub type Step = append(Point) | follow | grow(seriespack.Capacity) | reload
+
+// Rules 1, 2, 6 and 7. However appends, reads, growth and reloads interleave, nothing fails but an
+// append. The cursor gives each accepted point once and in order, and none only when it has caught
+// up. So does `points`.
+pub fn gives_every_point_back(capacity: seriespack.Capacity, steps: [Step]) -> Bool {
+  claim succeeds and result
+
+  var chunk = Chunk.new(capacity), accepted = List<Point>()
+  var cursor = Cursor.new(), followed = 0
+  for step in steps {
+    invariant chunk.contents() == accepted and cursor.has_read(chunk, followed)
+
+    spec before = chunk
+    match step {
+      :append(point) => {
+        chunk.append_bits(point.time, point.bits) catch _ { continue }
+        accepted.push(point)
+      }
+      :follow => {
+        if cursor.next(chunk) != accepted.get(followed) { return false }
+        followed = min(followed + 1, accepted.size)
+        continue
+      }
+      :grow(larger) => chunk.grow_to(larger)
+      :reload => {
+        chunk = Chunk.from_bytes(chunk.bytes())
+        proof seriespack.same_bytes_continue(before, chunk)
+      }
+    }
+
+    proof seriespack.cursor_keeps_its_place(cursor, before, chunk, followed)
+  }
+
+  chunk.points().list() == accepted and chunk.count == accepted.size
+}
+
+// Rule 1. Points that are in order are all accepted, given 20 bytes for each, and come back from
+// the saved bytes.
+pub fn saved_and_loaded(points: [Point]) -> List<Point> {
+  require points.size <= 1 << 40
+  require every i in 1..points.size { points[i - 1].time <= points[i].time }
+  claim succeeds and result == points
+
+  var chunk = Chunk.new(28 + 20 * points.size)
+  for done, point in points {
+    invariant chunk.contents() == points[..done] and chunk.capacity == 28 + 20 * points.size
+    invariant chunk.size_in_bits() <= 64 + 160 * done
+
+    chunk.append_bits(point.time, point.bits)
+  }
+
+  Chunk.from_bytes(chunk.bytes()).points().list()
+}
+
+// Rule 1, for a float. `identical` tells the two zeros apart, and finds a NaN the same as itself.
+pub fn float_saved_and_loaded(time: Int, value: F64) -> F64? {
+  claim succeeds and result is some(loaded) and identical(loaded, value)
+
+  var chunk = Chunk.new(seriespack.min_capacity)
+  chunk.append(time, value)
+  points = Chunk.from_bytes(chunk.bytes()).points().list()
+  points.first()?.value()
+}
+
+// Rules 2 and 7. Whatever bytes load, damaged or not, can be read to the end, and are in order.
+pub fn points_of_any_bytes(bytes: [u8]) -> List<Point> {
+  claim never panics
+  claim if succeeds {
+    every i in 1..result.size { result[i - 1].time <= result[i].time }
+  }
+
+  chunk = Chunk.from_bytes(bytes)
+  proof seriespack.times_never_go_back(chunk)
+  chunk.points().list()
+}
+
+// Rule 4. A series with one value and one spacing fits in 49 bytes, and 2 bits for each point.
+pub fn packs_steady_series(start: Int, spacing: Size, bits: u64, count: Size) {
+  require count <= 1 << 48, start + count * spacing <= Int.max_value()
+  claim succeeds
+
+  var chunk = Chunk.new(49 + count / 4), time = start
+  for done in 0..count {
+    invariant time == start + done * spacing and chunk.count == done
+    invariant chunk.capacity == 49 + count / 4
+    invariant chunk.size_in_bits() <= 64 + 160 * min(done, 2) + 2 * max(done - 2, 0)
+    invariant done < 1 or chunk.contents()[done - 1] == Point { time: time - spacing, bits }
+    invariant done < 2 or chunk.contents()[done - 2].time == time - 2 * spacing
+
+    proof if done >= 2 {
+      seriespack.steady_point_is_cheap(chunk, Point { time, bits })
+    }
+
+    chunk.append_bits(time, bits)
+    time += spacing
+  }
+}

@@ -1,0 +1,31 @@
+// The rules are proved. Running them once shows that their conditions can be met, and that their
+// calls return.
+
+test "every kind of step keeps the points" {
+  expect gives_every_point_back(28, [
+    :follow,
+    :append(Point { time: 5, bits: 1 }),
+    :follow,
+    :append(Point { time: 4, bits: 2 }),
+    :append(Point { time: Int.max_value(), bits: u64.max_value() }),
+    :reload,
+    :grow(100),
+    :append(Point { time: 5, bits: 3 }),
+    :append(Point { time: 9, bits: 1 }),
+    :follow,
+    :follow,
+    :follow,
+  ])
+}
+
+test "points and floats come back from saved bytes" {
+  points = [Point { time: Int.min_value(), bits: 7 }, Point { time: Int.max_value(), bits: 0 }]
+  expect saved_and_loaded(points) == points
+  expect float_saved_and_loaded(0, -0.0)?.bits() == 1 << 63
+  expect points_of_any_bytes([1, 66, 0, 0, 0, 0, 0, 0, 1])
+    == [Point { time: Int.min_value(), bits: 0 }]
+}
+
+test "a steady series fits, even if its first two points take the longest codes" {
+  expect packs_steady_series(0, 1 << 40, 0x8000_0000_0000_0001, each(0, 1, 3, 1000)) succeeds
+}
