@@ -174,6 +174,13 @@ test "a cursor isn't carried over to the next chunk" {
   expect cursor.next(later) fails WrongChunk {}
 }
 
+test "a cursor isn't carried over to another series that starts at the same time" {
+  var cursor = Cursor.new()
+  _ = cursor.next(chunk_of([Point { time: 1, bits: 1 }]))
+  other = chunk_of([Point { time: 1, bits: 2 }, Point { time: 3, bits: 2 }])
+  expect cursor.next(other) fails WrongChunk {}
+}
+
 test "a cursor doesn't go back to an earlier copy of its chunk" {
   points = List.filled_by(2, time => Point { time, bits: 1 })
   var cursor = Cursor.new()
@@ -222,6 +229,18 @@ test "a loaded chunk is the one that was saved" (unsorted: List<Point>) {
   var loaded = Chunk.from_bytes(chunk.bytes())
   loaded.grow_to(chunk.capacity)
   expect loaded == chunk
+}
+
+// The proofs leave out the hash tables, which decide the bytes of the points that are appended
+// next.
+test "so is one that's saved at any point of a series that reuses its slots" {
+  var chunk = Chunk.new(4000)
+  for i in 0..400 {
+    chunk.append(15 * i, F64((i - i % 5 / 4) * 37 % 211) / 10.0)
+    var loaded = Chunk.from_bytes(chunk.bytes())
+    loaded.grow_to(chunk.capacity)
+    expect loaded == chunk
+  }
 }
 
 test "bytes that are cut short anywhere, or run on, are refused" {
