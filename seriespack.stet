@@ -186,7 +186,6 @@ pub fn Chunk.from_bytes(bytes: [u8]) -> Chunk fails Damaged {
     invariant 0 <= count <= batch.decoder.at <= end
     invariant buffer[tables_size..] == padded
     invariant batch.has_read(padded, end) and count == batch.count()
-    invariant finder.tops(buffer[..tables_size])
     invariant finder.latest == batch.decoder.latest
       and slots_in(buffer[..tables_size]) == batch.slots
     invariant if count > 0 { first == point_in(padded, 0) }
@@ -250,12 +249,7 @@ pub fn Chunk.grow_to(edit self, capacity: Capacity) {
   if capacity <= @capacity { return }
   @buffer.grow_to(tables_size + capacity + padding, 0)
   @capacity = capacity
-  proof {
-    spec before = (old self).padded_bytes()
-    stream.same_bytes_have_same_bits(before, @buffer[tables_size..], header_bits, @writer.end)
-    format.same_points(before, @buffer[tables_size..], @writer.end, @count)
-    prove @buffer[..tables_size] == (old @buffer)[..tables_size]
-  }
+  proof format.same_points((old self).padded_bytes(), @buffer[tables_size..], @writer.end, @count)
 }
 
 // Returns the time of the last point, or none if the chunk is empty.
@@ -426,9 +420,10 @@ inline fn write_value(
     write_header(edit buffer[tables_size..], writer.end)
     proof {
       stream.both_are_there(time_code, values.repeat_code, repeated, start)
+
+      // A repeat's one bit reads as the previous value.
       values.repeat_reads_back(finder.latest, slots, repeated, start + time_code.width)
       codes_stay(repeated, buffer[tables_size..], start, time_code, finder.latest, slots)
-      prove buffer[..tables_size] == tables
     }
 
     return

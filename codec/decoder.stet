@@ -32,7 +32,6 @@ pub inline fn Decoder.step(edit self, edit slots: Slots, bytes: [u8], is_first: 
   claim if result { @state(slots) == next } else { self == old self and slots == old slots }
 
   (change, value_at, head) = ticks.read(bytes, @at)
-  proof stream.field_in_peek(bytes, value_at, head, 32, 0, 22)
   @at = @latest.read(edit slots, bytes, value_at, head) else return false
   @ticks.advance(@ticks.after(change).last, is_first)
   true
@@ -130,15 +129,9 @@ simd fn Batch.read_any(edit self, bytes: [u8], end: Size) -> Bool {
 
   var size = @size
   while size < batch_size and @decoder.at < end {
-    invariant @start == old @start and @size == old @size and @size <= size <= batch_size
+    // The decoder keeps in step with the plain reader, and the batch has each point on the way.
     invariant @decoder.state(@slots) == state_after(bytes, @start + size)
     invariant @holds_points(bytes, size)
-    invariant if size == @size {
-      @decoder.at < end
-    } else {
-      @last_point_at == state_after(bytes, @start + size - 1).at
-        and has_points(bytes, end - 1, @start + size - 1)
-    }
 
     proof format.one_more(bytes, @start + size)
     last = @decoder.ticks.last
@@ -172,7 +165,6 @@ simd fn Batch.read_repeats(edit self, bytes: [u8], end: Size) {
 
   var at = @decoder.at, times = @decoder.ticks, size = 0
   while size + group_size <= batch_size and at + group_bits < end {
-    invariant @start == old @start and @decoder == old @decoder and @slots == old @slots
     invariant state_after(bytes, @start + size)
       == State { ..@decoder.state(@slots), at, ticks: times }
     invariant @holds_points(bytes, size)

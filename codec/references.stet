@@ -73,15 +73,12 @@ pub simd fn Finder.replay(edit self, edit tables: [u8], slots: Slots, latest: La
   claim @tops(tables) and @latest == latest and slots_in(tables) == slots
 
   var slot = @latest.slot, top_rank = @top_rank
-  prove (latest.slot -% slot) % slot_count == turns(slot, latest.slot)
   for _done in 0..(latest.slot -% slot) % slot_count {
     invariant turns(@latest.slot, slot) == _done
     invariant every other: Slot {
       slots[other] == value_in(tables, other)
         or _done < turns(@latest.slot, other) <= turns(@latest.slot, latest.slot)
     }
-
-    invariant every other: Slot { rank(value_in(tables, other)) <= top_rank }
 
     slot = (slot + 1) % slot_count
     top_rank = max(top_rank, rank(slots[slot]))

@@ -66,8 +66,6 @@ pub inline fn Writer.put_short(edit self, edit bytes: [u8], field: Field) {
   word = u64(@tail) | (field.bits <<% offset)
   bytes.store_le64(@end / 8, word)
   proof {
-    short_word(@tail, offset, field, word)
-    prove has_le64(bytes, @end / 8, word)
     earlier_bits_stay(old bytes, bytes, @end)
     stored_word_is_read(bytes, @end / 8, word)
     field_in_word(bytes, 8 * (@end / 8), offset, field.width)
@@ -94,10 +92,7 @@ pub inline fn Writer.put_pair(edit self, edit bytes: [u8], head: Field, body: Fi
   bytes.store_le64(@end / 8 + 8, high)
 
   after = body_at + body.width
-  proof {
-    prove has_le64(bytes, @end / 8, low) and has_le64(bytes, @end / 8 + 8, high)
-    pair_is_stored(old bytes, bytes, @end, head, body, low, high)
-  }
+  proof pair_is_stored(old bytes, bytes, @end, head, body, low, high)
 
   @tail = u8.wrap((if after < 64 { low } else { high }) >> (after & 56))
   @end += head.width + body.width
@@ -130,7 +125,6 @@ pub inline fn read(bytes: [u8], at: Size, width: Width) -> u64 {
 
   if width <= 57 {
     proof field_splits(bytes, at, width, 57 - width)
-    proof mask_narrows(peek_57(bytes, at), 57, width)
     peek_57(bytes, at) & ((u64(1) << width) - 1)
   } else {
     low_bits(peek(bytes, at), width)

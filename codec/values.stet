@@ -203,7 +203,6 @@ pub inline fn Latest.read(edit self, edit slots: Slots, bytes: [u8], at: Size, h
   claim slots == (old slots).with_item_at(@slot, @value)
 
   proof word_has_head(bytes, at, head)
-  proof unfold @read_at(slots, bytes, at)
 
   if low_bits(head, tag_size) == has_changed {
     return @read_body(edit slots, bytes, at + tag_size, @value, @span)

@@ -68,7 +68,6 @@ proof fn bytes_are_saved(chunk: Chunk, bytes: [u8]) {
 
   claim is_saved_chunk(bytes, chunk.count) and points_in(bytes, chunk.count) == chunk.contents()
 
-  stream.same_bytes_have_same_bits(chunk.padded_bytes(), bytes, header_bits, end)
   same_contents(chunk.padded_bytes(), bytes, end, chunk.count)
   stream.only_zeros_follow(bytes, end)
 }
@@ -82,7 +81,6 @@ proof fn padding_changes_nothing(bytes: [u8], padded: [u8], end: Int) {
   claim bits_at(padded, end, 64) == bits_at(bytes, end, 64)
 
   stream.same_bytes_have_same_bits(bytes, padded, header_bits, end + 64)
-  stream.same_field(bytes, padded, header_bits, end + 64, end, 64)
 }
 
 // If loading meets a bad point, or ends with some other count, the bytes aren't a chunk of `count`.
@@ -100,7 +98,6 @@ proof fn only_one_count(bytes: [u8], padded: [u8], end: Int, read: Int, count: I
   same_contents(bytes, padded, end, count)
   if read < count {
     format.earlier_points(padded, read + 1, count)
-    format.earlier_points(padded, read, count)
   } else {
     format.earlier_points(padded, count, read)
   }
@@ -119,6 +116,7 @@ proof fn reader_is_inside(chunk: Chunk, count: Int) {
   if count <= chunk.count {
     format.earlier_points(bytes, count, chunk.count)
   } else if state_after(bytes, count).is_valid {
+    // One more point would have to end past the chunk's last.
     format.earlier_points(bytes, chunk.count, count)
   }
 }
@@ -130,10 +128,8 @@ proof fn places_are_distinct(chunk: Chunk) {
 
   prove every count in 0..=chunk.count { chunk.is_place(count) } by {
     bytes = chunk.padded_bytes()
-    reader_is_inside(chunk, count)
     if count < chunk.count {
       reader_is_inside(chunk, count + 1)
-      format.one_more(bytes, count)
       format.earlier_points(bytes, count, chunk.count - 1)
     }
   }
@@ -165,17 +161,9 @@ pub proof fn same_bytes_continue(before: Chunk, chunk: Chunk) {
   require chunk.bytes() == before.bytes()
   claim chunk.continues(before)
 
-  prove end_of(chunk.bytes()) == chunk.writer.end and end_of(before.bytes()) == before.writer.end
   prove every i in 0..before.bytes().size {
     before.padded_bytes()[i] == before.bytes()[i] and chunk.padded_bytes()[i] == chunk.bytes()[i]
   }
-
-  stream.same_bytes_have_same_bits(
-    before.padded_bytes(),
-    chunk.padded_bytes(),
-    header_bits,
-    before.writer.end,
-  )
 }
 
 pub proof fn times_never_go_back(chunk: Chunk) {
@@ -185,7 +173,6 @@ pub proof fn times_never_go_back(chunk: Chunk) {
 
   prove every i in 1..points.size { points[i - 1].time <= points[i].time } by {
     reader_is_inside(chunk, i + 1)
-    format.earlier_points(chunk.padded_bytes(), i, i + 1)
   }
 }
 

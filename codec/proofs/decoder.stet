@@ -36,8 +36,6 @@ proof fn table_is_right(code: u64) {
     (code >> 1) & 1 == 0 and change == 0
   } else {
     code & 2 == 2 and (code >> 6) & 1 == 0 and change == ticks.signed((code >> 2) & 15)
-  } by {
-    cases code
   }
 }
 
@@ -52,5 +50,4 @@ proof fn group_has_code(bytes: [u8], at: Int, peeked: u64, used: Int) {
   claim word >> 7 == (peeked | (1 << 63)) >> (used + 7) by bits
 
   stream.field_in_peek(bytes, at, peeked, 57, used, 7)
-  prove word & 127 == (peeked >> used) & 127 by bits
 }

@@ -11,8 +11,6 @@ pub proof fn one_more(bytes: [u8], count: Int) {
   claim state_after(bytes, count + 1).is_valid
     == (after.is_valid and before.ticks.last <= after.ticks.last)
   claim if state_after(bytes, count + 1).is_valid { state_after(bytes, count + 1) == after }
-
-  unfold state_after(bytes, count + 1)
 }
 
 // The points before a good one are good, and come before it in the bytes and in time.
@@ -23,10 +21,7 @@ pub proof fn earlier_points(bytes: [u8], fewer: Int, count: Int) {
   claim state_after(bytes, fewer).at + 2 * (count - fewer) <= state_after(bytes, count).at
   claim state_after(bytes, fewer).ticks.last <= state_after(bytes, count).ticks.last
 
-  if fewer < count {
-    one_more(bytes, count - 1)
-    earlier_points(bytes, fewer, count - 1)
-  }
+  if fewer < count { earlier_points(bytes, fewer, count - 1) }
 }
 
 // Points are what they are, whatever comes after them, and whatever the header says.
@@ -36,10 +31,9 @@ pub proof fn same_points(a: [u8], b: [u8], end: Int, count: Int) {
   claim every n in 0..=count { state_after(b, n) == state_after(a, n) }
 
   if count > 0 {
+    // The earlier points end before `end` too, so the last one starts from the same state.
     earlier_points(a, count - 1, count)
     same_points(a, b, end, count - 1)
-    one_more(a, count - 1)
-    one_more(b, count - 1)
     same_next(state_after(a, count - 1), a, b, end, count == 1)
   }
 }
@@ -80,7 +74,6 @@ pub proof fn point_follows(before: [u8], bytes: [u8], count: Int, time: Int, rea
   }
 
   same_points(before, bytes, state.at, count)
-  one_more(bytes, count)
 }
 
 // A few points change only the slots that they fill, in rotation.
@@ -98,9 +91,7 @@ pub proof fn few_slots_change(bytes: [u8], fewer: Int, count: Int) {
   }
 
   if fewer < count {
-    last = state_after(bytes, count - 1)
     one_more(bytes, count - 1)
     few_slots_change(bytes, fewer, count - 1)
-    prove after.latest == last.latest or after.latest.slot == (last.latest.slot + 1) % slot_count
   }
 }

@@ -8,9 +8,6 @@ pub proof fn field_splits(bytes: [u8], at: Int, low: Int, high: Int) {
   claim bits_at(bytes, at, low) == bits_at(bytes, at, low + high) & low_mask(low)
   claim bits_at(bytes, at + low, high) == bits_at(bytes, at, low + high) >> low
 
-  unfold bits_at(bytes, at, low)
-  unfold bits_at(bytes, at + low, high)
-  unfold bits_at(bytes, at, low + high)
   bit_stream.shift_advances_word(bytes, at, low)
   masks_split(word_at(bytes, at), word_at(bytes, at + low), low, high)
 }
@@ -26,8 +23,6 @@ pub proof fn same_field(a: [u8], b: [u8], from: Int, end: Int, at: Int, width: I
   require have_same_bits(a, b, from, end), from <= at, 0 <= width <= 64, at + width <= end
   claim bits_at(a, at, width) == bits_at(b, at, width)
 
-  unfold bits_at(a, at, width)
-  unfold bits_at(b, at, width)
   if width < 64 {
     bit_stream.same_bits_give_same_number(a, at, b, at, width)
     bit_stream.number_is_in_word(a, at, 0, width)
@@ -53,7 +48,7 @@ proof fn halves_join(word: u64, low: u64, high: u64, offset: Int) {
   require 0 < offset < 64
   require low >> offset == word & low_mask(64 - offset)
   require word >> (64 - offset) == high & low_mask(offset)
-  claim word == (low >> offset) | (high <<% (64 - offset)) by { cases offset }
+  claim word == (low >> offset) | (high <<% (64 - offset))
 }
 
 // What `peek` and `peek_57` start from.
@@ -92,7 +87,6 @@ proof fn stored_word_is_read(bytes: [u8], index: Int, word: u64) {
   require has_le64(bytes, index, word)
   claim word_at(bytes, 8 * index) == word
 
-  bit_stream.stored_word_matches(word, bytes, index)
   bit_stream.matching_word_is_unique(word, bytes, 8 * index)
 }
 
@@ -124,7 +118,7 @@ proof fn short_word(tail: u8, offset: Int, field: Field, word: u64) {
 // The byte that a write ends in, if it's in the word that's stored at `index`.
 proof fn last_byte_is_clean(bytes: [u8], index: Int, word: u64, used: Int) {
   require has_le64(bytes, index, word), 0 <= used < 64, word >> used == 0
-  claim bytes[index + used / 8] == u8.wrap(word >> (used & 56)) by { cases used / 8 }
+  claim bytes[index + used / 8] == u8.wrap(word >> (used & 56))
   claim u8.wrap(word >> (used & 56)) >> (used % 8) == 0 by bits
 }
 
@@ -132,7 +126,6 @@ proof fn field_in_word(bytes: [u8], at: Int, offset: Int, width: Int) {
   require 0 <= offset < 64, 0 <= width, offset + width <= 64
   claim bits_at(bytes, at + offset, width) == (word_at(bytes, at) >> offset) & low_mask(width)
 
-  unfold bits_at(bytes, at + offset, width)
   bit_stream.shift_advances_word(bytes, at, offset)
   mask_narrows(word_at(bytes, at + offset), 64 - offset, width)
 }
@@ -142,11 +135,9 @@ proof fn pair_words(start: u64, body_at: Int, body: Field, low: u64, high: u64) 
   require 0 < body_at < 64, start >> body_at == 0, body.is_clean()
   require low == start | (body.bits <<% body_at), high == body.bits >> (64 - body_at)
   claim low & low_mask(body_at) == start by bits
-  claim (low >> body_at) | (high <<% (64 - body_at)) == body.bits by { cases body_at }
-  claim if body_at + body.width < 64 { low >> (body_at + body.width) == 0 } by { cases body_at }
-  claim if body_at + body.width >= 64 { high >> (body_at + body.width - 64) == 0 } by {
-    cases body_at
-  }
+  claim (low >> body_at) | (high <<% (64 - body_at)) == body.bits
+  claim if body_at + body.width < 64 { low >> (body_at + body.width) == 0 }
+  claim if body_at + body.width >= 64 { high >> (body_at + body.width - 64) == 0 }
 }
 
 proof fn start_stays(word: u64, start: u64, offset: Int, width: Int) {
@@ -188,11 +179,9 @@ proof fn pair_is_stored(
   stored_word_is_read(bytes, end / 8 + 8, high)
   field_in_word(bytes, 8 * (end / 8), end % 8, head.width)
   word_joins(bytes, 8 * (end / 8), body_at)
-  unfold bits_at(bytes, end + head.width, body.width)
   if after < 64 {
     last_byte_is_clean(bytes, end / 8, low, after)
   } else {
-    prove (after - 64) & 56 == after & 56 by bits
     last_byte_is_clean(bytes, end / 8 + 8, high, after - 64)
   }
 }
@@ -207,9 +196,7 @@ pub proof fn zeros_fill_byte(bytes: [u8], at: Int) {
   require 0 <= at, at / 8 + 8 <= bytes.size, bits_at(bytes, at, 64) == 0
   claim bytes[at / 8] >> (at % 8) == 0
 
-  unfold bits_at(bytes, at, 64)
   load_has_bits(bytes, at)
-  bit_stream.load_matches(bytes, at / 8)
   bit_stream.byte_is_number(bytes, at / 8)
   zero_word_has_zero_byte(bytes.load_le64(at / 8), bytes[at / 8], at % 8)
 }
@@ -225,7 +212,6 @@ pub proof fn field_in_peek(bytes: [u8], at: Int, word: u64, known: Int, offset: 
   require word & low_mask(known) == bits_at(bytes, at, known)
   claim bits_at(bytes, at + offset, width) == (word >> offset) & low_mask(width)
 
-  unfold bits_at(bytes, at, known)
   field_in_word(bytes, at, offset, width)
   mask_narrows(word, known, offset + width)
   mask_narrows(word_at(bytes, at), known, offset + width)
@@ -235,9 +221,7 @@ pub proof fn field_in_peek(bytes: [u8], at: Int, word: u64, known: Int, offset: 
 
 proof fn mask_moves(word: u64, offset: Int, width: Int) {
   require 0 <= offset < 64, 0 <= width, offset + width <= 64
-  claim (word & low_mask(offset + width)) >> offset == (word >> offset) & low_mask(width) by {
-    cases offset
-  }
+  claim (word & low_mask(offset + width)) >> offset == (word >> offset) & low_mask(width)
 }
 
 pub proof fn both_are_there(first: Field, next: Field, bytes: [u8], at: Int) {
@@ -252,25 +236,12 @@ pub proof fn both_are_there(first: Field, next: Field, bytes: [u8], at: Int) {
 proof fn joined_bits_split(first: Field, next: Field) {
   require first.width + next.width < 64, first.is_clean(), next.is_clean()
   claim first.then(next).bits & low_mask(first.width) == first.bits by bits
-  claim first.then(next).bits >> first.width == next.bits by { cases first.width }
+  claim first.then(next).bits >> first.width == next.bits
 }
 
 pub proof fn only_zeros_follow(bytes: [u8], end: Int) {
   require 0 <= end, bytes.size == (end + 7) / 8, byte_or_zero(bytes, end / 8) >> (end % 8) == 0
   claim bits_at(bytes, end, 64) == 0
 
-  prove every at in end..end + 64 { bit_at(bytes, at) == 0 } by {
-    if at / 8 == end / 8 {
-      high_bit_is_zero(byte_or_zero(bytes, end / 8), end % 8, at % 8)
-    }
-  }
-
-  zero_has_no_bits()
   bit_stream.matching_word_is_unique(0, bytes, end)
-  unfold bits_at(bytes, end, 64)
-}
-
-proof fn high_bit_is_zero(byte: u8, offset: Int, k: Int) {
-  require 0 <= offset <= k < 8, byte >> offset == 0
-  claim byte >> k == 0 by bits
 }

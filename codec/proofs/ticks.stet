@@ -23,7 +23,6 @@ proof fn prefix_has_zeros(bytes: [u8], at: Int, groups: Int) {
   require 0 <= groups <= max_groups
   claim (zeros_at(bytes, at) == groups) == (bits_at(bytes, at, groups + 1) == u64(1) << groups)
 
-  stream.field_splits(bytes, at, groups + 1, max_groups - groups)
   lowest_one(bits_at(bytes, at, long_prefix), groups)
 }
 
@@ -40,7 +39,6 @@ pub proof fn small_code_reads_back(change: u64, bytes: [u8], at: Int) {
   stream.field_splits(bytes, at, groups + 1, 4 * groups)
   prefix_has_zeros(bytes, at, groups)
   prove code_for(change).bits & low_mask(groups + 1) == u64(1) << groups by bits
-  prove code_for(change).bits >> (groups + 1) == change by bits
 }
 
 // Where `read` finds each part of a code in the word that it has peeked at.
@@ -74,8 +72,6 @@ pub proof fn short_code_is_read(bytes: [u8], at: Int, word: u64) {
     size_at(bytes, at) == 6 and change_at(bytes, at) == (word >> 2) & 15
   }
 
-  prefix_has_zeros(bytes, at, 0)
-  prefix_has_zeros(bytes, at, 1)
   stream.field_in_peek(bytes, at, word, 7, 0, 1)
   stream.field_in_peek(bytes, at, word, 7, 0, 2)
   stream.field_in_peek(bytes, at, word, 7, 2, 4)

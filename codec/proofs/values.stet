@@ -16,8 +16,6 @@ pub proof fn same_code(
   require latest.read_at(slots, a, at) is some(read) and read.end <= end
   claim latest.read_at(slots, b, at) == latest.read_at(slots, a, at)
 
-  unfold latest.read_at(slots, a, at)
-  unfold latest.read_at(slots, b, at)
   prove every start in at..end {
     every width in 0..65 {
       if start + width <= end { bits_at(b, start, width) == bits_at(a, start, width) }
@@ -39,11 +37,9 @@ proof fn word_has_head(bytes: [u8], at: Int, word: u64) {
   claim bits_at(bytes, at + 10, 6) == (word >> 10) & 63
   claim bits_at(bytes, at + 16, 6) == (word >> 16) & 63
 
-  stream.field_in_peek(bytes, at, word, 22, 0, 1)
   stream.field_in_peek(bytes, at, word, 22, 1, 1)
   stream.field_in_peek(bytes, at, word, 22, 2, 1)
   stream.field_in_peek(bytes, at, word, 22, 3, 7)
-  stream.field_in_peek(bytes, at, word, 22, 3, 6)
   stream.field_in_peek(bytes, at, word, 22, 9, 6)
   stream.field_in_peek(bytes, at, word, 22, 10, 6)
   stream.field_in_peek(bytes, at, word, 22, 16, 6)
@@ -70,10 +66,7 @@ proof fn head_is_read(head: Field, bytes: [u8], at: Int) {
   stream.field_in_peek(bytes, at, head.bits, head.width, 1, 1)
   stream.field_in_peek(bytes, at, head.bits, head.width, 2, 1)
   if head.width >= 10 { stream.field_in_peek(bytes, at, head.bits, head.width, 3, 7) }
-  if head.width == 15 {
-    stream.field_in_peek(bytes, at, head.bits, 15, 3, 6)
-    stream.field_in_peek(bytes, at, head.bits, 15, 9, 6)
-  }
+  if head.width == 15 { stream.field_in_peek(bytes, at, head.bits, 15, 9, 6) }
 
   if head.width == 22 { word_has_head(bytes, at, head.bits) }
 }
@@ -126,7 +119,6 @@ pub proof fn match_reads_back(latest: Latest, slots: [u64], slot: Slot, bytes: [
   claim latest.read_at(slots, bytes, at)
     == Read { latest: latest.after(slots[slot], latest.span), end: at + match_size }
 
-  unfold latest.read_at(slots, bytes, at)
   head_is_read(match_code(slot), bytes, at)
 }
 
@@ -165,10 +157,7 @@ proof fn head_leads_to_body(
 
   claim latest.read_at(slots, bytes, at) == latest.body_at(bytes, at + head.width, reference, span)
 
-  unfold latest.read_at(slots, bytes, at)
-  unfold is_head_for(head, span, latest)
   head_is_read(head, bytes, at)
-  cases head.width == 3, head.width == 15
 }
 
 spec fn is_head_for(head: Field, span: Span, latest: Latest) -> Bool {
@@ -205,15 +194,12 @@ proof fn older_head_is_right(latest: Latest, value: u64, slot: Slot, reference: 
   claim is_head_for(code.head, code.span, latest) and code.head.width == 22
   claim (code.head.bits >> 3) & 127 == slot and code.body.width == code.span.width
 
-  unfold is_head_for(code.head, code.span, latest)
   new_span_is_named(value ^ reference, slot)
 }
 
 pub proof fn repeat_reads_back(latest: Latest, slots: [u64], bytes: [u8], at: Int) {
   require slots.size == slot_count, repeat_code.is_at(bytes, at)
   claim latest.read_at(slots, bytes, at) == Read { latest, end: at + 1 }
-
-  unfold latest.read_at(slots, bytes, at)
 }
 
 // No code that the format allows for a changed value is shorter than the one that's made for it,
