@@ -42,8 +42,9 @@ demo/main.stet goes on to a new chunk when one is full. Build it with `stet buil
 **NaN patterns.** Stet's F64 has only one NaN. To keep a particular pattern, such as a marker for a
 stale series, use `append_bits` and `point.bits`.
 
-**The format** is described at the top of seriespack.stet, codec/ticks.stet and codec/values.stet.
-It has no checksum, so damaged bytes may load as wrong points.
+**The format** is described at the top of seriespack.stet, codec/ticks.stet and codec/values.stet,
+and codec/format.stet gives it as a plain reader. It has no checksum, so damaged bytes may load as
+wrong points.
 
 ## Size and speed
 These are from test/millions.stet, with ten million points of each series, on one core of a busy,
@@ -71,25 +72,47 @@ A chunk takes about 1.7 KB beyond its capacity, and a cursor 1.1 KB. To store ma
 keep their bytes.
 
 ## What's proved
-- A point is refused as out of order exactly when it's earlier than the chunk's last time. Any other
-  is accepted if 20 bytes are free, and its time becomes the last.
-- A refused point leaves the chunk exactly as it was.
-- A changed value is written in as many bits as the shortest code that its three candidates give,
-  in a loaded chunk too. That the candidates are good ones (codec/references.stet) is only tested.
-- A time can be recovered from its change in spacing, and a value from its reference and the bits
-  that are kept of their XOR.
-- `append_bits` and a cursor never panic, and nor does loading any bytes, which always finishes. No
-  index, shift or sum in the package goes out of range.
+`stet prove` proves these for the tuned code, and for every chunk, whether it's new, grown or
+loaded. proved.stet states the ones that take several calls, in a caller's terms.
 
-The compiler also checks that appending, and reading with a cursor, never allocate.
+- **Every point comes back.** An accepted point is added after the others, and none of those
+  changes. `points()` gives them all, bit for bit and in order, and so does a chunk that's loaded
+  from `bytes()`. That covers any time and any 64 bits. A float from `append` comes back the same,
+  with the sign of its zero.
+- **A cursor sees every point once,** however its reads interleave with appends, growth and reloads,
+  and returns none only when it has caught up. That's for a cursor that's kept to one chunk. A step,
+  a group of repeats and a copy from the chunk's record all agree with the plain reader.
+- **Refusal is exact,** for `append` and `append_bits`. A point is out of order exactly when it's
+  earlier than the last. Any other is refused as full exactly when its code doesn't fit, which is
+  never if 20 bytes are free. A refused point leaves the chunk exactly as it was.
+- **The cheapest candidate is chosen.** A value takes no more bits than any code that the format
+  allows against its three candidates. Those are the previous value, and the two slots that the hash
+  tables name. That the tables name good ones is only tested.
+- **A steady point costs 2 bits,** from the third point on, if its value repeats and its spacing is
+  the same. If the spacing changes by 7 or less, it costs at most 7. So a steady series of n points
+  fits in 49 + n / 4 bytes.
+- **Loading accepts exactly the bytes that the plain reader finds to be a whole chunk,** and the
+  loaded chunk has those bytes and those points, whose times never go back. Damage that leaves a
+  valid chunk isn't noticed.
+- **Nothing panics** in appending, loading any bytes, `points()` or a cursor, even one that's given
+  the wrong chunk. Loading and `points()` always finish. No index, shift or sum in the package goes
+  out of range. The one `panic` in the source, in `points()`, is proved never to be reached.
+
+The compiler also checks that appending, and reading with a cursor, never allocate. The proofs
+assume that memory doesn't run out, and take as given the claims of Stet's std and cursor/low_bits.
+A program that imports the package proves some of this again, which adds about half a minute to its
+first `stet prove`.
 
 ## What's only tested
-- That every point comes back bit for bit from the packed bytes, through `points()`, a cursor or a
-  reload. tests/model.tests compares the bytes with a plain coder's, under generated appends,
-  refusals, reads and reloads. Other tests cover negative zero, NaN patterns and extreme times.
-- That a steady series costs 2 bits a point, and that a chunk is full only if the point doesn't fit.
-- Which damaged bytes are refused, and that a cursor notices the wrong chunk. tests/reader.tests
-  compares loading and reading with a plain reader's, on random codes and damaged ones.
-
-`points()` checks at run time that each point is valid and in order, and would panic at one that
-wasn't.
+- That the hash tables name the latest equal value and the latest with the same low bits, and which
+  reference wins a tie. A slip there would cost bits or change the bytes, but would lose no point.
+  tests/model.tests compares the bytes with a plain coder's, under generated appends, refusals,
+  reads and reloads, and test/millions.stet limits the bits a point for six kinds of series.
+- That a loaded chunk that's appended to has the same bytes as one that was never saved. That it has
+  the same points is proved.
+- That the plain reader is the format as it's described, and as earlier versions saved it. A chunk
+  is worked by hand in seriespack.tests, and test/day.stet checks a digest of the first version's
+  bytes.
+- Which kind of `Damaged` is reported, and at which point. tests/reader.tests compares loading with
+  a second plain reader, on random codes and damaged ones.
+- That a cursor notices the wrong chunk.

@@ -1,5 +1,5 @@
-// The rules that take several calls, each as a function that makes them. It's only here for its
-// claims, which name nothing but what a caller can see, so they hold whatever the format is.
+// The rules in NOTES.md that take several calls, each as a function that makes them. It's only here
+// for its claims, which name nothing but what a caller can see, and not the plain reader.
 
 import ./seriespack { Chunk, Cursor, Point }
 
