@@ -305,3 +305,37 @@ test "a cursor fails at an impossible code in another chunk that begins the same
   expect cursor == before
   expect "{WrongChunk {}}" == "the cursor has been reading another chunk"
 }
+
+fn zeros_at(times: [Int]) -> Chunk { chunk_of(times.map(time => Point { time, bits: 0 })) }
+
+fn cursor_after(chunk: Chunk) -> Cursor {
+  var cursor = Cursor.new()
+  for point in chunk.points() { expect cursor.next(chunk) == point }
+  cursor
+}
+
+test "a cursor doesn't make up a point from the end of another chunk's last one" {
+  var cursor = cursor_after(zeros_at([0, 1]))
+  expect cursor.next(zeros_at([0, 15])) fails WrongChunk {}
+}
+
+test "a cursor doesn't give a time that's later than another chunk's last" {
+  var cursor = cursor_after(zeros_at([0, 7]))
+  expect cursor.next(zeros_at([0, 2, 4, 6, 8])) fails WrongChunk {}
+}
+
+test "a cursor doesn't go back in time to another chunk's last point" {
+  var cursor = cursor_after(zeros_at([0, 7]))
+  expect cursor.next(zeros_at([0, 1, 2])) fails WrongChunk {}
+}
+
+test "a cursor doesn't go back in time inside another chunk" {
+  // The cursor lands inside the second time, whose bits then read as a spacing of -1.
+  var cursor = cursor_after(zeros_at([0, 0, 0]))
+  expect cursor.next(zeros_at([0, 6, 12])) fails WrongChunk {}
+}
+
+test "a cursor hasn't caught up with another chunk just because it's the same size" {
+  var cursor = cursor_after(zeros_at([0, 1]))
+  expect cursor.next(zeros_at([0, 2])) fails WrongChunk {}
+}
