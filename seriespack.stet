@@ -493,6 +493,11 @@ pub spec fn Cursor.has_read(self, chunk: Chunk, count: Int) -> Bool {
     and (count == 0 or @first == chunk.first)
 }
 
+// The point that the cursor gave last. Before the first, its time is the least Int.
+spec fn Cursor.last_point(self) -> Point {
+  Point { time: @decoder.ticks.last, bits: @decoder.latest.value }
+}
+
 // Returns a cursor that's before the first point.
 pub fn Cursor.new() -> Cursor {
   claim every chunk: Chunk { result.has_read(chunk, 0) }
@@ -514,6 +519,21 @@ pub fn Cursor.next(edit self, chunk: Chunk) -> Point? fails WrongChunk {
         and @has_read(chunk, min(count + 1, chunk.count))
     }
   }
+
+  // Whatever chunk it's given, its times never go back or pass that chunk's last, it has only
+  // caught up if it gave that chunk's last point, and a failure leaves it as it was.
+  claim if succeeds and result is some(point) {
+    point == @last_point()
+      and chunk.last_time() is some(last)
+      and (old self).last_point().time <= point.time <= last
+  }
+
+  claim if succeeds and result is none {
+    @last_point() == (old self).last_point()
+      and (chunk.count == 0 or chunk.contents().last() == @last_point())
+  }
+
+  claim if fails { identical(self, old self) }
 
   proof places_are_distinct(chunk)
 
