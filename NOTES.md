@@ -20,8 +20,9 @@
 
 ## Other rules
 - Order is kept within a chunk. A new chunk accepts any first time.
-- A cursor fails with `WrongChunk` if the chunk has another first point, or ends before the cursor.
-  It can't always tell apart two chunks that begin with the same point, and may then give wrong points.
+- A cursor fails with `WrongChunk` if the chunk has another first point, if the cursor's place or
+  time is past that of the chunk's last point, or if what it reads there can't be the chunk's. It
+  can't always tell apart two chunks that begin with the same point, and may then give wrong points.
 - Loading refuses an unknown version, a size that differs from the header's, an impossible code, a
   time that goes back, and padding that isn't zero. It accepts a code that isn't the shortest.
 - A loaded chunk that's appended to has the same bytes as one that was never saved.

@@ -82,6 +82,9 @@ loaded. proved.stet states the ones that take several calls, in a caller's terms
 - **A cursor sees every point once,** however its reads interleave with appends, growth and reloads,
   and returns none only when it has caught up. That's for a cursor that's kept to one chunk. A step,
   a group of repeats and a copy from the chunk's record all agree with the plain reader.
+- **Even on the wrong chunk,** a cursor's times never go back or pass that chunk's last. It returns
+  none only if the chunk is empty or ends with the point that it gave last. `WrongChunk` leaves it
+  as it was. It may still give points that aren't in that chunk.
 - **Refusal is exact,** for `append` and `append_bits`. A point is out of order exactly when it's
   earlier than the last. Any other is refused as full exactly when its code doesn't fit, which is
   never if 20 bytes are free. A refused point leaves the chunk exactly as it was.
@@ -115,4 +118,4 @@ first `stet prove`.
   bytes.
 - Which kind of `Damaged` is reported, and at which point. tests/reader.tests compares loading with
   a second plain reader, on random codes and damaged ones.
-- That a cursor notices the wrong chunk.
+- That a cursor notices a chunk with another first point.

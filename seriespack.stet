@@ -485,6 +485,7 @@ pub type Cursor {
   slots: Slots = [0; slot_count],
 }
   claim @slots[@decoder.latest.slot] == @decoder.latest.value
+  claim @decoder.at > header_bits or @decoder.state(@slots) == State.start()
 
 // Whether the cursor has given the first `count` points of a chunk.
 pub spec fn Cursor.has_read(self, chunk: Chunk, count: Int) -> Bool {
@@ -508,7 +509,8 @@ pub fn Cursor.new() -> Cursor {
 // Returns the next point, or none if the cursor has caught up. Ask again after more are appended.
 //
 // Pass the same chunk each time, or a later copy of it. Another chunk would give nonsense, so this
-// fails for one that has a different first point, or that ends before the cursor.
+// fails for one that has a different first point, or that the cursor's place plainly isn't in. It
+// can't always tell.
 pub fn Cursor.next(edit self, chunk: Chunk) -> Point? fails WrongChunk {
   claim never panics
   claim never allocates
@@ -538,7 +540,7 @@ pub fn Cursor.next(edit self, chunk: Chunk) -> Point? fails WrongChunk {
   proof places_are_distinct(chunk)
 
   if @decoder.at == header_bits { @first = chunk.first }
-  if @first != chunk.first or @decoder.at > chunk.writer.end { fail WrongChunk {} }
+  if @first != chunk.first or not chunk.may_have_place(@decoder) { fail WrongChunk {} }
   if @decoder.at == chunk.writer.end { return none }
   if @decoder.at != chunk.last_point_at {
     if not @decode_next(chunk) { fail WrongChunk {} }
@@ -547,17 +549,37 @@ pub fn Cursor.next(edit self, chunk: Chunk) -> Point? fails WrongChunk {
 
   // The chunk's record has its last point, so a cursor that keeps up never reads the bytes.
   latest = chunk.finder.latest
-  @decoder = Decoder { at: chunk.writer.end, ticks: chunk.ticks, latest }
+  @decoder = chunk.decoder_at_end()
   @slots[latest.slot] = latest.value
   Point { time: chunk.ticks.last, bits: latest.value }
 }
 
-// Moves past a point by reading its bytes. A `simd fn` this long isn't inlined, which leaves a
-// caller's loop over many cursors short enough for the processor to wait for several at once.
+inline fn Chunk.decoder_at_end(self) -> Decoder {
+  Decoder { at: @writer.end, ticks: @ticks, latest: @finder.latest }
+}
+
+// Whether a reader of this chunk could be in that state, as far as the chunk's record can tell.
+inline fn Chunk.may_have_place(self, decoder: Decoder) -> Bool {
+  if decoder.at >= @writer.end { return decoder == @decoder_at_end() }
+  decoder.at <= @last_point_at and decoder.ticks.last <= @ticks.last
+}
+
+// Moves past a point by reading its bytes. Returns false, and changes nothing, if what it reads
+// can't be the chunk's. A `simd fn` this long isn't inlined, which leaves a caller's loop over many
+// cursors short enough for the processor to wait for several at once.
 simd fn Cursor.decode_next(edit self, chunk: Chunk) -> Bool {
   require @decoder.at < chunk.writer.end
 
-  @decoder.step(edit @slots, chunk.padded_bytes(), is_first: @decoder.at == header_bits)
+  before = @decoder
+  displaced = @slots[before.latest.next_slot()]
+  if not @decoder.step(edit @slots, chunk.padded_bytes(), is_first: before.at == header_bits) {
+    return false
+  }
+
+  if before.ticks.last <= @decoder.ticks.last and chunk.may_have_place(@decoder) { return true }
+  @decoder = before
+  @slots[before.latest.next_slot()] = displaced
+  false
 }
 
 pub data WrongChunk {}

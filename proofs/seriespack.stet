@@ -122,7 +122,8 @@ proof fn reader_is_inside(chunk: Chunk, count: Int) {
 }
 
 // A cursor's position tells it whether it's at the first point, the last one or the end. A step
-// from any point gets past that point, and so does a copy of the record from the last.
+// from any point gets past that point, and so does a copy of the record from the last. Every place
+// on the way passes the cursor's checks.
 proof fn places_are_distinct(chunk: Chunk) {
   claim every count in 0..=chunk.count { chunk.is_place(count) }
 
@@ -131,6 +132,8 @@ proof fn places_are_distinct(chunk: Chunk) {
     if count < chunk.count {
       reader_is_inside(chunk, count + 1)
       format.earlier_points(bytes, count, chunk.count - 1)
+      format.earlier_points(bytes, count + 1, chunk.count)
+      if count + 1 < chunk.count { format.earlier_points(bytes, count + 1, chunk.count - 1) }
     }
   }
 }
@@ -145,6 +148,9 @@ spec fn Chunk.is_place(self, count: Int) -> Bool {
       next.is_valid
         and next == state.next(@padded_bytes(), is_first: count == 0)
         and (state.at == @last_point_at) == (count == @count - 1)
+        and state.at <= @last_point_at
+        and (count == @count - 1 or next.at <= @last_point_at < @writer.end)
+        and state.ticks.last <= next.ticks.last <= @ticks.last
     }
 }
 
