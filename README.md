@@ -97,9 +97,9 @@ loaded. proved.stet states the ones that take several calls, in a caller's terms
 - **Loading accepts exactly the bytes that the plain reader finds to be a whole chunk,** and the
   loaded chunk has those bytes and those points, whose times never go back. Damage that leaves a
   valid chunk isn't noticed.
-- **Nothing panics** in appending, loading any bytes, `points()` or a cursor, even one that's given
-  the wrong chunk. Loading and `points()` always finish. No index, shift or sum in the package goes
-  out of range. The one `panic` in the source, in `points()`, is proved never to be reached.
+- **No call panics,** given a capacity from 28 to 2^48. That includes loading any bytes, and a
+  cursor that's given the wrong chunk. Loading and `points()` always finish. The one `panic` in the
+  source, in `points()`, is proved never to be reached.
 
 The compiler also checks that appending, and reading with a cursor, never allocate. The proofs
 assume that memory doesn't run out, and take as given the claims of Stet's std and cursor/low_bits.

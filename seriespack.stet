@@ -10,7 +10,7 @@
 pub module
 
 // Every index, shift and sum has to be proved safe, so that no point or saved bytes can crash it.
-must only panic explicitly
+must not panic
 
 part proofs/seriespack
 
