@@ -95,8 +95,8 @@ loaded. proved.stet states the ones that take several calls, in a caller's terms
   the same. If the spacing changes by 7 or less, it costs at most 7. So a steady series of n points
   fits in 49 + n / 4 bytes.
 - **Loading accepts exactly the bytes that the plain reader finds to be a whole chunk,** and the
-  loaded chunk has those bytes and those points, whose times never go back. Damage that leaves a
-  valid chunk isn't noticed.
+  loaded chunk has those bytes and those points, whose times never go back. Its capacity is the
+  bytes' size, or 28 if that's more. Damage that leaves a valid chunk isn't noticed.
 - **No call panics,** given a capacity from 28 to 2^48. That includes loading any bytes, and a
   cursor that's given the wrong chunk. Loading and `points()` always finish. The one `panic` in the
   source, in `points()`, is proved never to be reached.

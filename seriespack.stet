@@ -169,6 +169,7 @@ pub fn Chunk.from_bytes(bytes: [u8]) -> Chunk fails Damaged {
   }
 
   claim if succeeds { result.contents() == points_in(bytes, result.count) }
+  claim if succeeds { result.capacity == max(bytes.size, min_capacity) }
 
   word = bytes.le64(0) else fail :wrong_size
   if bytes[0] != version { fail :unknown_version(bytes[0]) }
