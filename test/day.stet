@@ -82,6 +82,7 @@ type Monitor {
   cursors: List<Cursor>,  // These follow the first tenth of the series.
   kept: List<List<u8>> = [],
   appended: Tally = Tally {},
+  to_follow: Tally = Tally {},  // What was appended to the series that have cursors.
   followed: Tally = Tally {},
 }
 
@@ -96,6 +97,7 @@ fn Monitor.record(edit self, readings: [Point]) {
     }
 
     @appended.add(point)
+    if series < @cursors.size { @to_follow.add(point) }
   }
 }
 
@@ -164,7 +166,7 @@ fn run_day() -> Bool {
   Console.print(
     "{monitor.followed.count} points were followed, with the sum {monitor.followed.sum.hex(16)}"
   )
-  read == monitor.appended and digest == expected_digest
+  read == monitor.appended and monitor.followed == monitor.to_follow and digest == expected_digest
 }
 
 fn main() -> u8 {
