@@ -25,7 +25,8 @@ fn main() {
 }
 ```
 
-demo/main.stet goes on to a new chunk when one is full. Build it with `stet build demo/main.stet`.
+demo/main.stet goes on to a new chunk when one is full. Let each cursor catch up before you do that,
+or it misses the old chunk's last points. Build the demo with `stet build demo/main.stet`.
 
 | Call | What it does |
 |-|-|
@@ -68,8 +69,12 @@ With that many chunks, appending mostly waits for memory, and a program that beg
 `cores.use_huge_pages()` may save about a sixth of it. A cursor is quickest when it keeps up, so use
 `points()` to read a whole chunk.
 
-A chunk takes about 1.7 KB beyond its capacity, and a cursor 1.1 KB. To store many finished chunks,
-keep their bytes.
+Jitter costs more in a finer unit, so use the coarsest that you need. The second series above takes
+19 bits a point if its times are measured to the microsecond, and 31 to the nanosecond.
+
+A new or loaded chunk takes about 1.7 KB beyond its capacity, and a cursor 1.1 KB. After `grow_to`,
+a chunk may take twice as much in all, which keeps many small growths quick. To store many finished
+chunks, keep their bytes.
 
 ## What's proved
 `stet prove` proves these for the tuned code, and for every chunk, whether it's new, grown or
@@ -92,8 +97,8 @@ loaded. proved.stet states the ones that take several calls, in a caller's terms
   allows against its three candidates. Those are the previous value, and the two slots that the hash
   tables name. That the tables name good ones is only tested.
 - **A steady point costs 2 bits,** from the third point on, if its value repeats and its spacing is
-  the same. If the spacing changes by 7 or less, it costs at most 7. So a steady series of n points
-  fits in 49 + n / 4 bytes.
+  the same. So n points with one value and one spacing fit in 49 + n / 4 bytes. If the spacing
+  changes by 7 or less, a repeat costs at most 7 bits.
 - **Loading accepts exactly the bytes that the plain reader finds to be a whole chunk,** and the
   loaded chunk has those bytes and those points, whose times never go back. Its capacity is the
   bytes' size, or 28 if that's more. Damage that leaves a valid chunk isn't noticed.
@@ -104,11 +109,14 @@ loaded. proved.stet states the ones that take several calls, in a caller's terms
 The compiler also checks that appending, and reading with a cursor, never allocate. The proofs
 assume that memory doesn't run out, and take as given the claims of Stet's std and cursor/low_bits.
 A program that imports the package proves some of this again, which adds about half a minute to its
-first `stet prove`.
+first `stet prove`. If that program says `must not panic`, Stet refuses its calls of `append` and
+`points()`. It can say `must only panic explicitly`, with `claim never panics` on `main`.
 
 ## What's only tested
-- That the hash tables name the latest equal value and the latest with the same low bits, and which
-  reference wins a tie. A slip there would cost bits or change the bytes, but would lose no point.
+- That the hash tables name the latest value with the same hash, and the latest whose low half has
+  the same hash, and which reference wins a tie. A hash has 8 bits, so an equal value can be missed.
+  One cycle of 100 random values took 18 bits a point, where finding them all would take 11. A slip
+  there would cost bits or change the bytes, but would lose no point.
   tests/model.tests compares the bytes with a plain coder's, under generated appends, refusals,
   reads and reloads, and test/millions.stet limits the bits a point for six kinds of series.
 - That a loaded chunk that's appended to has the same bytes as one that was never saved. That it has

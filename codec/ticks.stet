@@ -4,6 +4,9 @@
 //
 //   n zeros and a one, then n groups    for n from 0 to 8, so an unchanged spacing takes 1 bit
 //   9 zeros, then 64 bits               for anything larger
+//
+// Before the first point, the time is -2^63 and the spacing 0. The spacing is still 0 after that
+// point. Sums wrap at 64 bits.
 
 part proofs/ticks
 
