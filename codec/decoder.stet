@@ -180,6 +180,8 @@ simd fn Batch.read_repeats(edit self, bytes: [u8], end: Size) {
       invariant state_after(bytes, @start + size + k)
         == State { ..@decoder.state(@slots), at: at + word.leading_zeros(), ticks: times }
       invariant @holds_points(bytes, size)
+
+      // The group's times are stored as they're read. Its one value is stored afterward.
       invariant every i in size..size + k {
         @times[i] == state_after(bytes, @start + i + 1).ticks.last
           and @decoder.latest.value == state_after(bytes, @start + i + 1).latest.value

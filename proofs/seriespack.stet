@@ -130,7 +130,6 @@ proof fn places_are_distinct(chunk: Chunk) {
   prove every count in 0..=chunk.count { chunk.is_place(count) } by {
     bytes = chunk.padded_bytes()
     if count < chunk.count {
-      reader_is_inside(chunk, count + 1)
       format.earlier_points(bytes, count, chunk.count - 1)
       format.earlier_points(bytes, count + 1, chunk.count)
       if count + 1 < chunk.count { format.earlier_points(bytes, count + 1, chunk.count - 1) }

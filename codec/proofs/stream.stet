@@ -197,7 +197,6 @@ pub proof fn zeros_fill_byte(bytes: [u8], at: Int) {
   claim bytes[at / 8] >> (at % 8) == 0
 
   load_has_bits(bytes, at)
-  bit_stream.byte_is_number(bytes, at / 8)
   zero_word_has_zero_byte(bytes.load_le64(at / 8), bytes[at / 8], at % 8)
 }
 

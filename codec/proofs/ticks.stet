@@ -22,13 +22,6 @@ pub proof fn same_code(a: [u8], b: [u8], from: Int, end: Int, at: Int) {
 proof fn prefix_has_zeros(bytes: [u8], at: Int, groups: Int) {
   require 0 <= groups <= max_groups
   claim (zeros_at(bytes, at) == groups) == (bits_at(bytes, at, groups + 1) == u64(1) << groups)
-
-  lowest_one(bits_at(bytes, at, long_prefix), groups)
-}
-
-proof fn lowest_one(word: u64, zeros: Int) {
-  require 0 <= zeros <= max_groups
-  claim (word.trailing_zeros() == zeros) == (word & low_mask(zeros + 1) == u64(1) << zeros) by bits
 }
 
 pub proof fn small_code_reads_back(change: u64, bytes: [u8], at: Int) {
@@ -73,7 +66,6 @@ pub proof fn short_code_is_read(bytes: [u8], at: Int, word: u64) {
   }
 
   stream.field_in_peek(bytes, at, word, 7, 0, 1)
-  stream.field_in_peek(bytes, at, word, 7, 0, 2)
   stream.field_in_peek(bytes, at, word, 7, 2, 4)
 }
 
