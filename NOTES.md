@@ -1,12 +1,6 @@
 # Notes
 
 ## Open questions
-- **Is a point at the same time as the last one out of order?** SPEC.md doesn't say. It's accepted,
-  since refusing it would lose a reading. A caller that wants times to rise strictly can compare
-  with `last_time()` first.
-- **How does a not-a-number pattern get in?** Stet's F64 has only one NaN, so a chunk stores each
-  value as 64 bits. A caller that has a particular pattern passes it and gets it back as a u64.
-  Through `append` or `value()`, every pattern becomes 0x7ff8000000000000.
 - **Should saved bytes have a checksum?** SPEC.md doesn't ask for one, and they have none. In a chunk
   of 200 points, 70% of single flipped bits loaded as wrong points. A checksum would need a second
   version of the format, and more work in each append or each call of `bytes()`.
@@ -14,9 +8,6 @@
   with the same point. Moved between two such short counters, a cursor gave a point that wasn't
   there in 30% of trials, and in 5% it did so and never failed. To rule that out, callers would have
   to give each chunk an id, which is saved with it.
-- **Should order be kept from one chunk to the next?** A new chunk accepts any first time. A caller
-  that moves on at `:full` stays in order, but one that starts a chunk each hour has to compare with
-  `last_time()` itself. `Chunk.new` could take the earliest time that it may accept.
 
 ## Rules that must always hold
 1. Every timestamp and every value comes back bit for bit and in order, including negative zero and
@@ -30,6 +21,10 @@
 7. Damaged bytes never crash the program that loads them.
 
 ## Other rules
+- A point at the same time as the last one is accepted.
+- A particular not-a-number pattern goes in through `append_bits`, and comes back as `point.bits`.
+  Through `append` or `value()`, every pattern becomes 0x7ff8000000000000.
+- A new chunk accepts any first time, so keeping order from one chunk to the next is up to the caller.
 - A cursor fails with `WrongChunk` if the chunk has another first point, if the cursor's place or
   time is past that of the chunk's last point, or if what it reads there can't be the chunk's. It
   can't always tell apart two chunks that begin with the same point, and may then give wrong points.
