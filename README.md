@@ -30,11 +30,11 @@ or it misses the old chunk's last points. Build the demo with `stet build demo/m
 
 | Call | What it does |
 |-|-|
-| `Chunk.new(capacity)` | Makes an empty chunk that holds that many bytes, at least 28. |
+| `Chunk.new(capacity, id)` | Makes an empty chunk that holds that many bytes, at least 28. The id is any u64, and 0 if it's left out. |
 | `append(time, value)` | Adds a point. The time is any Int, in any unit. It fails with `:out_of_order` if the time is earlier than the last, or else with `:full` if the point doesn't fit. |
 | `append_bits(time, bits)` | The same, for a value's bit pattern. |
 | `grow_to(capacity)` | Makes more room. A chunk never grows by itself, and a point takes at most 20 bytes. |
-| `count`, `capacity`, `last_time()` | Say what the chunk holds, and can hold. |
+| `id`, `count`, `capacity`, `last_time()` | Say which chunk it is, what it holds, and what it can hold. |
 | `points()` | Iterates over the points so far. Each has `time`, `bits` and `value()`. |
 | `Cursor.new()`, `cursor.next(chunk)` | Reads the next point, or returns none for now. Keep each cursor to one chunk. |
 | `bytes()` | Borrows the packed bytes, at any time. |

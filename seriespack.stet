@@ -70,6 +70,7 @@ Damaged is Shown {
 pub type Chunk {
   pub readonly capacity: Capacity,
   pub readonly count: Size = 0,
+  pub readonly id: u64 = 0,
   buffer: List<u8>,  // The tables for choosing references, and then the packed bytes.
   writer: Writer,
   ticks: Ticks = Ticks.new(),
@@ -93,6 +94,7 @@ pub type Chunk {
   }
   claim @last_point_at == state_after(@buffer[tables_size..], @count - 1).at
   claim if @count > 0 { @first == point_in(@buffer[tables_size..], 0) }
+  claim every pub method { @id == old @id }
 
 // The chunk's points, as the plain reader in codec/format.stet finds them in its bytes.
 pub spec fn Chunk.contents(self) -> [Point] { points_in(@padded_bytes(), @count) }
@@ -118,12 +120,13 @@ pub spec fn Chunk.continues(self, before: Chunk) -> Bool {
 }
 
 // Returns an empty chunk that can hold `capacity` bytes.
-pub fn Chunk.new(capacity: Capacity) -> Chunk {
+pub fn Chunk.new(capacity: Capacity, id: u64 = 0) -> Chunk {
   claim result.capacity == capacity and result.count == 0 and result.size_in_bits() == header_bits
+  claim result.id == id
 
   var buffer = List.filled(tables_size + capacity + padding, u8(0))
   write_header(edit buffer[tables_size..], header_bits)
-  Chunk { capacity, writer: Writer.at(buffer[tables_size..], header_bits), buffer }
+  Chunk { capacity, id, writer: Writer.at(buffer[tables_size..], header_bits), buffer }
 }
 
 // Whether bytes are a whole chunk of `count` points, with nothing but zeros after the last.

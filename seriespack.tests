@@ -161,6 +161,15 @@ test "each cursor keeps its own place" {
   expect behind.next(chunk) == points[0] and ahead.next(chunk) == points[2]
 }
 
+test "a chunk keeps the id that it was made with" (id: u64, point: Point) {
+  var chunk = Chunk.new(min_capacity, id)
+  chunk.append_bits(point.time, point.bits)
+  chunk.grow_to(100)
+  expect chunk.id == id
+}
+
+test "a chunk that's made without an id has the id 0" { expect Chunk.new(min_capacity).id == 0 }
+
 test "a chunk never shrinks" {
   var chunk = Chunk.new(100)
   chunk.grow_to(50)
