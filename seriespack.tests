@@ -1,5 +1,5 @@
-fn chunk_of(points: [Point]) -> Chunk {
-  var chunk = Chunk.new(min_capacity + 20 * points.size)
+fn chunk_of(points: [Point], id: u64 = 0) -> Chunk {
+  var chunk = Chunk.new(min_capacity + 20 * points.size, id)
   for point in points { chunk.append_bits(point.time, point.bits) }
   chunk
 }
@@ -347,4 +347,35 @@ test "a cursor doesn't go back in time inside another chunk" {
 test "a cursor hasn't caught up with another chunk just because it's the same size" {
   var cursor = cursor_after(zeros_at([0, 1]))
   expect cursor.next(zeros_at([0, 2])) fails WrongChunk {}
+}
+
+fn Point.of(time: Int, value: F64) -> Point { Point { time, bits: value.bits() } }
+
+// Two counters that were sampled together, and begin alike.
+const counter_a = [Point.of(1000, 0.0), Point.of(1015, 1.0)]
+
+const counter_b = [
+  Point.of(1000, 0.0),
+  Point.of(1015, 8.0),
+  Point.of(1030, 8.0),
+  Point.of(1045, 8.0),
+]
+
+test "a cursor fails on a chunk with another id, and then goes on with its own" {
+  var own = chunk_of(counter_a, id: each(1, 0)), cursor = cursor_after(own)
+  before = cursor
+  expect cursor.next(chunk_of(counter_b, id: 2)) fails WrongChunk {}
+  expect cursor.next(chunk_of([], id: 2)) fails WrongChunk {}
+  expect cursor == before
+
+  own.append(1030, 2.0)
+  expect cursor.next(own) == Point.of(1030, 2.0)
+  expect cursor.next(own) is none
+}
+
+test "a cursor belongs to the chunk that gave its first point, and not to an empty one before it" {
+  var cursor = Cursor.new()
+  expect cursor.next(chunk_of([], id: 1)) is none
+  expect cursor.next(chunk_of(counter_b, id: 2)) == Point.of(1000, 0.0)
+  expect cursor.next(chunk_of(counter_a, id: 1)) fails WrongChunk {}
 }
