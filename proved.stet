@@ -101,3 +101,18 @@ pub fn packs_steady_series(start: Int, spacing: Size, bits: u64, count: Size) {
     time += spacing
   }
 }
+
+// Whatever chunks a cursor is given, in any order, once one of them has given it a point, every
+// chunk with another id makes it fail.
+pub fn keeps_to_one_id(chunks: [Chunk]) -> Bool {
+  claim result
+
+  var cursor = Cursor.new(), own_id: u64? = none
+  for chunk in chunks {
+    answer = cursor.next(chunk) catch _ { continue }
+    if own_id is some(id) and chunk.id != id { return false }
+    if answer is not none { own_id = chunk.id }
+  }
+
+  true
+}

@@ -29,3 +29,14 @@ test "points and floats come back from saved bytes" {
 test "a steady series fits, even if its first two points take the longest codes" {
   expect packs_steady_series(0, 1 << 40, 0x8000_0000_0000_0001, each(0, 1, 3, 1000)) succeeds
 }
+
+// The chunks hold the same points, so only their ids tell them apart.
+test "a cursor keeps to one id, among chunks of any length" (drawn: List<(u8, u8)>) {
+  chunks = drawn.map(((id, count)) => {
+    var chunk = Chunk.new(100, u64(id % 3))
+    for time in 0..Int(count % 4) { chunk.append(time, 0.0) }
+    chunk
+  })
+
+  expect keeps_to_one_id(chunks)
+}
