@@ -40,6 +40,12 @@ or it misses the old chunk's last points. Build the demo with `stet build demo/m
 | `bytes()` | Borrows the packed bytes, at any time. |
 | `Chunk.from_bytes(bytes)` | Loads them, or fails with `Damaged`. Call `grow_to` to append more. |
 
+**Give each chunk its own id.** A cursor belongs to the id of the chunk that gave it its first point.
+From then on, any chunk with another id, even an empty one, fails with `WrongChunk` and leaves the
+cursor as it was. Chunks with the same id, such as those made without one, can't always be told
+apart. If two of them begin with the same point, a cursor that's moved between them may give a point
+that neither holds, with no failure.
+
 **NaN patterns.** Stet's F64 has only one NaN. To keep a particular pattern, such as a marker for a
 stale series, use `append_bits` and `point.bits`.
 
@@ -87,9 +93,11 @@ loaded. proved.stet states the ones that take several calls, in a caller's terms
 - **A cursor sees every point once,** however its reads interleave with appends, growth and reloads,
   and returns none only when it has caught up. That's for a cursor that's kept to one chunk. A step,
   a group of repeats and a copy from the chunk's record all agree with the plain reader.
-- **Even on the wrong chunk,** a cursor's times never go back or pass that chunk's last. It returns
-  none only if the chunk is empty or ends with the point that it gave last. `WrongChunk` leaves it
-  as it was. It may still give points that aren't in that chunk.
+- **A cursor keeps to one id.** Once it has given a point, it fails on every chunk with another id,
+  whatever it was given in between. A chunk's id never changes.
+- **Even on the wrong chunk with the same id,** a cursor's times never go back or pass that chunk's
+  last. It returns none only if the chunk is empty or ends with the point that it gave last. It may
+  still give points that aren't in that chunk. `WrongChunk` always leaves it as it was.
 - **Refusal is exact,** for `append` and `append_bits`. A point is out of order exactly when it's
   earlier than the last. Any other is refused as full exactly when its code doesn't fit, which is
   never if 20 bytes are free. A refused point leaves the chunk exactly as it was.

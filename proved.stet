@@ -14,7 +14,7 @@ pub fn gives_every_point_back(capacity: seriespack.Capacity, steps: [Step]) -> B
   var chunk = Chunk.new(capacity), accepted = List<Point>()
   var cursor = Cursor.new(), followed = 0
   for step in steps {
-    invariant chunk.contents() == accepted and cursor.has_read(chunk, followed)
+    invariant chunk.contents() == accepted and cursor.has_read(chunk, followed) and chunk.id == 0
 
     spec before = chunk
     match step {
@@ -102,13 +102,15 @@ pub fn packs_steady_series(start: Int, spacing: Size, bits: u64, count: Size) {
   }
 }
 
-// Whatever chunks a cursor is given, in any order, once one of them has given it a point, every
-// chunk with another id makes it fail.
+// Rule 8. Whatever chunks a cursor is given, in any order, once one of them has given it a point,
+// every chunk with another id makes it fail.
 pub fn keeps_to_one_id(chunks: [Chunk]) -> Bool {
   claim result
 
   var cursor = Cursor.new(), own_id: u64? = none
   for chunk in chunks {
+    invariant cursor.own_id() == own_id
+
     answer = cursor.next(chunk) catch _ { continue }
     if own_id is some(id) and chunk.id != id { return false }
     if answer is not none { own_id = chunk.id }

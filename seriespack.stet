@@ -75,7 +75,7 @@ pub type Chunk {
   writer: Writer,
   ticks: Ticks = Ticks.new(),
   finder: Finder = Finder.new(),
-  first: Point = Point { time: 0, bits: 0 },  // A cursor knows its chunk by this.
+  first: Point = Point { time: 0, bits: 0 },  // A cursor knows its chunk by this and the id.
   last_point_at: Size = header_bits,
 }
   where buffer.size == tables_size + capacity + padding
@@ -115,11 +115,13 @@ spec fn point_in(bytes: [u8], index: Int) -> Point {
 
 // Whether this is `before`, or a later copy of it.
 pub spec fn Chunk.continues(self, before: Chunk) -> Bool {
-  before.size_in_bits() <= @size_in_bits()
+  before.id == @id
+    and before.size_in_bits() <= @size_in_bits()
     and have_same_bits(before.padded_bytes(), @padded_bytes(), header_bits, before.size_in_bits())
 }
 
-// Returns an empty chunk that can hold `capacity` bytes.
+// Returns an empty chunk that can hold `capacity` bytes. Give each chunk its own id, so that a
+// cursor can tell them apart.
 pub fn Chunk.new(capacity: Capacity, id: u64 = 0) -> Chunk {
   claim result.capacity == capacity and result.count == 0 and result.size_in_bits() == header_bits
   claim result.id == id
@@ -171,7 +173,10 @@ pub fn Chunk.from_bytes(bytes: [u8]) -> Chunk fails Damaged {
     is_saved_chunk(bytes, result.count) and result.bytes() == bytes
   }
 
-  claim if succeeds { result.contents() == points_in(bytes, result.count) }
+  claim if succeeds {
+    result.contents() == points_in(bytes, result.count) and result.id == 0
+  }
+
   claim if succeeds { result.capacity == max(bytes.size, min_capacity) }
 
   word = bytes.le64(0) else fail :wrong_size
@@ -484,6 +489,7 @@ pub Points is Iterator {
 
 // A reader's place in one chunk. It doesn't borrow the chunk, which can go on growing.
 pub type Cursor {
+  id: u64 = 0,
   first: Point = Point { time: 0, bits: 0 },
   decoder: Decoder = Decoder {},
   slots: Slots = [0; slot_count],
@@ -495,7 +501,12 @@ pub type Cursor {
 pub spec fn Cursor.has_read(self, chunk: Chunk, count: Int) -> Bool {
   0 <= count <= chunk.count
     and @decoder.state(@slots) == state_after(chunk.padded_bytes(), count)
-    and (count == 0 or @first == chunk.first)
+    and (count == 0 or (@id == chunk.id and @first == chunk.first))
+}
+
+// The id that the cursor belongs to, or none if it hasn't given a point.
+pub spec fn Cursor.own_id(self) -> u64? {
+  if @decoder.at == header_bits { none } else { @id }
 }
 
 // The point that the cursor gave last. Before the first, its time is the least Int.
@@ -506,15 +517,16 @@ spec fn Cursor.last_point(self) -> Point {
 // Returns a cursor that's before the first point.
 pub fn Cursor.new() -> Cursor {
   claim every chunk: Chunk { result.has_read(chunk, 0) }
+  claim result.own_id() is none
 
   Cursor {}
 }
 
 // Returns the next point, or none if the cursor has caught up. Ask again after more are appended.
 //
-// Pass the same chunk each time, or a later copy of it. Another chunk would give nonsense, so this
-// fails for one that has a different first point, or that the cursor's place plainly isn't in. It
-// can't always tell.
+// Pass the same chunk each time, or a later copy of it. Once the cursor has given a point, this
+// fails for any chunk with another id. It also fails for one that has a different first point, or
+// that the cursor's place plainly isn't in, but it can't always tell apart two with the same id.
 pub fn Cursor.next(edit self, chunk: Chunk) -> Point? fails WrongChunk {
   claim never panics
   claim never allocates
@@ -525,6 +537,11 @@ pub fn Cursor.next(edit self, chunk: Chunk) -> Point? fails WrongChunk {
         and @has_read(chunk, min(count + 1, chunk.count))
     }
   }
+
+  // It belongs to the id of the chunk that gave it its first point.
+  claim if (old self).own_id() is some(id) and chunk.id != id { fails }
+  claim @own_id()
+    == if succeeds and result is not none { some(chunk.id) } else { (old self).own_id() }
 
   // Whatever chunk it's given, its times never go back or pass that chunk's last, it has only
   // caught up if it gave that chunk's last point, and a failure leaves it as it was.
@@ -543,7 +560,8 @@ pub fn Cursor.next(edit self, chunk: Chunk) -> Point? fails WrongChunk {
 
   proof places_are_distinct(chunk)
 
-  if @decoder.at == header_bits { @first = chunk.first }
+  if @decoder.at == header_bits { (@id, @first) = (chunk.id, chunk.first) }
+  if @id != chunk.id { fail WrongChunk {} }
   if @first != chunk.first or not chunk.may_have_place(@decoder) { fail WrongChunk {} }
   if @decoder.at == chunk.writer.end { return none }
   if @decoder.at != chunk.last_point_at {

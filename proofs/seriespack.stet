@@ -161,9 +161,9 @@ pub proof fn cursor_keeps_its_place(cursor: Cursor, before: Chunk, chunk: Chunk,
   reader_is_inside(chunk, before.count)
 }
 
-// A chunk that's loaded from another's bytes can stand in for it.
+// A chunk that's loaded from another's bytes, and has its id, can stand in for it.
 pub proof fn same_bytes_continue(before: Chunk, chunk: Chunk) {
-  require chunk.bytes() == before.bytes()
+  require chunk.bytes() == before.bytes(), chunk.id == before.id
   claim chunk.continues(before)
 
   prove every i in 0..before.bytes().size {
