@@ -379,3 +379,17 @@ test "a cursor belongs to the chunk that gave its first point, and not to an emp
   expect cursor.next(chunk_of(counter_b, id: 2)) == Point.of(1000, 0.0)
   expect cursor.next(chunk_of(counter_a, id: 1)) fails WrongChunk {}
 }
+
+const temperatures = [Point.of(1000, 21.3), Point.of(1015, 21.4), Point.of(1030, 21.3)]
+
+fn thermometer() -> Chunk {
+  var chunk = Chunk.new(36, id: 7)
+  for point in temperatures { chunk.append_bits(point.time, point.bits) }
+  chunk
+}
+
+test "a flipped bit in a saved chunk doesn't load as other readings" {
+  var bytes = copy thermometer().bytes()
+  bytes[23] ^= 0x80
+  expect Chunk.from_bytes(bytes) fails
+}
