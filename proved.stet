@@ -118,3 +118,22 @@ pub fn keeps_to_one_id(chunks: [Chunk]) -> Bool {
 
   true
 }
+
+// A saved chunk with any one byte changed is refused.
+pub fn loaded_with_a_changed_byte(chunk: Chunk, at: Size, byte: u8) -> Chunk? {
+  claim result is none
+
+  var bytes = copy chunk.bytes()
+  if at >= bytes.size or bytes[at] == byte { return none }
+  bytes[at] = byte
+  Chunk.from_bytes(bytes) catch _ { none }
+}
+
+// So is one that's cut short anywhere.
+pub fn loaded_when_cut_short(chunk: Chunk, size: Size) -> Chunk? {
+  claim result is none
+
+  bytes = chunk.bytes()
+  if size >= bytes.size { return none }
+  Chunk.from_bytes(bytes[..size]) catch _ { none }
+}
