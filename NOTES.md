@@ -1,9 +1,7 @@
 # Notes
 
 ## Open questions
-- **Should saved bytes have a checksum?** SPEC.md doesn't ask for one, and they have none. In a chunk
-  of 200 points, 70% of single flipped bits loaded as wrong points. A checksum would need a second
-  version of the format, and more work in each append or each call of `bytes()`.
+None.
 
 ## Rules that must always hold
 1. Every timestamp and every value comes back bit for bit and in order, including negative zero and
@@ -17,6 +15,8 @@
 7. Damaged bytes never crash the program that loads them.
 8. A cursor that has given a point never gives a point, or says it has caught up, on a chunk with
    another id.
+9. A sealed chunk loads with the same id and the same points, bit for bit.
+10. A sealed chunk with any one byte changed, or cut short anywhere, is refused.
 
 ## Other rules
 - A point at the same time as the last one is accepted.
@@ -26,7 +26,9 @@
 - Between chunks with the same id, a cursor fails with `WrongChunk` if the chunk has another first
   point, if the cursor's place or time is past that of the chunk's last point, or if what it reads
   there can't be the chunk's.
-- Loading refuses an unknown version, a size that differs from the header's, an impossible code, a
-  time that goes back, and padding that isn't zero. It accepts a code that isn't the shortest.
+- Loading reports the first of these that applies: under 8 bytes is `:wrong_size`; a version other
+  than 1 or 2 is `:unknown_version`; a length that doesn't suit the header and version is
+  `:wrong_size`; a checksum that differs is `:bad_checksum`; and an impossible code, a time that goes
+  back, or padding that isn't zero is `:bad_point`. It accepts a code that isn't the shortest.
 - A loaded chunk that's appended to has the same bytes as one that was never saved.
 - Of references that cost the same, the previous value wins, and then the candidate for an exact match.

@@ -37,8 +37,9 @@ or it misses the old chunk's last points. Build the demo with `stet build demo/m
 | `id`, `count`, `capacity`, `last_time()` | Say which chunk it is, what it holds, and what it can hold. |
 | `points()` | Iterates over the points so far. Each has `time`, `bits` and `value()`. |
 | `Cursor.new()`, `cursor.next(chunk)` | Reads the next point, or returns none for now. Keep each cursor to one chunk. |
-| `bytes()` | Borrows the packed bytes, at any time. |
-| `Chunk.from_bytes(bytes)` | Loads them, or fails with `Damaged`. Call `grow_to` to append more. |
+| `sealed_bytes()` | Copies the packed bytes, at any time, and adds the id and a checksum. Those 12 bytes don't count against the capacity. |
+| `bytes()` | Borrows the plain packed bytes, at any time. |
+| `Chunk.from_bytes(bytes)` | Loads either form, or fails with `Damaged`. Plain bytes load with the id 0. Call `grow_to` to append more. |
 
 **Give each chunk its own id.** A cursor belongs to the id of the chunk that gave it its first point.
 From then on, any chunk with another id, even an empty one, fails with `WrongChunk` and leaves the
@@ -50,8 +51,9 @@ that neither holds, with no failure.
 stale series, use `append_bits` and `point.bits`.
 
 **The format** is described at the top of seriespack.stet, codec/ticks.stet and codec/values.stet,
-and codec/format.stet gives it as a plain reader. It has no checksum, so damaged bytes may load as
-wrong points.
+and codec/format.stet gives it as a plain reader. Use the sealed form for disks and networks. Plain
+bytes have no checksum, so damaged ones may load as wrong points. The checksum is a CRC-32, which
+shows accidents, but doesn't stop someone who changes the bytes on purpose.
 
 ## Size and speed
 These are from test/millions.stet, with ten million points of each series, on one core of a busy,
@@ -107,9 +109,12 @@ loaded. proved.stet states the ones that take several calls, in a caller's terms
 - **A steady point costs 2 bits,** from the third point on, if its value repeats and its spacing is
   the same. So n points with one value and one spacing fit in 49 + n / 4 bytes. If the spacing
   changes by 7 or less, a repeat costs at most 7 bits.
-- **Loading accepts exactly the bytes that the plain reader finds to be a whole chunk,** and the
-  loaded chunk has those bytes and those points, whose times never go back. Its capacity is the
-  bytes' size, or 28 if that's more. Damage that leaves a valid chunk isn't noticed.
+- **Loading accepts exactly the plain bytes that the plain reader finds to be a whole chunk, and
+  their sealed forms.** The loaded chunk has those plain bytes and those points, whose times never go
+  back. Its capacity is the plain bytes' size, or 28 if that's more. Damage to plain bytes that
+  leaves a valid chunk isn't noticed.
+- **A sealed chunk loads with the same id and the same points,** bit for bit. With any one byte
+  changed, or cut short anywhere, it's refused. Nothing is proved of damage to several bytes.
 - **No call panics,** given a capacity from 28 to 2^48. That includes loading any bytes, and a
   cursor that's given the wrong chunk. Loading and `points()` always finish. The one `panic` in the
   source, in `points()`, is proved never to be reached.

@@ -119,12 +119,21 @@ pub fn keeps_to_one_id(chunks: [Chunk]) -> Bool {
   true
 }
 
-// A saved chunk with any one byte changed is refused.
+// Rule 9. A sealed chunk loads with the same id and the same points.
+pub fn sealed_and_loaded(chunk: Chunk) -> Chunk {
+  claim succeeds and result.id == chunk.id and result.contents() == chunk.contents()
+  claim succeeds and result.bytes() == chunk.bytes()
+
+  Chunk.from_bytes(chunk.sealed_bytes())
+}
+
+// Rule 10. A sealed chunk with any one byte changed is refused.
 pub fn loaded_with_a_changed_byte(chunk: Chunk, at: Size, byte: u8) -> Chunk? {
   claim result is none
 
-  var bytes = copy chunk.bytes()
+  var bytes = chunk.sealed_bytes()
   if at >= bytes.size or bytes[at] == byte { return none }
+  proof seriespack.change_breaks_seal(bytes, at, byte)
   bytes[at] = byte
   Chunk.from_bytes(bytes) catch _ { none }
 }
@@ -133,7 +142,7 @@ pub fn loaded_with_a_changed_byte(chunk: Chunk, at: Size, byte: u8) -> Chunk? {
 pub fn loaded_when_cut_short(chunk: Chunk, size: Size) -> Chunk? {
   claim result is none
 
-  bytes = chunk.bytes()
+  bytes = chunk.sealed_bytes()
   if size >= bytes.size { return none }
   Chunk.from_bytes(bytes[..size]) catch _ { none }
 }

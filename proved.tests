@@ -41,10 +41,11 @@ test "a cursor keeps to one id, among chunks of any length" (drawn: List<(u8, u8
   expect keeps_to_one_id(chunks)
 }
 
-test "damage anywhere in a saved chunk is refused" (id: u64, values: List<u64>, byte: u8) {
+test "a sealed chunk loads, unless it's damaged anywhere" (id: u64, values: List<u64>, byte: u8) {
   var chunk = Chunk.new(200, id)
   for time, bits in values.first_items(8) { chunk.append_bits(time, bits) }
-  for at in 0..chunk.bytes().size {
+  expect sealed_and_loaded(chunk).points().list() == chunk.points().list()
+  for at in 0..chunk.sealed_bytes().size {
     expect loaded_with_a_changed_byte(chunk, at, byte) is none
     expect loaded_when_cut_short(chunk, at) is none
   }

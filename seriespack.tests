@@ -1,3 +1,6 @@
+import codec
+import crc
+
 fn chunk_of(points: [Point], id: u64 = 0) -> Chunk {
   var chunk = Chunk.new(min_capacity + 20 * points.size, id)
   for point in points { chunk.append_bits(point.time, point.bits) }
@@ -261,7 +264,8 @@ test "bytes that are cut short anywhere, or run on, are refused" {
 }
 
 test "each kind of damage is named" {
-  expect Chunk.from_bytes([2, 64, 0, 0, 0, 0, 0, 0]) fails :unknown_version(2)
+  expect Chunk.from_bytes([3, 64, 0, 0, 0, 0, 0, 0]) fails :unknown_version(3)
+  expect Chunk.from_bytes([2, 64, 0, 0, 0, 0, 0, 0]) fails :wrong_size
   expect Chunk.from_bytes([1, 63, 0, 0, 0, 0, 0, 0]) fails :wrong_size
   expect Chunk.from_bytes([1, 255, 255, 255, 255, 255, 255, 255]) fails :wrong_size
 
@@ -276,7 +280,8 @@ test "each kind of damage is named" {
 
 test "damage says what it is" {
   expect "{Damaged.wrong_size}" == "the chunk is cut short, or has extra bytes"
-  expect "{Damaged.unknown_version(2)}" == "the chunk's format has the unknown version 2"
+  expect "{Damaged.unknown_version(3)}" == "the chunk's format has the unknown version 3"
+  expect "{Damaged.bad_checksum}" == "the chunk doesn't match its checksum"
   expect "{Damaged.bad_point(3)}" == "the chunk is damaged at point 3"
 }
 
@@ -388,8 +393,92 @@ fn thermometer() -> Chunk {
   chunk
 }
 
-test "a flipped bit in a saved chunk doesn't load as other readings" {
-  var bytes = copy thermometer().bytes()
+test "a flipped bit in a sealed chunk doesn't load as other readings" {
+  var bytes = thermometer().sealed_bytes()
   bytes[23] ^= 0x80
-  expect Chunk.from_bytes(bytes) fails
+  expect Chunk.from_bytes(bytes) fails :bad_checksum
+}
+
+fn hex_bytes(written: Str) -> List<u8> {
+  codec.from_hex(written.replace(" ", "")) else panic("a test writes valid hex")
+}
+
+test "an empty chunk's sealed form" {
+  sealed = hex_bytes("02 40000000000000 0000000000000000 4b15e0a1")
+  expect Chunk.new(100).sealed_bytes() == sealed
+  loaded = Chunk.from_bytes(sealed)
+  expect loaded.points().count() == 0 and loaded.id == 0 and loaded.capacity == 28
+}
+
+test "the sealed form of three temperatures" {
+  points = "005ef0ffffffffffffd3cccccccccc5403448f02edaaaaaaaaaa7a01"
+  sealed = hex_bytes("02 1f010000000000 {points} 0700000000000000 bb099dcd")
+  expect thermometer().sealed_bytes() == sealed
+
+  loaded = Chunk.from_bytes(sealed)
+  expect loaded.points().list() == temperatures and loaded.id == 7 and loaded.capacity == 36
+  expect loaded.bytes() == hex_bytes("01 1f010000000000 {points}")
+  expect loaded == thermometer()
+}
+
+test "the largest id, negative zero and a NaN pattern come back from the sealed form" {
+  points = [Point.of(-5, -0.0), Point { time: -5, bits: 0x7ff0_0000_0000_0002 }]
+  loaded = Chunk.from_bytes(chunk_of(points, id: 18446744073709551615).sealed_bytes())
+  expect loaded.id == 18446744073709551615 and loaded.points().list() == points
+  expect points[0].bits == 1 << 63
+}
+
+fn sealed_with(at: Int, byte: u8) -> List<u8> {
+  var bytes = thermometer().sealed_bytes()
+  bytes[at] = byte
+  bytes
+}
+
+test "loading reports the first kind of damage that a sealed form has" {
+  sealed = thermometer().sealed_bytes()
+  expect Chunk.from_bytes(sealed_with(0, 3)[..7]) fails :wrong_size
+  expect Chunk.from_bytes(sealed_with(0, 3)) fails :unknown_version(3)
+  expect Chunk.from_bytes(sealed_with(0, 0)[..8]) fails :unknown_version(0)
+  expect Chunk.from_bytes(sealed_with(0, 1)) fails :wrong_size
+  expect Chunk.from_bytes(sealed_with(2, 0)) fails :wrong_size
+  for size in 0..sealed.size { expect Chunk.from_bytes(sealed[..size]) fails :wrong_size }
+  expect Chunk.from_bytes(concat([sealed, "\0"])) fails :wrong_size
+
+  // The header's size, within the same byte, and then the id and the checksum.
+  expect Chunk.from_bytes(sealed_with(1, 0x1e)) fails :bad_checksum
+  expect Chunk.from_bytes(sealed_with(36, 0x06)) fails :bad_checksum
+  expect Chunk.from_bytes(sealed_with(47, 0xcc)) fails :bad_checksum
+}
+
+fn with_checksum(bytes: [u8]) -> List<u8> { concat([bytes, crc.crc32(0, bytes).le_bytes()]) }
+
+test "a stray bit is a bad checksum, or with a fresh checksum, a bad point" {
+  stray = sealed_with(35, 0x81)
+  expect Chunk.from_bytes(stray) fails :bad_checksum
+  expect Chunk.from_bytes(with_checksum(stray[..44])) fails :bad_point(3)
+}
+
+test "a sealed header that doesn't count itself is the wrong size, even with a good checksum" {
+  end = each(0, 56, 63)
+  var bytes = List<u8>()
+  bytes.put_le64(u64(end) * 256 + 2)
+  bytes.grow_to((end + 7) / 8 + 8, 0)
+  expect Chunk.from_bytes(with_checksum(bytes)) fails :wrong_size
+}
+
+test "a cursor goes on in a chunk that's loaded from the sealed form, but not from plain bytes" {
+  chunk = thermometer()
+  var cursor = Cursor.new()
+  expect cursor.next(chunk) == temperatures[0]
+  plain = Chunk.from_bytes(chunk.bytes())
+  expect plain.id == 0
+  expect cursor.next(plain) fails WrongChunk {}
+
+  var loaded = Chunk.from_bytes(chunk.sealed_bytes())
+  expect cursor.next(loaded) == temperatures[1]
+  loaded.grow_to(100)
+  loaded.append(1045, 21.5)
+  expect loaded.id == 7
+  expect cursor.next(loaded) == temperatures[2] and cursor.next(loaded) == Point.of(1045, 21.5)
+  expect cursor.next(loaded) is none
 }

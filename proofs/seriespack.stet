@@ -171,6 +171,23 @@ pub proof fn same_bytes_continue(before: Chunk, chunk: Chunk) {
   }
 }
 
+// The checksum shows a change to any byte before it, and a change to itself.
+pub proof fn change_breaks_seal(sealed: [u8], at: Int, byte: u8) {
+  spec changed = sealed.with_item_at(at, byte)
+  spec covered = sealed.size - 4
+
+  require has_seal(sealed), 0 <= at < sealed.size, byte != sealed[at]
+
+  claim not has_seal(changed)
+
+  if at < covered {
+    prove changed[..covered] == sealed[..covered].with_item_at(at, byte)
+    crc.crc32_shows_change(0, sealed[..covered], at, byte)
+  } else {
+    prove changed[..covered] == sealed[..covered]
+  }
+}
+
 pub proof fn times_never_go_back(chunk: Chunk) {
   spec points = chunk.contents()
 
