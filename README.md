@@ -93,8 +93,9 @@ loaded. proved.stet states the ones that take several calls, in a caller's terms
   from `bytes()`. That covers any time and any 64 bits. A float from `append` comes back the same,
   with the sign of its zero.
 - **A cursor sees every point once,** however its reads interleave with appends, growth and reloads,
-  and returns none only when it has caught up. That's for a cursor that's kept to one chunk. A step,
-  a group of repeats and a copy from the chunk's record all agree with the plain reader.
+  and returns none only when it has caught up. That's for a cursor that's kept to one chunk, and
+  for reloads that keep the id, which plain bytes do only if it's 0. A step, a group of repeats and a
+  copy from the chunk's record all agree with the plain reader.
 - **A cursor keeps to one id.** Once it has given a point, it fails on every chunk with another id,
   whatever it was given in between. A chunk's id never changes.
 - **Even on the wrong chunk with the same id,** a cursor's times never go back or pass that chunk's
@@ -130,7 +131,7 @@ first `stet prove`. If that program says `must not panic`, Stet refuses its call
   the same hash, and which reference wins a tie. A hash has 8 bits, so an equal value can be missed.
   One cycle of 100 random values took 18 bits a point, where finding them all would take 11. A slip
   there would cost bits or change the bytes, but would lose no point.
-  tests/model.tests compares the bytes with a plain coder's, under generated appends, refusals,
+  tests/model.tests compares both forms with a plain coder's, under generated appends, refusals,
   reads and reloads, and test/millions.stet limits the bits a point for six kinds of series.
 - That a loaded chunk that's appended to has the same bytes as one that was never saved. That it has
   the same points is proved.

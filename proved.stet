@@ -3,18 +3,19 @@
 
 import ./seriespack { Chunk, Cursor, Point }
 
-pub type Step = append(Point) | follow | grow(seriespack.Capacity) | reload
+pub type Step = append(Point) | follow | grow(seriespack.Capacity) | reload | reload_sealed
 
 // Rules 1, 2, 6 and 7. However appends, reads, growth and reloads interleave, nothing fails but an
 // append. The cursor gives each accepted point once and in order, and none only when it has caught
-// up. So does `points`.
-pub fn gives_every_point_back(capacity: seriespack.Capacity, steps: [Step]) -> Bool {
+// up. So does `points`. Plain bytes don't keep an id, so only a chunk with the id 0 is reloaded
+// from those.
+pub fn gives_every_point_back(capacity: seriespack.Capacity, id: u64, steps: [Step]) -> Bool {
   claim succeeds and result
 
-  var chunk = Chunk.new(capacity), accepted = List<Point>()
+  var chunk = Chunk.new(capacity, id), accepted = List<Point>()
   var cursor = Cursor.new(), followed = 0
   for step in steps {
-    invariant chunk.contents() == accepted and cursor.has_read(chunk, followed) and chunk.id == 0
+    invariant chunk.contents() == accepted and cursor.has_read(chunk, followed) and chunk.id == id
 
     spec before = chunk
     match step {
@@ -29,7 +30,12 @@ pub fn gives_every_point_back(capacity: seriespack.Capacity, steps: [Step]) -> B
       }
       :grow(larger) => chunk.grow_to(larger)
       :reload => {
+        if id != 0 { continue }
         chunk = Chunk.from_bytes(chunk.bytes())
+        proof seriespack.same_bytes_continue(before, chunk)
+      }
+      :reload_sealed => {
+        chunk = Chunk.from_bytes(chunk.sealed_bytes())
         proof seriespack.same_bytes_continue(before, chunk)
       }
     }

@@ -2,7 +2,7 @@
 // calls return.
 
 test "every kind of step keeps the points" {
-  expect gives_every_point_back(28, [
+  expect gives_every_point_back(28, each(0, 7), [
     :follow,
     :append(Point { time: 5, bits: 1 }),
     :follow,
@@ -12,6 +12,7 @@ test "every kind of step keeps the points" {
     :grow(100),
     :append(Point { time: 5, bits: 3 }),
     :append(Point { time: 9, bits: 1 }),
+    :reload_sealed,
     :follow,
     :follow,
     :follow,

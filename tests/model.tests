@@ -2,9 +2,10 @@
 // spells out every code that a candidate allows, a bit at a time, and keeps the shortest.
 
 import random
-import seriespack { Chunk, Cursor, Point }
+import seriespack { Chunk, Cursor, Point, WrongChunk }
 
 type Model {
+  id: u64 = 0,
   points: List<Point> = [],
   bits: List<u8> = [],
   // Each value that differed from the one before. Item i has slot i % 128.
@@ -104,9 +105,27 @@ fn Model.bytes(self) -> List<u8> {
   bytes
 }
 
+// gzip's CRC-32, a bit at a time.
+fn checksum(bytes: [u8]) -> u32 {
+  var register = u32.max_value()
+  for bit in bytes.flat_map(byte => digits(u64(byte), 0, 8)) {
+    register = (register >> 1) ^ if register & 1 != u32(bit) { 0xedb8_8320 } else { 0 }
+  }
+
+  ~register
+}
+
+fn Model.sealed_bytes(self) -> List<u8> {
+  var bytes = @bytes()
+  bytes[0] = 2
+  bytes.put_le64(@id)
+  bytes.put_le32(checksum(bytes))
+  bytes
+}
+
 type When = after(u8) | before(u8) | leap(u32) | at(Int)
 type Reading = again | tenths(u8) | flipped(u8, u8) | exactly(u64) | plus(i16) | earlier(u8)
-type Step = append(When, Reading) | follow | grow(u8) | reload
+type Step = append(When, Reading) | follow | grow(u8) | reload | reload_sealed
 
 fn Model.point_for(self, when: When, reading: Reading) -> Point {
   last = @points.last() else Point { time: 0, bits: 0 }
@@ -130,9 +149,9 @@ fn Model.point_for(self, when: When, reading: Reading) -> Point {
 }
 
 // Returns the model as the steps left it.
-fn check_against_model(steps: [Step], starting_capacity: Int) -> Model {
-  var capacity = starting_capacity, chunk = Chunk.new(starting_capacity), model = Model {}
-  var cursor = Cursor.new(), followed = 0
+fn check_against_model(steps: [Step], starting_capacity: Int, id: u64 = 0) -> Model {
+  var capacity = starting_capacity, chunk = Chunk.new(starting_capacity, id), model = Model { id }
+  var cursor = Cursor.new(), followed = 0, followed_id = id
   for step in steps {
     match step {
       :append(when, reading) => {
@@ -145,12 +164,17 @@ fn check_against_model(steps: [Step], starting_capacity: Int) -> Model {
           expect chunk.append_bits(point.time, point.bits) fails :full
         }
       }
+      :follow if followed > 0 and followed_id != model.id => expect cursor.next(
+        chunk
+      ) fails WrongChunk {}
       :follow => {
         expect cursor.next(chunk) == model.points.get(followed)
+        followed_id = model.id
         followed = min(followed + 1, model.points.size)
       }
       :grow(more) => capacity += more
-      :reload => chunk = Chunk.from_bytes(chunk.bytes())
+      :reload => (chunk, model.id) = (Chunk.from_bytes(chunk.bytes()), 0)
+      :reload_sealed => chunk = Chunk.from_bytes(chunk.sealed_bytes())
     }
 
     chunk.grow_to(capacity)
@@ -158,12 +182,17 @@ fn check_against_model(steps: [Step], starting_capacity: Int) -> Model {
   }
 
   expect chunk.bytes() == model.bytes()
+  expect chunk.id == model.id and chunk.sealed_bytes() == model.sealed_bytes()
   expect chunk.points().list() == model.points
   model
 }
 
-test "appends, reads and reloads in any order agree with a plain coder" (steps: List<Step>) {
+test "appends, reads and reloads in any order agree with a plain coder" (
+  steps: List<Step>,
+  id: u64,
+) {
   _ = check_against_model(steps, seriespack.min_capacity)
+  _ = check_against_model(steps, seriespack.min_capacity, id)
 }
 
 // Generated lists are too short to reuse a slot, and soon jump to a time that few others follow.
