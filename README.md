@@ -9,7 +9,8 @@ Add it to a Stet program with `stet add PATH/TO/THIS/FOLDER metrics/seriespack`,
 import metrics/seriespack { Chunk, Cursor }
 
 fn main() {
-  var chunk = Chunk.new(4096)  // The most bytes that it will hold.
+  // The most bytes that it will hold, and an id that no other chunk has.
+  var chunk = Chunk.new(4096, id: 1)
   chunk.append(1000, 21.3)
   chunk.append(1015, 21.4)
   chunk.append(990, 20.0) catch refusal { Console.print("{refusal}") }
@@ -20,7 +21,8 @@ fn main() {
   chunk.append(1030, 21.3)
   while cursor.next(chunk) is some(point) { Console.print("then {point.time} {point.value()}") }
 
-  loaded = Chunk.from_bytes(chunk.bytes())
+  // The sealed form keeps the id, and has a checksum that shows damage.
+  loaded = Chunk.from_bytes(chunk.sealed_bytes())
   for point in loaded.points() { Console.print("loaded {point.time} {point.value()}") }
 }
 ```

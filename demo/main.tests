@@ -7,7 +7,7 @@ test "the alarm rings once, the late point is refused, and all 480 points are sa
   expect stdout.out.utf8_lossy().lines() == [
     "alarm: 23 degrees at 3495",
     "refused: the point is earlier than the last one, at 7185",
-    "424 points in 256 bytes, with a mean of 21.69",
-    "56 points in 74 bytes, with a mean of 20.40",
+    "chunk 1: 424 points in 268 bytes, with a mean of 21.69",
+    "chunk 2: 56 points in 86 bytes, with a mean of 20.40",
   ]
 }
