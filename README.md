@@ -79,12 +79,14 @@ With that many chunks, appending mostly waits for memory, and a program that beg
 `cores.use_huge_pages()` may save about a sixth of it. A cursor is quickest when it keeps up, so use
 `points()` to read a whole chunk.
 
+Sealing copies the bytes, and takes from 0.1 ns a point for the first series to 3 ns for the last.
+
 Jitter costs more in a finer unit, so use the coarsest that you need. The second series above takes
 19 bits a point if its times are measured to the microsecond, and 31 to the nanosecond.
 
 A new or loaded chunk takes about 1.7 KB beyond its capacity, and a cursor 1.1 KB. After `grow_to`,
 a chunk may take twice as much in all, which keeps many small growths quick. To store many finished
-chunks, keep their bytes.
+chunks, keep their sealed bytes.
 
 ## What's proved
 `stet prove` proves these for the tuned code, and for every chunk, whether it's new, grown or
@@ -142,4 +144,4 @@ first `stet prove`. If that program says `must not panic`, Stet refuses its call
   bytes.
 - Which kind of `Damaged` is reported, and at which point. tests/reader.tests compares loading with
   a second plain reader, on random codes and damaged ones.
-- That a cursor notices a chunk with another first point.
+- That a cursor notices a chunk with the same id and another first point.

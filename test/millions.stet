@@ -1,5 +1,6 @@
-// Packs ten million points of several kinds of series, checks that they all come back, and prints
-// what each point cost. It exits with 1 if a series takes more bits than it should.
+// Packs ten million points of several kinds of series, checks that they all come back from both
+// saved forms, and prints what each point cost. It exits with 1 if a series takes more bits than it
+// should.
 
 import random
 import seriespack { Chunk, Point }
@@ -49,15 +50,26 @@ fn holds_exactly(chunk: Chunk, points: [Point]) -> Bool {
   count == points.size
 }
 
+// Whether the sealed form loads with the chunk's id and bytes, but not once a bit is flipped.
+fn seal_holds(chunk: Chunk, edit sealed: [u8]) -> Bool {
+  loaded = Chunk.from_bytes(sealed)
+  sealed[sealed.size / 2] ^= 1
+  _ = Chunk.from_bytes(sealed) catch :bad_checksum {
+    return loaded.id == chunk.id and loaded.bytes() == chunk.bytes()
+  }
+
+  false
+}
+
 fn column(number: F64) -> Text { number.to_fixed(1).pad_start(11) }
 
 fn nanoseconds_each(time: Duration) -> F64 { time.float_seconds() * 1e9 / F64(point_count) }
 
 fn main() -> u8 {
-  Console.print("series             bits  append ns    load ns    read ns")
+  Console.print("series             bits  append ns    load ns    read ns    seal ns")
   for series in Series.all {
     points = points_of(series)
-    var chunk = Chunk.new(10 * point_count)
+    var chunk = Chunk.new(10 * point_count, id: 1)
 
     start = Clock.monotonic()
     pack(points, edit chunk)
@@ -66,13 +78,20 @@ fn main() -> u8 {
     loaded = Clock.monotonic()
     is_exact = holds_exactly(saved, points)
     checked = Clock.monotonic()
+    var sealed = chunk.sealed_bytes()
+    sealing = Clock.monotonic() - checked
 
     bits = F64(8 * chunk.bytes().size) / F64(point_count)
-    times = [packed - start, loaded - packed, checked - loaded]
+    times = [packed - start, loaded - packed, checked - loaded, sealing]
     columns = times.map(time => column(nanoseconds_each(time))).join("")
     Console.print("{series.name.pad_end(12)}{column(bits)}{columns}")
     if not is_exact or bits > series.max_bits {
       Log.line(if is_exact { "that's too many bits" } else { "the points didn't come back" })
+      return 1
+    }
+
+    if not seal_holds(chunk, edit sealed) {
+      Log.line("the sealed form didn't come back, or didn't show damage")
       return 1
     }
   }
