@@ -180,12 +180,7 @@ pub proof fn change_breaks_seal(sealed: [u8], at: Int, byte: u8) {
 
   claim not has_seal(changed)
 
-  if at < covered {
-    prove changed[..covered] == sealed[..covered].with_item_at(at, byte)
-    crc.crc32_shows_change(0, sealed[..covered], at, byte)
-  } else {
-    prove changed[..covered] == sealed[..covered]
-  }
+  if at < covered { crc.crc32_shows_change(0, sealed[..covered], at, byte) }
 }
 
 pub proof fn times_never_go_back(chunk: Chunk) {
