@@ -1,34 +1,52 @@
 # Notes
 
 ## Open questions
-None.
+- A series is never full, but it counts its points in an Int. Bytes that claim more than 2^62 points
+  are refused as damaged, so that forged ones can't overflow that count (rule 7). A series that
+  really neared 2^63, which takes centuries at a point a nanosecond, would panic. Is that all right?
 
 ## Rules that must always hold
 1. Every timestamp and every value comes back bit for bit and in order, including negative zero and
    every not-a-number pattern.
-2. A point that's earlier than the last one is refused, and a refused point leaves the chunk exactly
-   as it was.
+2. A point that's earlier than the last one is refused, and a refused point leaves the chunk or the
+   series exactly as it was.
 3. Each value is stored against the cheapest of the earlier values that were examined.
 4. A steady series costs a few bits a point.
-5. Appending never allocates.
+5. Appending never allocates, even when a series begins a chunk or drops one.
 6. A reader of a growing chunk sees every point once, however its reads and the appends interleave.
 7. Damaged bytes never crash the program that loads them.
 8. A cursor that has given a point never gives a point, or says it has caught up, on a chunk with
    another id.
 9. A sealed chunk loads with the same id and the same points, bit for bit.
-10. A sealed chunk with any one byte changed, or cut short anywhere, is refused.
+10. A sealed chunk or series with any one byte changed, or cut short anywhere, is refused.
+11. A series holds exactly the latest points that it accepted, bit for bit and in order, also once
+    sealed and loaded. A range gives exactly those within it.
+12. However reads, appends and reloads interleave, a series' cursor gives each point once and in
+    order, or counts it as missed. It never misses one that's still held.
+13. A series takes no more memory than its chunks' capacities, plus 4 KB, plus 64 bytes a chunk.
 
 ## Other rules
 - A point at the same time as the last one is accepted.
 - A particular not-a-number pattern goes in through `append_bits`, and comes back as `point.bits`.
   Through `append` or `value()`, every pattern becomes 0x7ff8000000000000.
-- A new chunk accepts any first time, so keeping order from one chunk to the next is up to the caller.
+- A new chunk accepts any first time, so outside a series, keeping order from one chunk to the next
+  is up to the caller.
 - Between chunks with the same id, a cursor fails with `WrongChunk` if the chunk has another first
   point, if the cursor's place or time is past that of the chunk's last point, or if what it reads
   there can't be the chunk's.
-- Loading reports the first of these that applies: under 8 bytes is `:wrong_size`; a version other
-  than 1 or 2 is `:unknown_version`; a length that doesn't suit the header and version is
+- Loading a chunk reports the first of these that applies: under 8 bytes is `:wrong_size`; a version
+  other than 1 or 2 is `:unknown_version`; a length that doesn't suit the header and version is
   `:wrong_size`; a checksum that differs is `:bad_checksum`; and an impossible code, a time that goes
   back, or padding that isn't zero is `:bad_point`. It accepts a code that isn't the shortest.
 - A loaded chunk that's appended to has the same bytes as one that was never saved.
 - Of references that cost the same, the previous value wins, and then the candidate for an exact match.
+- A series' cursor belongs to the series' id from when it's made. The points that were dropped before
+  then count as passed, and not as missed.
+- On another series with the same id, a cursor also fails as the wrong series if what it reads there
+  can't be a point.
+- Loading a series reports the first of these that applies: under 8 bytes is `:wrong_size`; a version
+  other than 3 is `:unknown_version`; a length that isn't the header's is `:wrong_size`; a checksum
+  that differs is `:bad_checksum`; then, in the order of the bytes, a chunk that's damaged, is empty
+  or goes back in time is `:bad_chunk`, and too many points, or dropped points with no chunk, is
+  `:bad_count`. Only sound bytes are refused as not fitting.
+- A loaded series never merges or splits chunks, and never drops one to fit.
