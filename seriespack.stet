@@ -141,6 +141,18 @@ pub fn Chunk.new(capacity: Capacity, id: u64 = 0) -> Chunk {
   Chunk { capacity, id, writer: Writer.at(buffer[tables_size..], header_bits), buffer }
 }
 
+// Makes the chunk as good as new, in the memory that it has.
+internal fn Chunk.clear(edit self) {
+  claim never allocates
+  claim identical(self, Chunk.new(old @capacity, old @id))
+
+  @buffer.fill(0)
+  write_header(edit @buffer[tables_size..], header_bits)
+  @writer = Writer.at(@buffer[tables_size..], header_bits)
+  (@count, @last_point_at) = (0, header_bits)
+  (@ticks, @finder, @first) = (Ticks.new(), Finder.new(), Point { time: 0, bits: 0 })
+}
+
 // Whether bytes are a whole chunk of `count` points, with nothing but zeros after the last.
 pub spec fn is_saved_chunk(bytes: [u8], count: Int) -> Bool {
   end = end_of(bytes)

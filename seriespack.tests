@@ -75,6 +75,12 @@ test "an earlier point is refused, and the next one is stored as if it had never
   expect chunk == untouched
 }
 
+test "a cleared chunk is the same as a new one" (unsorted: List<Point>, id: u64) {
+  var chunk = chunk_of(in_order(unsorted), id)
+  chunk.clear()
+  expect chunk == Chunk.new(chunk.capacity, id)
+}
+
 test "a chunk is full only when the point at hand doesn't fit" {
   var chunk = Chunk.new(min_capacity)
   chunk.append_bits(0, 0)  // This takes 74 of the 160 bits after the header.
