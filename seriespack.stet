@@ -82,10 +82,11 @@ pub type Chunk {
   pub readonly count: Size = 0,
   pub readonly id: u64 = 0,
   buffer: List<u8>,  // The tables for choosing references, and then the packed bytes.
-  writer: Writer,
+  internal readonly writer: Writer,
   ticks: Ticks = Ticks.new(),
   finder: Finder = Finder.new(),
-  first: Point = Point { time: 0, bits: 0 },  // A cursor knows its chunk by this and the id.
+  // A cursor knows its chunk by this and the id.
+  internal readonly first: Point = Point { time: 0, bits: 0 },
   last_point_at: Size = header_bits,
 }
   where buffer.size == tables_size + capacity + padding

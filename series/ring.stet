@@ -1,0 +1,72 @@
+// Keeps the latest of a series' finished chunks, in memory that's allocated once.
+//
+// A Chunk takes 1.7 KB beyond its capacity, which only appending needs. So each slot here has just
+// a chunk's plain bytes and its summary, and all the slots share one block and its padding.
+
+import ../codec/decoder { padding }
+import ../seriespack { Capacity, Chunk }
+import ./summary { Summary }
+
+pub type Ring {
+  pub readonly capacity: Capacity,
+  pub readonly size: Size = 0,
+  pub readonly packed_size: Size = 0,
+  oldest: Size = 0,
+  slots: List<Summary>,
+  bytes: List<u8>,
+}
+  where bytes.size == slots.size * capacity + padding
+    and size <= slots.size
+    and oldest < max(slots.size, 1)
+
+// Returns a ring for `slot_count` chunks like this empty one. That number may be 0.
+pub fn Ring.new(empty: Chunk, slot_count: Size) -> Ring {
+  require slot_count * empty.capacity <= 1 << 48
+
+  Ring {
+    capacity: empty.capacity,
+    slots: List.filled(slot_count, Summary.of(empty, 0)),
+    bytes: List.filled(slot_count * empty.capacity + padding, u8(0)),
+  }
+}
+
+// Returns a chunk's summary. The oldest has the index 0.
+pub inline fn Ring.get(self, index: Size) -> Summary {
+  require index < @size
+
+  @slots[@slot_of(index)]
+}
+
+// Returns a chunk's plain bytes, and enough of what follows for a decoder.
+pub inline fn Ring.padded_bytes(self, index: Size) -> [u8] {
+  require index < @size
+
+  at = @slot_of(index) * @capacity
+  @bytes[at..at + @capacity + padding]
+}
+
+// Adds a chunk, and drops the oldest if that's one too many.
+pub fn Ring.push(edit self, chunk: Summary, plain: [u8]) {
+  require plain.size == chunk.size(), plain.size <= @capacity
+
+  if @slots.is_empty() { return }
+  if @size == @slots.size { @drop_oldest() }
+  slot = @slot_of(@size)
+  at = slot * @capacity
+  @bytes[at..at + plain.size].copy_from(plain)
+  @slots[slot] = chunk
+  @packed_size += plain.size
+  @size += 1
+}
+
+fn Ring.drop_oldest(edit self) {
+  require @size > 0
+
+  @packed_size -= @get(0).size()
+  (@oldest, @size) = (@slot_of(1), @size - 1)
+}
+
+inline fn Ring.slot_of(self, index: Size) -> Int {
+  slot = @oldest + index
+  if slot < @slots.size { slot } else { slot - @slots.size }
+}
