@@ -213,7 +213,7 @@ pub fn Chunk.sealed_bytes(self) -> List<u8> {
   sealed
 }
 
-inline fn Chunk.padded_bytes(self) -> [u8] { @buffer[tables_size..] }
+internal inline fn Chunk.padded_bytes(self) -> [u8] { @buffer[tables_size..] }
 
 // Loads what `sealed_bytes` or `bytes` returned, and checks every point. Plain bytes load with the
 // id 0. To append more, call `grow_to` first.
