@@ -6,9 +6,12 @@ pub module
 // The only panic that can be reached is `too_many_points`.
 must only panic explicitly
 
+part series/reading
+
+import ./codec/decoder { Batch }
 import ./series/ring { Ring }
 import ./series/summary { Start, Summary }
-import ./seriespack { Capacity, Chunk }
+import ./seriespack { Capacity, Chunk, Point }
 
 pub type MaxChunks = Int where 1 <= it <= 1 << 48
 
@@ -57,9 +60,27 @@ pub fn Series.packed_size(self) -> Int {
   if @newest.count == 0 { 0 } else { @finished.packed_size + @newest.bytes().size }
 }
 
+inline fn Series.chunk_count(self) -> Int { @finished.size + Int(@newest.count > 0) }
+
 // Returns a chunk's summary. The oldest has the index 0.
 inline fn Series.chunk(self, index: Size) -> Summary {
   if index < @finished.size { @finished.get(index) } else { Summary.of(@newest, @newest_start) }
+}
+
+// Returns a chunk's plain bytes, and enough of what follows for a decoder.
+inline fn Series.padded_bytes(self, index: Size) -> [u8] {
+  if index < @finished.size { @finished.padded_bytes(index) } else { @newest.padded_bytes() }
+}
+
+// Returns how many of the oldest chunks pass a test, which no later chunk does once one has failed.
+inline fn Series.count_chunks(self, passes: pure fn(Summary) -> Bool) -> Size {
+  var low = 0, high = @chunk_count()
+  while low < high {
+    middle = low + (high - low) / 2
+    if passes(@chunk(middle)) { low = middle + 1 } else { high = middle }
+  }
+
+  low
 }
 
 // Adds a point, unless it's earlier than the last one. This may drop the oldest chunk.

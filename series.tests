@@ -38,3 +38,50 @@ test "an earlier point is refused and drops nothing, and one at the same time is
   expect series.facts() == (28, 1405, 1795, 27, 48)
   expect "{OutOfOrder { last_time: 5 }}" == "the point is earlier than the last one, at 5"
 }
+
+fn s_points(from: Int, to: Int) -> List<Point> {
+  List.filled_by((to - from) / 15 + 1, i => Point { time: from + 15 * i, bits: 1.0.bits() })
+}
+
+test "a series gives the points that it holds" {
+  expect s_at(0).points().list() == []
+  expect s_at(54).points().list() == s_points(1000, 1795)
+  expect s_at(55).points().list() == s_points(1405, 1810)
+  expect s_at(28, max_chunks: 1).points().list() == s_points(1405, 1405)
+}
+
+test "a range includes both of its ends, across chunks" {
+  series = s_at(54)
+  expect series.points_between(1390, 1405).list() == s_points(1390, 1405)
+  expect series.points_between(1391, 1404).list() == []
+  expect series.points_between(1405, 1390).list() == []
+  expect series.points_between(Int.min_value(), Int.max_value()).list() == s_points(1000, 1795)
+  expect s_at(55).points_between(0, 1405).list() == s_points(1405, 1405)
+}
+
+const odd_patterns: List<u64> = [1 << 63, 0x7ff0_0000_0000_0002, 21.3.bits(), 0]
+
+fn odd_series() -> Series {
+  var series = Series.new(28, 3)
+  for bits in odd_patterns { series.append_bits(5, bits) }
+  series
+}
+
+test "points at one time come back bit for bit, though they're in several chunks" {
+  series = odd_series()
+  expect [0, 1, 2].map(i => series.chunk(i).count) == [1, 1, 2] and series.packed_size() == 73
+  expect series.points_between(5, 5).list() == odd_patterns.map(bits => Point { time: 5, bits })
+}
+
+// The chunks of S at 135 begin at 1000, 1405, 1810, 2215 and 2620.
+test "a range decodes only the chunks that it overlaps" {
+  series = s_at(135, max_chunks: 5)
+  var points = series.points_between(1796, 2214)
+  expect points.index == 2
+  while points.next() is not none { expect points.index == 2 }
+  expect points.next() is none and points.index == 3 and points.batch.size == 0
+
+  (from, to) = each((1391, 1404), (1900, 1850), (0, 999), (3011, 4000))
+  var empty = series.points_between(from, to)
+  expect empty.next() is none and empty.batch.size == 0
+}
