@@ -6,9 +6,11 @@ pub module
 // The only panic that can be reached is `too_many_points`.
 must only panic explicitly
 
-part series/reading
+part series/following, series/reading
 
-import ./codec/decoder { Batch }
+import ./codec/decoder { Batch, Decoder }
+import ./codec/format { header_bits }
+import ./codec/values { Slots, slot_count }
 import ./series/ring { Ring }
 import ./series/summary { Start, Summary }
 import ./seriespack { Capacity, Chunk, Point }

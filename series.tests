@@ -85,3 +85,75 @@ test "a range decodes only the chunks that it overlaps" {
   var empty = series.points_between(from, to)
   expect empty.next() is none and empty.batch.size == 0
 }
+
+// Reads until the cursor has caught up.
+fn SeriesCursor.rest(edit self, series: Series) -> List<Point> {
+  var points = List<Point>()
+  while @next(series) is some(point) { points.push(point) }
+  points
+}
+
+test "a cursor crosses chunks, whether it keeps up or reads late" {
+  var series = s_at(0), prompt = series.cursor(), late = series.cursor()
+  expect prompt.next(series) is none
+  for count, point in s_points(1000, 3985) {
+    series.go_on_to(count + 1)
+    expect prompt.rest(series) == [point]
+    if count % 25 == 24 {
+      expect late.rest(series) == s_points(point.time - 15 * 24, point.time)
+    }
+  }
+}
+
+test "a cursor fails once with the number that it missed, and goes on from the oldest" {
+  var series = s_at(0), a = series.cursor(), b = series.cursor(), c = series.cursor()
+  series.go_on_to(54)
+  for _ in 0..27 { expect a.next(series) is not none }
+  for _ in 0..26 { expect b.next(series) is not none }
+  series.go_on_to(55)
+  var d = series.cursor()
+  expect b.next(series) fails :missed(1)
+  expect c.next(series) fails :missed(27)
+  var cursors = [a, b, c, d]
+  for edit cursor in cursors { expect cursor.rest(series) == s_points(1405, 1810) }
+  expect "{CursorProblem.missed(1)}" == "the series dropped 1 point that the cursor hadn't read"
+}
+
+test "another id, or too few points, is the wrong series, and leaves the cursor as it was" {
+  var series = s_at(10), cursor = series.cursor()
+  expect cursor.rest(series) == s_points(1000, 1135)
+  before = copy cursor
+  expect cursor.next(Series.new(28, 2, id: 8)) fails :wrong_series
+  expect cursor.next(s_at(9)) fails :wrong_series
+  expect cursor == before
+  series.go_on_to(200)
+  expect cursor.next(series) fails :missed(152)
+  expect cursor.rest(series) == s_points(3430, 3985) and s_points(3430, 3985).size == 38
+}
+
+test "a cursor has its id, and has passed the dropped points, from when it's made" {
+  var unused = s_at(0).cursor(), late = s_at(55).cursor()
+  expect unused.next(Series.new(28, 2, id: 8)) fails :wrong_series
+  expect late.next(s_at(26)) fails :wrong_series
+  expect late.next(s_at(27)) is none
+}
+
+test "a cursor that's moved between series with one id fails cleanly, if it fails" (
+  left: List<u64>,
+  right: List<u64>,
+  turns: List<Bool>,
+) {
+  both = [left, right].map(values => {
+    var series = Series.new(60, 3)
+    for time, bits in values { series.append_bits(time * time, bits) }
+    series
+  })
+
+  var cursor = both[0].cursor()
+  for is_right in turns {
+    before = copy cursor
+    _ = cursor.next(both[Int(is_right)]) catch problem {
+      expect (cursor == before) == (problem is :wrong_series)
+    }
+  }
+}
