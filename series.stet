@@ -6,8 +6,9 @@ pub module
 // The only panic that can be reached is `too_many_points`.
 must only panic explicitly
 
-part series/following, series/reading
+part series/following, series/reading, series/sealing
 
+import crc
 import ./codec/decoder { Batch, Decoder }
 import ./codec/format { header_bits }
 import ./codec/values { Slots, slot_count }
@@ -37,8 +38,7 @@ pub type Series {
 pub fn Series.new(capacity: Capacity, max_chunks: MaxChunks, id: u64 = 0) -> Series {
   require max_chunks * capacity <= 1 << 48
 
-  newest = Chunk.new(capacity)
-  Series { id, finished: Ring.new(newest, max_chunks - 1), newest }
+  Series { id, newest: Chunk.new(capacity), finished: Ring.new(capacity, max_chunks - 1) }
 }
 
 // Returns how many points the series holds.

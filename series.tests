@@ -33,7 +33,7 @@ test "a series of one chunk keeps its order when it drops every point" {
 test "an earlier point is refused and drops nothing, and one at the same time is accepted" {
   var series = s_at(54)
   expect series.append(1794, 2.0) fails OutOfOrder { last_time: 1795 }
-  expect series.facts() == s_at(54).facts()
+  expect series.facts() == s_at(54).facts() and series.sealed_bytes() == s_at(54).sealed_bytes()
   series.append(1795, 2.0)
   expect series.facts() == (28, 1405, 1795, 27, 48)
   expect "{OutOfOrder { last_time: 5 }}" == "the point is earlier than the last one, at 5"
@@ -70,7 +70,9 @@ fn odd_series() -> Series {
 test "points at one time come back bit for bit, though they're in several chunks" {
   series = odd_series()
   expect [0, 1, 2].map(i => series.chunk(i).count) == [1, 1, 2] and series.packed_size() == 73
-  expect series.points_between(5, 5).list() == odd_patterns.map(bits => Point { time: 5, bits })
+  points = odd_patterns.map(bits => Point { time: 5, bits })
+  expect series.points_between(5, 5).list() == points
+  expect Series.from_bytes(series.sealed_bytes(), 28, 3).points_between(5, 5).list() == points
 }
 
 // The chunks of S at 135 begin at 1000, 1405, 1810, 2215 and 2620.
@@ -156,4 +158,143 @@ test "a cursor that's moved between series with one id fails cleanly, if it fail
       expect (cursor == before) == (problem is :wrong_series)
     }
   }
+}
+
+test "a loaded series goes on under its new limits, and so does a cursor" {
+  var saved = s_at(55), cursor = saved.cursor()
+  expect cursor.rest(saved).size == 28
+  sealed = saved.sealed_bytes()
+  expect Series.from_bytes(sealed, 28, 1) fails DoesNotFit { capacity: 28, max_chunks: 2 }
+
+  (capacity, max_chunks, facts) = each(
+    (28, 2, (28, some(1810), some(2215), 54, 49)),
+    (28, 3, (55, some(1405), some(2215), 27, 77)),
+    (100, 2, (55, some(1405), some(2215), 27, 57)),
+  )
+
+  var loaded = Series.from_bytes(sealed, capacity, max_chunks)
+  loaded.go_on_to(82)
+  expect loaded.id == 7 and loaded.facts() == facts
+  expect (loaded.sealed_bytes() == s_at(82).sealed_bytes()) == (capacity == 28 and max_chunks == 2)
+  expect cursor.rest(loaded) == s_points(1825, 2215)
+}
+
+test "a cursor carries on when an earlier save is given the same points, in larger chunks" {
+  var series = s_at(27, max_chunks: 1), missed = series.cursor()
+  sealed = series.sealed_bytes()
+  expect missed.next(series) is not none
+  series.go_on_to(30)
+  var ahead = series.cursor()
+  expect missed.next(series) fails :missed(26)
+  expect ahead.next(series) is not none
+
+  var loaded = Series.from_bytes(sealed, 100, 1)
+  loaded.go_on_to(30)
+  expect missed.rest(loaded) == s_points(1405, 1435) and ahead.rest(loaded) == s_points(1420, 1435)
+}
+
+test "an empty series is sealed and loaded with its id" {
+  loaded = Series.from_bytes(s_at(0).sealed_bytes(), 28, 1)
+  expect loaded.id == 7 and loaded.facts() == s_at(0).facts()
+}
+
+test "a chunk fits a capacity of its own size, and no less" {
+  series = s_at(40, capacity: 100)
+  expect series.packed_size() == 32
+  expect Series.from_bytes(series.sealed_bytes(), 32, 2).facts() == series.facts()
+  expect Series.from_bytes(series.sealed_bytes(), 31, 2) fails DoesNotFit {
+    capacity: 32,
+    max_chunks: 1,
+  }
+
+  expect "{DoesNotFit { capacity: 32, max_chunks: 1 }}" == "the series needs 1 chunk of 32 bytes"
+}
+
+test "a changed byte, a cut or an extra byte is damage, even if the series wouldn't fit" {
+  sealed = s_at(55).sealed_bytes()
+  max_chunks = each(1, 2)
+  for at in 0..sealed.size {
+    expect Series.from_bytes(sealed[..at], 28, max_chunks) fails :wrong_size
+    for flipped in 1..256 {
+      var changed = copy sealed
+      changed[at] ^= u8(flipped)
+      match at {
+        0 => expect Series.from_bytes(changed, 28, max_chunks) fails :unknown_version(_)
+        1..=7 => expect Series.from_bytes(changed, 28, max_chunks) fails :wrong_size
+        else => expect Series.from_bytes(changed, 28, max_chunks) fails :bad_checksum
+      }
+    }
+  }
+
+  expect Series.from_bytes(sealed + [0], 28, max_chunks) fails :wrong_size
+}
+
+test "a saved chunk doesn't load as a series, nor the reverse" {
+  series = s_at(each(0, 20))
+  expect Series.from_bytes(series.newest.bytes(), 28, 2) fails :unknown_version(1)
+  expect Series.from_bytes(series.newest.sealed_bytes(), 28, 2) fails :unknown_version(2)
+  expect Chunk.from_bytes(series.sealed_bytes()) fails :unknown_version(3)
+}
+
+// The layout by hand, for S's id, with a checksum that's right for whatever it's given.
+fn sealed_by_hand(dropped: u64, packed: [u8]) -> List<u8> {
+  var bytes = concat([
+    [3],
+    u64(28 + packed.size).le_bytes()[..7],
+    u64(7).le_bytes(),
+    dropped.le_bytes(),
+    packed,
+  ])
+  bytes.put_le32(crc.crc32(0, bytes))
+  bytes
+}
+
+fn chunk_at(times: [Int]) -> Chunk {
+  var chunk = Chunk.new(100)
+  for time in times { chunk.append(time, 1.0) }
+  chunk
+}
+
+test "the sealed form has the layout that's described" {
+  older = chunk_at(s_points(1405, 1795).map(point => point.time))
+  expect s_at(55).sealed_bytes()
+    == sealed_by_hand(27, concat([older.bytes(), chunk_at([1810]).bytes()]))
+  expect s_at(0).sealed_bytes() == sealed_by_hand(0, [])
+}
+
+test "a bad chunk is damage even with a right checksum, and even if the series wouldn't fit" {
+  first = chunk_at([1, 5])
+  next = chunk_at([5, 9])
+  expect Series.from_bytes(sealed_by_hand(0, concat([first.bytes(), next.bytes()])), 28, 2).count()
+    == 4
+
+  var stray_bit = copy next.bytes()
+  stray_bit[stray_bit.size - 1] |= 128
+  bad: List<List<u8>> = [
+    copy chunk_at([4, 9]).bytes(),
+    copy chunk_at([]).bytes(),
+    next.sealed_bytes(),
+    copy next.bytes()[..12],
+    stray_bit,
+    [0],
+    [1, 0, 0, 0, 0, 0, 0, 0],
+  ]
+
+  max_chunks = each(1, 2)
+  for bytes in bad {
+    forged = sealed_by_hand(0, concat([first.bytes(), bytes]))
+    expect Series.from_bytes(forged, 28, max_chunks) fails :bad_chunk(1)
+  }
+}
+
+test "a count that no series could reach is damage, and the largest that loads can go on" {
+  chunk = chunk_at([5])
+  for dropped in [u64(1 << 62), u64(Int.max_value()), u64.max_value()] {
+    expect Series.from_bytes(sealed_by_hand(dropped, chunk.bytes()), 28, 1) fails :bad_count
+  }
+
+  expect Series.from_bytes(sealed_by_hand(1, []), 28, 1) fails :bad_count
+  var series = Series.from_bytes(sealed_by_hand((1 << 62) - 1, chunk.bytes()), 28, 1)
+  for bits in odd_patterns { series.append_bits(5, bits) }
+  expect series.dropped() > 1 << 62 and series.dropped() + series.count() == (1 << 62) + 4
 }

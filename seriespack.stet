@@ -303,7 +303,7 @@ pub fn Chunk.from_bytes(bytes: [u8]) -> Chunk fails Damaged {
   }
 }
 
-fn ends_with_checksum(bytes: [u8]) -> Bool {
+internal fn ends_with_checksum(bytes: [u8]) -> Bool {
   require 4 <= bytes.size
 
   bytes.load_le32(bytes.size - 4) == crc.crc32(0, bytes[..bytes.size - 4])
@@ -327,6 +327,12 @@ pub fn Chunk.grow_to(edit self, capacity: Capacity) {
   @buffer.grow_to(tables_size + capacity + padding, 0)
   @capacity = capacity
   proof format.same_points((old self).padded_bytes(), @buffer[tables_size..], @writer.end, @count)
+}
+
+// Like `grow_to`, but takes no spare memory for later growth.
+internal fn Chunk.grow_exactly_to(edit self, capacity: Capacity) {
+  @buffer.reserve_exact(max(capacity - @capacity, 0))
+  @grow_to(capacity)
 }
 
 // Returns the time of the last point, or none if the chunk is empty.

@@ -4,7 +4,7 @@
 // a chunk's plain bytes and its summary, and all the slots share one block and its padding.
 
 import ../codec/decoder { padding }
-import ../seriespack { Capacity, Chunk }
+import ../seriespack { Capacity }
 import ./summary { Summary }
 
 pub type Ring {
@@ -19,14 +19,14 @@ pub type Ring {
     and size <= slots.size
     and oldest < max(slots.size, 1)
 
-// Returns a ring for `slot_count` chunks like this empty one. That number may be 0.
-pub fn Ring.new(empty: Chunk, slot_count: Size) -> Ring {
-  require slot_count * empty.capacity <= 1 << 48
+// Returns an empty ring for up to `slot_count` chunks, which may be 0.
+pub fn Ring.new(capacity: Capacity, slot_count: Size) -> Ring {
+  require slot_count * capacity <= 1 << 48
 
   Ring {
-    capacity: empty.capacity,
-    slots: List.filled(slot_count, Summary.of(empty, 0)),
-    bytes: List.filled(slot_count * empty.capacity + padding, u8(0)),
+    capacity,
+    slots: List.filled(slot_count, Summary.unused()),
+    bytes: List.filled(slot_count * capacity + padding, u8(0)),
   }
 }
 

@@ -1,6 +1,8 @@
+import ../seriespack { Chunk }
+
 test "a ring keeps the latest chunks that it has slots for" (values: List<u64>) {
   slot_count = each(0..4)
-  var ring = Ring.new(Chunk.new(28), slot_count), pushed = List<List<u8>>()
+  var ring = Ring.new(28, slot_count), pushed = List<List<u8>>()
   for start, bits in values {
     var chunk = Chunk.new(28)
     chunk.append_bits(start, bits)

@@ -14,6 +14,11 @@ pub type Summary {
   pub readonly last_time: Int,
 } where count <= 1 << 51
 
+// What a slot has before its first chunk.
+pub fn Summary.unused() -> Summary {
+  Summary { start: 0, count: 0, size_in_bits: 0, first_time: 0, last_time: 0 }
+}
+
 // The times mean nothing if the chunk is empty.
 pub inline fn Summary.of(chunk: Chunk, start: Start) -> Summary {
   Summary {

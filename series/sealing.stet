@@ -1,0 +1,123 @@
+// Saves a series, and loads it again. In the sealed form, each number is little-endian:
+//
+//   1 byte    the version, which is 3, since 1 and 2 are a chunk's
+//   7 bytes   the size of the whole form, in bytes
+//   8 bytes   the series' id
+//   8 bytes   the number of points that it has dropped
+//   the rest  each chunk's plain bytes (seriespack.stet), oldest first. None of them is empty, and
+//             each begins with its own size
+//   4 bytes   the CRC-32 (gzip's) of all that came before
+
+part of series
+
+const version = 3
+const id_at = 8
+const dropped_at = 16
+const chunks_at = 24
+const checksum_size = 4
+
+// No real series has accepted more. Forged bytes that did could make a later append overflow.
+pub const max_loaded_points = 1 << 62
+
+// Why bytes aren't a sealed series. `bad_chunk` has the number of good chunks that came before.
+pub type DamagedSeries =
+  | wrong_size
+  | unknown_version(u8)
+  | bad_checksum
+  | bad_chunk(Size)
+  | bad_count
+
+DamagedSeries is Shown {
+  fn text(self) -> Text {
+    match self {
+      :wrong_size => "the series is cut short, or has extra bytes"
+      :unknown_version(found) => "the series' format has the unknown version {found}"
+      :bad_checksum => "the series doesn't match its checksum"
+      :bad_chunk(index) => "the series is damaged at chunk {index}"
+      :bad_count => "the series has an impossible number of points"
+    }
+  }
+}
+
+// The bytes are sound, but only load with at least these two numbers.
+pub data DoesNotFit { capacity: Int, max_chunks: Int }
+
+DoesNotFit is Shown {
+  fn text(self) -> Text {
+    "the series needs {@max_chunks.with_noun("chunk", "chunks")} of {@capacity} bytes"
+  }
+}
+
+// Returns the series as it stands, to be saved or sent. It's 28 bytes more than the packed size.
+// This allocates.
+pub fn Series.sealed_bytes(self) -> List<u8> {
+  size = chunks_at + @packed_size() + checksum_size
+  var sealed = List<u8>()
+  sealed.reserve(size)
+  sealed.put_le64((u64(size) << 8) | version)
+  sealed.put_le64(@id)
+  sealed.put_le64(u64(@dropped()))
+  for index in 0..@chunk_count() { sealed.extend(@padded_bytes(index)[..@chunk(index).size()]) }
+  sealed.put_le32(crc.crc32(0, sealed))
+  sealed
+}
+
+// Loads what `sealed_bytes` returned, and checks every point. The two numbers may differ from the
+// saved series'. Its chunks keep their points, and the newest goes on filling to this capacity.
+pub fn Series.from_bytes(bytes: [u8], capacity: Capacity, max_chunks: MaxChunks) -> Series
+    fails DamagedSeries | DoesNotFit {
+  require max_chunks * capacity <= 1 << 48
+
+  check_seal(bytes)
+  packed = bytes[chunks_at..bytes.size - checksum_size]
+  chunks = check_chunks(packed, dropped: bytes.load_le64(dropped_at))
+  var needed = seriespack.min_capacity
+  for chunk in chunks { needed = max(needed, chunk.size()) }
+  if needed > capacity or chunks.size > max_chunks {
+    fail DoesNotFit { capacity: needed, max_chunks: chunks.size }
+  }
+
+  id = bytes.load_le64(id_at)
+  last = chunks.last() else return Series.new(capacity, max_chunks, id)
+  var finished = Ring.new(capacity, max_chunks - 1), at = 0
+  for chunk in chunks[..chunks.size - 1] {
+    finished.push(chunk, packed[at..at + chunk.size()])
+    at += chunk.size()
+  }
+
+  var newest = Chunk.from_bytes(packed[at..]) catch _ { panic("the chunk has been checked") }
+  newest.grow_exactly_to(capacity)
+  Series { id, newest, newest_start: last.start, finished }
+}
+
+fn check_seal(bytes: [u8]) fails DamagedSeries {
+  word = bytes.le64(0) else fail :wrong_size
+  if bytes[0] != version { fail :unknown_version(bytes[0]) }
+  if Int(word >> 8) != bytes.size or bytes.size < chunks_at + checksum_size { fail :wrong_size }
+  if not seriespack.ends_with_checksum(bytes) { fail :bad_checksum }
+}
+
+// Returns the summaries of the chunks whose plain bytes these are, once it has checked them all.
+fn check_chunks(packed: [u8], dropped: u64) -> List<Summary> fails DamagedSeries {
+  if dropped > max_loaded_points or (dropped > 0 and packed.is_empty()) { fail :bad_count }
+  var chunks = List<Summary>(), start = Int(dropped), at = 0
+  while at < packed.size {
+    chunk = first_chunk_in(packed[at..], start) else fail :bad_chunk(chunks.size)
+    if chunks.last() is some(previous) and chunk.first_time < previous.last_time {
+      fail :bad_chunk(chunks.size)
+    }
+
+    if chunk.stop() > max_loaded_points { fail :bad_count }
+    chunks.push(chunk)
+    (start, at) = (chunk.stop(), at + chunk.size())
+  }
+
+  chunks
+}
+
+// Returns the summary of the chunk that the bytes begin with, or none if it's damaged or empty.
+fn first_chunk_in(bytes: [u8], start: Start) -> Summary? {
+  size_in_bits = Int((try bytes.le64(0)) >> 8)
+  chunk = Chunk.from_bytes(try bytes.slice(0, (size_in_bits + 7) / 8)) catch _ { return none }
+  if chunk.count == 0 { none } else { Summary.of(chunk, start) }
+}
