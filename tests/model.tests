@@ -3,6 +3,7 @@
 
 import random
 import seriespack { Chunk, Cursor, Point, WrongChunk }
+import seriespack/series { DoesNotFit, OutOfOrder, Series }
 
 type Model {
   id: u64 = 0,
@@ -227,4 +228,137 @@ test "so does a counter that sometimes falls back, or is missing" (seed: u8) {
   })
 
   _ = check_against_model(steps, 2000)
+}
+
+// A series, from the ticket's words. It remembers every point, and each chunk is a plain coder's.
+type SeriesModel {
+  id: u64,
+  capacity: Int,
+  max_chunks: Int,
+  chunks: List<Model> = [],
+  accepted: List<Point> = [],
+}
+
+fn SeriesModel.held(self) -> List<Point> { @chunks.flat_map(chunk => chunk.points) }
+fn SeriesModel.dropped(self) -> Int { @accepted.size - @held().size }
+fn SeriesModel.packed(self) -> List<u8> { @chunks.flat_map(chunk => chunk.bytes()) }
+
+fn SeriesModel.append(edit self, point: Point) {
+  @accepted.push(point)
+  if @chunks.size > 0 and @chunks[@chunks.size - 1].append(point, @capacity) { return }
+  var chunk = Model {}
+  expect chunk.append(point, @capacity)
+  @chunks.push(chunk)
+  if @chunks.size > @max_chunks { @chunks.remove(0) }
+}
+
+fn SeriesModel.sealed_bytes(self) -> List<u8> {
+  var bytes = List<u8>()
+  for word in [3 + 256 * u64(28 + @packed().size), @id, u64(@dropped())] { bytes.put_le64(word) }
+  bytes.extend(@packed())
+  bytes.put_le32(checksum(bytes))
+  bytes
+}
+
+// A time at, or just beside, that of one of the latest points.
+fn SeriesModel.time_near(self, choice: u8) -> Int {
+  point = @accepted.get(@accepted.size - 1 - choice / 3) else return Int.min_value()
+  point.time +% (Int(choice % 3) - 1)
+}
+
+type Reader = first | second | third
+
+type SeriesStep =
+  | append(When, Reading)
+  | follow(Reader, u8)
+  | new_cursor(Reader)
+  | range(u8, u8)
+  | reload(u8, u8)
+
+// Returns the model as the steps left it, and how many points the cursors missed.
+fn check_series(
+  steps: [SeriesStep],
+  capacity: Int,
+  max_chunks: Int,
+  id: u64,
+) -> (SeriesModel, Int) {
+  var real = Series.new(capacity, max_chunks, id), model = SeriesModel { id, capacity, max_chunks }
+  var cursors = [real.cursor(), real.cursor(), real.cursor()], passed = [0, 0, 0], all_missed = 0
+  for step in steps {
+    match step {
+      :append(when, reading) => {
+        point = (model.chunks.last() else Model {}).point_for(when, reading)
+        if model.accepted.last() is some(last) and point.time < last.time {
+          expect real.append_bits(point.time, point.bits) fails OutOfOrder { last_time: last.time }
+        } else {
+          real.append_bits(point.time, point.bits)
+          model.append(point)
+        }
+      }
+      :follow(reader, reads) => for _ in 0..=reads % 16 {
+        i = Int(reader)
+        missed = model.dropped() - passed[i]
+        if missed > 0 {
+          expect cursors[i].next(real) fails :missed(missed)
+          (passed[i], all_missed) = (passed[i] + missed, all_missed + missed)
+        } else {
+          expect cursors[i].next(real) == model.accepted.get(passed[i])
+          passed[i] = min(passed[i] + 1, model.accepted.size)
+        }
+      }
+      :new_cursor(reader) =>
+        (cursors[Int(reader)], passed[Int(reader)]) = (real.cursor(), model.dropped())
+      :range(a, b) => {
+        (from, to) = (model.time_near(a), model.time_near(b))
+        expect real.points_between(from, to).list()
+          == model.held().filter(point => from <= point.time <= to)
+      }
+      :reload(a, b) => {
+        (room, most) = (28 + Int(a % 64), 1 + Int(b % 6))
+        if model.chunks.size > most or model.chunks.any(chunk => chunk.bytes().size > room) {
+          expect Series.from_bytes(real.sealed_bytes(), room, most) fails DoesNotFit { .. }
+        } else {
+          (model.capacity, model.max_chunks) = (room, most)
+        }
+
+        real = Series.from_bytes(real.sealed_bytes(), model.capacity, model.max_chunks)
+      }
+    }
+
+    held = model.held()
+    expect real.points().list() == held and real.count() == held.size
+    expect real.dropped() == model.dropped() and real.packed_size() == model.packed().size
+    expect real.oldest_time() == held.first()?.time and real.last_time() == held.last()?.time
+  }
+
+  expect real.id == id and real.sealed_bytes() == model.sealed_bytes()
+  (model, all_missed)
+}
+
+test "a series agrees with a list of plain coders, whatever is done in whatever order" (
+  steps: List<SeriesStep>,
+  id: u64,
+) {
+  _ = check_series(steps, 28, each(1, 3), id)
+}
+
+test "so does a long series that goes round its chunks many times" (seed: u8) {
+  var rng = random.new(Int(seed))
+  steps: List<SeriesStep> = List.filled_by(700, _ => {
+    (a, b, reader) = (u8(rng.below(256)), u8(rng.below(256)), Reader.all[rng.below(3)])
+    match rng.below(20) {
+      0 => SeriesStep.append(:before(1), :again)
+      1 | 2 | 3 | 4 => SeriesStep.append(:after(a % 2), :exactly(rng.next()))
+      5 | 6 => SeriesStep.follow(:first, a)
+      7 => SeriesStep.follow(reader, a)
+      8 | 9 => SeriesStep.range(a % 100, b % 100)
+      10 if rng.below(3) == 0 => SeriesStep.reload(a, b)
+      11 if rng.below(4) == 0 => SeriesStep.new_cursor(reader)
+      12 | 13 => SeriesStep.append(:after(15), :earlier(a % 4))
+      else => SeriesStep.append(:after(15), :again)
+    }
+  })
+
+  (model, missed) = check_series(steps, 40, 2, id: 7)
+  expect model.dropped() > 200 and missed > 0
 }
