@@ -1,3 +1,5 @@
+import sim
+
 // The ticket's series S. Each chunk holds 27 of its points.
 fn s_at(count: Int, max_chunks: Int = 2, capacity: Int = 28) -> Series {
   var series = Series.new(capacity, max_chunks, id: 7)
@@ -37,6 +39,23 @@ test "an earlier point is refused and drops nothing, and one at the same time is
   series.append(1795, 2.0)
   expect series.facts() == (28, 1405, 1795, 27, 48)
   expect "{OutOfOrder { last_time: 5 }}" == "the point is earlier than the last one, at 5"
+}
+
+test "a series takes its capacities, 4 KB and 64 bytes a chunk, and no more as it fills" {
+  (capacity, max_chunks) = each((28, 1), (28, 1000), (5000, 1), (5000, 3))
+  allocated = sim.bytes_allocated(() => {
+    var series = Series.new(capacity, max_chunks)
+    while series.dropped() == 0 { series.append(series.count(), F64(series.count())) }
+  })
+
+  expect capacity * max_chunks < allocated <= (capacity + 64) * max_chunks + 4096
+}
+
+// `grow_to` would double this one, which is how a loaded series could take too much.
+test "a loaded chunk grows by just what's asked" {
+  var newest = Chunk.new(50_000)
+  expect sim.bytes_allocated(() => newest.grow_exactly_to(50_001)) < 52_000
+  expect newest.capacity == 50_001
 }
 
 fn s_points(from: Int, to: Int) -> List<Point> {
