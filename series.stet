@@ -86,14 +86,14 @@ inline fn Series.count_chunks(self, passes: pure fn(Summary) -> Bool) -> Size {
 }
 
 // Adds a point, unless it's earlier than the last one. This may drop the oldest chunk.
-pub fn Series.append(edit self, time: Int, value: F64) fails OutOfOrder {
+pub inline fn Series.append(edit self, time: Int, value: F64) fails OutOfOrder {
   claim never allocates
 
   @append_bits(time, value.bits())
 }
 
 // Like `append`, for a reading's bit pattern. Use this to keep a particular NaN.
-pub fn Series.append_bits(edit self, time: Int, bits: u64) fails OutOfOrder {
+pub inline fn Series.append_bits(edit self, time: Int, bits: u64) fails OutOfOrder {
   claim never allocates
 
   @newest.append_bits(time, bits) catch refusal {
