@@ -6,14 +6,14 @@ pub module
 // The only panic that can be reached is `too_many_points`.
 must only panic explicitly
 
-part series/following, series/reading, series/sealing
+part series/following, series/reading, series/sealing, series/proofs/series
 
 import crc
 import ./codec/decoder { Batch, Decoder }
 import ./codec/format { header_bits }
 import ./codec/values { Slots, slot_count }
 import ./series/ring { Ring }
-import ./series/summary { Start, Summary }
+import ./series/summary { Start, Summary, is_chain, points_of }
 import ./seriespack { Capacity, Chunk, Point }
 
 pub type MaxChunks = Int where 1 <= it <= 1 << 48
@@ -32,17 +32,41 @@ pub type Series {
   newest_start: Start = 0,
   finished: Ring,
 } where finished.capacity == newest.capacity
+  claim if @newest.count == 0 { @finished.size == 0 and @newest_start == 0 }
+  claim is_chain(chunks_of(@finished, @newest, @newest_start))
+
+spec fn chunks_of(finished: Ring, newest: Chunk, newest_start: Start) -> [Summary] {
+  if newest.count == 0 { [] } else { finished.chunks() + [Summary.of(newest, newest_start)] }
+}
+
+// The chunks, oldest first.
+internal spec fn Series.chunks(self) -> [Summary] { chunks_of(@finished, @newest, @newest_start) }
+
+// The points that are held, as the plain reader in codec/format.stet finds them in the chunks.
+pub spec fn Series.contents(self) -> [Point] { points_of(@chunks()) }
+
+// The capacity and the most chunks.
+pub spec fn Series.limits(self) -> (Int, Int) { (@newest.capacity, @finished.slot_count() + 1) }
 
 // Returns an empty series that keeps up to `max_chunks` chunks of `capacity` bytes. Give each
 // series its own id, so that a cursor can tell them apart.
 pub fn Series.new(capacity: Capacity, max_chunks: MaxChunks, id: u64 = 0) -> Series {
   require max_chunks * capacity <= 1 << 48
+  claim never panics
+  claim result.id == id and result.limits() == (capacity, max_chunks)
+  claim result.chunks().is_empty() and result.contents().is_empty() and result.dropped() == 0
 
   Series { id, newest: Chunk.new(capacity), finished: Ring.new(capacity, max_chunks - 1) }
 }
 
 // Returns how many points the series holds.
-pub fn Series.count(self) -> Int { @accepted() - @dropped() }
+pub fn Series.count(self) -> Int {
+  claim never panics
+  claim result == @contents().size
+
+  proof ends_are_known(self)
+  @accepted() - @dropped()
+}
 
 // Returns how many points it has ever dropped.
 pub fn Series.dropped(self) -> Int { @chunk(0).start }
@@ -51,21 +75,40 @@ inline fn Series.accepted(self) -> Int { @newest_start + @newest.count }
 
 // Returns the time of the oldest point that's held, or none if the series is empty.
 pub fn Series.oldest_time(self) -> Int? {
+  claim never panics
+  claim result == @contents().first()?.time
+
+  proof ends_are_known(self)
   if @newest.count == 0 { none } else { @chunk(0).first_time }
 }
 
 // Returns the time of the last point, or none if the series is empty.
-pub fn Series.last_time(self) -> Int? { @newest.last_time() }
+pub fn Series.last_time(self) -> Int? {
+  claim result == @contents().last()?.time
+
+  proof ends_are_known(self)
+  @newest.last_time()
+}
 
 // Returns the sum of the sizes of its chunks' plain bytes. An empty series has no chunks.
 pub fn Series.packed_size(self) -> Int {
+  claim never panics
+  claim result == @chunks().sum(chunk => chunk.bytes.size) and 0 <= result <= 1 << 49
+
+  proof ring.size_is_bounded(@finished)
   if @newest.count == 0 { 0 } else { @finished.packed_size + @newest.bytes().size }
 }
 
-inline fn Series.chunk_count(self) -> Int { @finished.size + Int(@newest.count > 0) }
+inline fn Series.chunk_count(self) -> Int {
+  claim result == @chunks().size
+
+  @finished.size + Int(@newest.count > 0)
+}
 
 // Returns a chunk's summary. The oldest has the index 0.
 inline fn Series.chunk(self, index: Size) -> Summary {
+  claim if index < @chunks().size { identical(result, @chunks()[index]) }
+
   if index < @finished.size { @finished.get(index) } else { Summary.of(@newest, @newest_start) }
 }
 
@@ -85,9 +128,33 @@ inline fn Series.count_chunks(self, passes: pure fn(Summary) -> Bool) -> Size {
   low
 }
 
+// How many points have to be dropped for this one. That's the oldest chunk's, if the point doesn't
+// fit in the newest and there's no room for another.
+pub spec fn Series.displaced_by(self, point: Point) -> Int {
+  is_full = @newest.refusal_of(point) is some(:full) and @chunks().size == @limits().1
+  if is_full { @chunks()[0].count } else { 0 }
+}
+
+// Whether this is what `before` has to become when it accepts a point.
+pub spec fn Series.is_after(self, before: Series, point: Point) -> Bool {
+  displaced = before.displaced_by(point)
+  @id == before.id
+    and @limits() == before.limits()
+    and 0 <= displaced <= before.contents().size
+    and @dropped() == before.dropped() + displaced
+    and @contents() == before.contents()[displaced..] + [point]
+}
+
 // Adds a point, unless it's earlier than the last one. This may drop the oldest chunk.
 pub inline fn Series.append(edit self, time: Int, value: F64) fails OutOfOrder {
   claim never allocates
+  claim never panics except [too_many_points]
+  claim fails == ((old self).last_time() is some(last) and time < last)
+  claim if fails refusal {
+    refusal.last_time == (old self).last_time() and identical(self, old self)
+  }
+
+  claim if succeeds { @is_after(old self, Point { time, bits: value.bits() }) }
 
   @append_bits(time, value.bits())
 }
@@ -95,22 +162,38 @@ pub inline fn Series.append(edit self, time: Int, value: F64) fails OutOfOrder {
 // Like `append`, for a reading's bit pattern. Use this to keep a particular NaN.
 pub inline fn Series.append_bits(edit self, time: Int, bits: u64) fails OutOfOrder {
   claim never allocates
+  claim never panics except [too_many_points]
+  claim fails == ((old self).last_time() is some(last) and time < last)
+  claim if fails refusal {
+    refusal.last_time == (old self).last_time() and identical(self, old self)
+  }
+
+  claim if succeeds { @is_after(old self, Point { time, bits }) }
 
   @newest.append_bits(time, bits) catch refusal {
     match refusal {
       :out_of_order(last_time) => fail OutOfOrder { last_time }
-      :full => @begin_chunk(time, bits)
+      :full => return @begin_chunk(time, bits)
     }
   }
+
+  proof newest_has_grown(old self, self, Point { time, bits })
 }
 
 // Finishes the newest chunk, and begins another with a point that's in order.
 fn Series.begin_chunk(edit self, time: Int, bits: u64) {
+  spec point = Point { time, bits }
+
+  proved require @newest.refusal_of(point) is some(:full)
+  claim @is_after(old self, point)
+
+  proof seriespack.empty_chunk_has_room(@newest, point)
   start = Start.of(@accepted()) else too_many_points()
   @finished.push(Summary.of(@newest, @newest_start), @newest.bytes())
   @newest_start = start
   @newest.clear()
   @newest.append_bits(time, bits) catch _ { panic("an empty chunk accepts any point") }
+  proof chunk_has_begun(old self, self, point)
 }
 
 // This takes centuries, at a point a nanosecond.

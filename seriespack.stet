@@ -119,7 +119,7 @@ pub spec fn points_in(bytes: [u8], count: Int) -> [Point] {
   range_list(0, count).map(i => point_in(bytes, i))
 }
 
-spec fn point_in(bytes: [u8], index: Int) -> Point {
+internal spec fn point_in(bytes: [u8], index: Int) -> Point {
   state = state_after(bytes, index + 1)
   Point { time: state.ticks.last, bits: state.latest.value }
 }
@@ -169,7 +169,7 @@ spec fn has_header(bytes: [u8], end: Int) -> Bool {
   bytes.size >= 8 and bytes[0] == 1 and end_of(bytes) == end
 }
 
-spec fn end_of(bytes: [u8]) -> Int {
+internal spec fn end_of(bytes: [u8]) -> Int {
   if bytes.size < 8 { 0 } else { Int(bytes.load_le64(0) >> 8) }
 }
 
@@ -331,6 +331,9 @@ pub fn Chunk.grow_to(edit self, capacity: Capacity) {
 
 // Like `grow_to`, but takes no spare memory for later growth.
 internal fn Chunk.grow_exactly_to(edit self, capacity: Capacity) {
+  claim @capacity == max(old @capacity, capacity)
+  claim @count == old @count and @bytes() == (old self).bytes()
+
   @buffer.reserve_exact(max(capacity - @capacity, 0))
   @grow_to(capacity)
 }

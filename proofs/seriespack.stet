@@ -211,3 +211,7 @@ pub proof fn steady_point_is_cheap(chunk: Chunk, point: Point) {
     point.time,
   )
 }
+
+internal proof fn empty_chunk_has_room(chunk: Chunk, point: Point) {
+  claim if chunk.count == 0 { chunk.refusal_of(point) is none }
+}

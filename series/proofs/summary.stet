@@ -1,0 +1,81 @@
+// Lemmas about a chunk's summary, and about a chain of them.
+
+part of summary
+
+// A decoder finds the chunk's points in any bytes that begin with the chunk's, and reaches its end
+// with the last of them.
+pub proof fn reads_padded(chunk: Summary, padded: [u8], count: Int) {
+  spec state = state_after(padded, count)
+
+  require chunk.count > 0, appears_at(padded, chunk.bytes, 0), 0 <= count
+
+  claim has_points(padded, chunk.size_in_bits, count) == (count <= chunk.count)
+  claim if count <= chunk.count {
+    (state.at == chunk.size_in_bits) == (count == chunk.count)
+      and (state.at == header_bits) == (count == 0)
+  }
+
+  claim every n in 0..=chunk.count { state_after(padded, n) == state_after(chunk.bytes, n) }
+
+  stream.same_bytes_have_same_bits(chunk.bytes, padded, header_bits, chunk.size_in_bits)
+  format.same_points(chunk.bytes, padded, chunk.size_in_bits, chunk.count)
+  if count <= chunk.count {
+    format.earlier_points(padded, count, chunk.count)
+  } else if state.is_valid {
+    format.earlier_points(padded, chunk.count, count)
+  }
+}
+
+// Where a chunk's points are, among those of the chain.
+pub proof fn points_are_at(chunks: [Summary], index: Int) {
+  spec chunk = chunks[index]
+  spec dropped = chunks[0].start
+
+  require 0 <= index < chunks.size, is_chain(chunks)
+  decreases chunks.size
+
+  claim points_of(chunks).size == chunks[chunks.size - 1].stop() - dropped
+  claim dropped <= chunk.start and chunk.stop() <= chunks[chunks.size - 1].stop()
+  claim points_of(chunks)[chunk.start - dropped..chunk.stop() - dropped] == chunk.points()
+
+  older = chunks[..chunks.size - 1]
+  prove points_of(chunks) == points_of(older) + chunks[chunks.size - 1].points()
+  if older.size > 0 { points_are_at(older, min(index, older.size - 1)) }
+}
+
+pub spec fn is_in_order(points: [Point]) -> Bool {
+  every j in 0..points.size {
+    every i in 0..j { points[i].time <= points[j].time }
+  }
+}
+
+proof fn chunk_is_in_order(chunk: Summary) {
+  require chunk.count > 0
+  claim is_in_order(chunk.points())
+
+  prove every j in 0..chunk.count {
+    every i in 0..j { chunk.points()[i].time <= chunk.points()[j].time }
+  } by {
+    format.earlier_points(chunk.bytes, j + 1, chunk.count)
+    format.earlier_points(chunk.bytes, i + 1, j + 1)
+  }
+}
+
+pub proof fn chain_is_in_order(chunks: [Summary]) {
+  require is_chain(chunks)
+  decreases chunks.size
+  claim is_in_order(points_of(chunks))
+
+  if chunks.last() is some(last) {
+    older = chunks[..chunks.size - 1]
+    prove points_of(chunks) == points_of(older) + last.points()
+    chunk_is_in_order(last)
+    chain_is_in_order(older)
+    if older.size > 0 {
+      points_are_at(older, older.size - 1)
+      prove points_of(older)[points_of(older).size - 1].time == older[older.size - 1].last_time
+      prove every point in points_of(older) { point.time <= last.first_time }
+      prove every point in last.points() { last.first_time <= point.time }
+    }
+  }
+}
