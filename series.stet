@@ -6,14 +6,15 @@ pub module
 // The only panic that can be reached is `too_many_points`.
 must only panic explicitly
 
-part series/following, series/reading, series/sealing, series/proofs/series
+part series/following, series/reading, series/sealing
+part series/proofs/reading, series/proofs/series
 
 import crc
 import ./codec/decoder { Batch, Decoder }
 import ./codec/format { header_bits }
 import ./codec/values { Slots, slot_count }
 import ./series/ring { Ring }
-import ./series/summary { Start, Summary, is_chain, points_of }
+import ./series/summary { Start, Summary, is_chain, is_in_order, points_of }
 import ./seriespack { Capacity, Chunk, Point }
 
 pub type MaxChunks = Int where 1 <= it <= 1 << 48
@@ -114,13 +115,23 @@ inline fn Series.chunk(self, index: Size) -> Summary {
 
 // Returns a chunk's plain bytes, and enough of what follows for a decoder.
 inline fn Series.padded_bytes(self, index: Size) -> [u8] {
+  claim if index < @chunks().size { @chunks()[index].begins(result) }
+
   if index < @finished.size { @finished.padded_bytes(index) } else { @newest.padded_bytes() }
 }
 
 // Returns how many of the oldest chunks pass a test, which no later chunk does once one has failed.
 inline fn Series.count_chunks(self, passes: pure fn(Summary) -> Bool) -> Size {
+  claim result <= @chunks().size
+  claim result == 0 or passes(@chunks()[result - 1])
+  claim result == @chunks().size or not passes(@chunks()[result])
+
   var low = 0, high = @chunk_count()
   while low < high {
+    invariant 0 <= low <= high <= @chunks().size
+    invariant low == 0 or passes(@chunks()[low - 1])
+    invariant high == @chunks().size or not passes(@chunks()[high])
+
     middle = low + (high - low) / 2
     if passes(@chunk(middle)) { low = middle + 1 } else { high = middle }
   }

@@ -67,8 +67,7 @@ pub inline fn Ring.get(self, index: Size) -> Summary {
 // Returns a chunk's plain bytes, and enough of what follows for a decoder.
 pub inline fn Ring.padded_bytes(self, index: Size) -> [u8] {
   require index < @size
-  claim appears_at(result, @chunks()[index].bytes, 0)
-  claim result.size == @capacity + padding and @chunks()[index].bytes.size <= @capacity
+  claim @chunks()[index].begins(result)
 
   at = @slot_of(index) * @capacity
   @bytes[at..at + @capacity + padding]

@@ -2,6 +2,7 @@
 
 part proofs/summary
 
+import ../codec/decoder { padding }
 import ../codec/format { has_points, header_bits, state_after }
 import ../codec/stream { have_same_bits }
 import ../seriespack { Chunk, Point, end_of, is_saved_chunk, point_in, points_in }
@@ -60,6 +61,11 @@ pub inline fn Summary.stop(self) -> Int { @start + @count }
 pub inline fn Summary.size(self) -> Int { (@size_in_bits + 7) / 8 }
 
 pub spec fn Summary.points(self) -> [Point] { points_in(@bytes, @count) }
+
+// Whether bytes begin with the chunk's, and go on far enough for a decoder.
+pub spec fn Summary.begins(self, padded: [u8]) -> Bool {
+  appears_at(padded, @bytes, 0) and @bytes.size + padding <= padded.size
+}
 
 // Whether these are a series' chunks. None is empty, and each goes on from the one before.
 pub spec fn is_chain(chunks: [Summary]) -> Bool {

@@ -7,7 +7,7 @@ part of summary
 pub proof fn reads_padded(chunk: Summary, padded: [u8], count: Int) {
   spec state = state_after(padded, count)
 
-  require chunk.count > 0, appears_at(padded, chunk.bytes, 0), 0 <= count
+  require chunk.count > 0, chunk.begins(padded), 0 <= count
 
   claim has_points(padded, chunk.size_in_bits, count) == (count <= chunk.count)
   claim if count <= chunk.count {
@@ -49,7 +49,7 @@ pub spec fn is_in_order(points: [Point]) -> Bool {
   }
 }
 
-proof fn chunk_is_in_order(chunk: Summary) {
+pub proof fn chunk_is_in_order(chunk: Summary) {
   require chunk.count > 0
   claim is_in_order(chunk.points())
 
