@@ -7,11 +7,11 @@ pub module
 must only panic explicitly
 
 part series/following, series/reading, series/sealing
-part series/proofs/reading, series/proofs/series
+part series/proofs/following, series/proofs/reading, series/proofs/series
 
 import crc
-import ./codec/decoder { Batch, Decoder }
-import ./codec/format { header_bits }
+import ./codec/decoder { Batch, Decoder, padding }
+import ./codec/format { header_bits, state_after }
 import ./codec/values { Slots, slot_count }
 import ./series/ring { Ring }
 import ./series/summary { Start, Summary, is_chain, is_in_order, points_of }
@@ -154,6 +154,7 @@ pub spec fn Series.is_after(self, before: Series, point: Point) -> Bool {
     and 0 <= displaced <= before.contents().size
     and @dropped() == before.dropped() + displaced
     and @contents() == before.contents()[displaced..] + [point]
+    and @continues(before)
 }
 
 // Adds a point, unless it's earlier than the last one. This may drop the oldest chunk.

@@ -26,10 +26,45 @@ pub type SeriesCursor {
   chunk_start: Int? = none,  // The start of the chunk that the decoder is in.
   decoder: Decoder = Decoder {},
   slots: Slots = [0; slot_count],
+} where passed >= 0
+  claim @slots[@decoder.latest.slot] == @decoder.latest.value
+
+// The id of the series that made the cursor.
+pub spec fn SeriesCursor.own_id(self) -> u64 { @id }
+
+// How many of its series' points are behind the cursor, counting from the first that was accepted.
+pub spec fn SeriesCursor.position(self) -> Int { @passed }
+
+// Whether the cursor's place is one in this series.
+pub spec fn SeriesCursor.follows(self, series: Series) -> Bool {
+  @id == series.id
+    and @passed <= series.accepted()
+    and (@chunk_start else -1) < @passed
+    and every chunk in series.chunks() { @chunk_start != chunk.start or @is_in(chunk) }
+}
+
+spec fn SeriesCursor.is_in(self, chunk: Summary) -> Bool {
+  chunk.start <= @passed <= chunk.stop()
+    and @decoder.state(@slots) == state_after(chunk.bytes, @passed - chunk.start)
+}
+
+// Whether this can stand in for `before`, for all of that one's cursors.
+pub spec fn Series.continues(self, before: Series) -> Bool {
+  opaque
+
+  every cursor: SeriesCursor {
+    if cursor.follows(before) { cursor.follows(self) }
+  }
 }
 
 // Returns a cursor that's before the oldest point that's held.
-pub fn Series.cursor(self) -> SeriesCursor { SeriesCursor { id: @id, passed: @dropped() } }
+pub fn Series.cursor(self) -> SeriesCursor {
+  claim never panics
+  claim result.follows(self) and result.own_id() == @id and result.position() == @dropped()
+
+  proof ends_are_known(self)
+  SeriesCursor { id: @id, passed: @dropped() }
+}
 
 // Returns the next point, or none if the cursor has caught up. Ask again after more are appended.
 //
@@ -37,8 +72,28 @@ pub fn Series.cursor(self) -> SeriesCursor { SeriesCursor { id: @id, passed: @dr
 // one that has another id, or has accepted fewer points than the cursor has passed. It can't always
 // tell apart two others with the same id.
 pub fn SeriesCursor.next(edit self, series: Series) -> Point? fails CursorProblem {
-  claim never allocates
+  spec behind = (old self).position() - series.dropped()
 
+  claim never allocates
+  claim never panics
+  claim terminates
+  claim if (old self).follows(series) { @follows(series) }
+  claim if (old self).follows(series) and behind < 0 {
+    fails :missed(count) and count == -behind and @position() == series.dropped()
+  }
+
+  claim if (old self).follows(series) and behind >= 0 {
+    succeeds
+      and result == series.contents().get(behind)
+      and @position() == (old self).position() + Int(result is not none)
+  }
+
+  // These hold whatever series it's given.
+  claim @own_id() == (old self).own_id()
+  claim if series.id != @own_id() or behind > series.contents().size { fails :wrong_series }
+  claim if fails :wrong_series { identical(self, old self) }
+
+  proof ends_are_known(series)
   if series.id != @id or series.accepted() < @passed { fail :wrong_series }
   if @passed == series.accepted() { return none }
   if @passed < series.dropped() {
@@ -50,14 +105,20 @@ pub fn SeriesCursor.next(edit self, series: Series) -> Point? fails CursorProble
   index = series.find_chunk(@passed, guess: @index)
   chunk = series.chunk(index)
   bytes = series.padded_bytes(index)
+  proof chunk_has_point(series, index, @passed)
+  proof step_is_next(chunk, bytes, @passed - chunk.start)
   if @chunk_start != chunk.start { @enter(chunk, bytes) }
   if not @step(chunk, bytes) { fail :wrong_series }
   (@passed, @index) = (@passed + 1, index)
+  proof starts_differ(series.chunks(), index)
   Point { time: @decoder.ticks.last, bits: @decoder.latest.value }
 }
 
 // Returns the index of the chunk that holds the point after the first `passed`.
 inline fn Series.find_chunk(self, passed: Int, guess: Size) -> Size {
+  proved require @dropped() <= passed < @accepted()
+  claim result < @chunks().size and @chunks()[result].start <= passed < @chunks()[result].stop()
+
   if guess < @chunk_count() and @chunk(guess).start <= passed < @chunk(guess).stop() {
     return guess
   }
@@ -68,14 +129,22 @@ inline fn Series.find_chunk(self, passed: Int, guess: Size) -> Size {
 // Brings the decoder to the cursor's place in a chunk. That's the chunk's start, unless the series
 // was loaded from an earlier save, and has split the same points in another way since.
 fn SeriesCursor.enter(edit self, chunk: Summary, bytes: [u8]) {
+  proved require chunk.begins(bytes), chunk.start <= @passed < chunk.stop()
+  claim @is_in(chunk) and @chunk_start == chunk.start and @passed == old @passed and @id == old @id
+
   (@chunk_start, @decoder, @slots) = (chunk.start, Decoder {}, [0; slot_count])
-  for _ in chunk.start..@passed {
+  for done in 0..@passed - chunk.start {
+    invariant @decoder.state(@slots) == state_after(chunk.bytes, done)
+
+    proof step_is_next(chunk, bytes, done)
     if not @step(chunk, bytes) { panic("a chunk holds only valid codes") }
   }
 }
 
 // Decodes a point. Returns false, and changes nothing, if there's none where the decoder is.
 inline fn SeriesCursor.step(edit self, chunk: Summary, bytes: [u8]) -> Bool {
+  require chunk.size() + padding <= bytes.size
+
   @decoder.at < chunk.size_in_bits
     and @decoder.step(edit @slots, bytes, is_first: @decoder.at == header_bits)
 }

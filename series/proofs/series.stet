@@ -23,6 +23,8 @@ proof fn newest_has_grown(before: Series, series: Series, point: Point) {
 
   prove series.contents() == points_of(series.finished.chunks()) + series.newest.contents()
   prove before.contents() == points_of(series.finished.chunks()) + before.newest.contents()
+
+  cursors_stay_in_newest(before, series)
 }
 
 proof fn chunk_has_begun(before: Series, series: Series, point: Point) {
@@ -38,4 +40,5 @@ proof fn chunk_has_begun(before: Series, series: Series, point: Point) {
 
   prove series.contents() == points_of(kept) + [point]
   prove before.contents() == before.chunks()[0].points() + points_of(before.chunks()[1..])
+  cursors_stay_in_finished(before, series)
 }
