@@ -7,14 +7,14 @@ pub module
 must only panic explicitly
 
 part series/following, series/reading, series/sealing
-part series/proofs/following, series/proofs/reading, series/proofs/series
+part series/proofs/following, series/proofs/reading, series/proofs/sealing, series/proofs/series
 
 import crc
 import ./codec/decoder { Batch, Decoder, padding }
 import ./codec/format { header_bits, state_after }
 import ./codec/values { Slots, slot_count }
 import ./series/ring { Ring }
-import ./series/summary { Start, Summary, is_chain, is_in_order, points_of }
+import ./series/summary { Start, Summary, bytes_of, is_chain, points_of }
 import ./seriespack { Capacity, Chunk, Point }
 
 pub type MaxChunks = Int where 1 <= it <= 1 << 48

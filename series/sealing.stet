@@ -48,16 +48,52 @@ DoesNotFit is Shown {
   }
 }
 
+// Whether bytes have the sealed form's version and size, and end with the checksum of the rest.
+pub spec fn has_seal(bytes: [u8]) -> Bool {
+  bytes.size >= 28
+    and bytes[0] == 3
+    and Int(bytes.load_le64(0) >> 8) == bytes.size
+    and bytes.load_le32(bytes.size - 4) == crc.crc32_of(0, bytes[..bytes.size - 4])
+}
+
+pub spec fn Series.is_sealed_as(self, bytes: [u8]) -> Bool {
+  has_seal(bytes)
+    and bytes.load_le64(8) == @id
+    and bytes.load_le64(16) == @dropped()
+    and bytes[24..bytes.size - 4] == bytes_of(@chunks())
+}
+
+pub spec fn Series.fits(self, capacity: Int, max_chunks: Int) -> Bool {
+  @chunks().size <= max_chunks and @chunks().all(chunk => chunk.bytes.size <= capacity)
+}
+
+// Whether the series has these chunks and this dropped count, and hasn't too many points to load.
+spec fn Series.is_packed_as(self, packed: [u8], dropped: u64) -> Bool {
+  packed == bytes_of(@chunks()) and dropped == @dropped() and @accepted() <= max_loaded_points
+}
+
 // Returns the series as it stands, to be saved or sent. It's 28 bytes more than the packed size.
 // This allocates.
 pub fn Series.sealed_bytes(self) -> List<u8> {
+  claim never panics
+  claim @is_sealed_as(result)
+
   size = chunks_at + @packed_size() + checksum_size
   var sealed = List<u8>()
   sealed.reserve(size)
   sealed.put_le64((u64(size) << 8) | version)
   sealed.put_le64(@id)
   sealed.put_le64(u64(@dropped()))
-  for index in 0..@chunk_count() { sealed.extend(@padded_bytes(index)[..@chunk(index).size()]) }
+  spec header = sealed
+  for index in 0..@chunk_count() {
+    invariant sealed == header + bytes_of(@chunks()[..index])
+
+    proof summary.one_more_chunk(@chunks(), index)
+    sealed.extend(@padded_bytes(index)[..@chunk(index).size()])
+  }
+
+  proof summary.size_of_bytes(@chunks())
+  prove sealed == header + bytes_of(@chunks())
   sealed.put_le32(crc.crc32(0, sealed))
   sealed
 }
@@ -67,12 +103,33 @@ pub fn Series.sealed_bytes(self) -> List<u8> {
 pub fn Series.from_bytes(bytes: [u8], capacity: Capacity, max_chunks: MaxChunks) -> Series
     fails DamagedSeries | DoesNotFit {
   require max_chunks * capacity <= 1 << 48
+  claim never panics
+  claim terminates
+  claim if not has_seal(bytes) { fails DamagedSeries }
+  claim if succeeds {
+    result.is_sealed_as(bytes) and result.limits() == (capacity, max_chunks)
+  }
+
+  claim every saved: Series {
+    if saved.is_sealed_as(bytes) and saved.dropped() + saved.count() <= max_loaded_points {
+      if saved.fits(capacity, max_chunks) {
+        succeeds and identical(result.chunks(), saved.chunks())
+      } else {
+        fails DoesNotFit
+      }
+    }
+  }
 
   check_seal(bytes)
   packed = bytes[chunks_at..bytes.size - checksum_size]
   chunks = check_chunks(packed, dropped: bytes.load_le64(dropped_at))
   var needed = seriespack.min_capacity
-  for chunk in chunks { needed = max(needed, chunk.size()) }
+  for index, chunk in chunks {
+    invariant (needed <= capacity) == chunks[..index].all(each => each.bytes.size <= capacity)
+
+    needed = max(needed, chunk.size())
+  }
+
   if needed > capacity or chunks.size > max_chunks {
     fail DoesNotFit { capacity: needed, max_chunks: chunks.size }
   }
@@ -80,17 +137,27 @@ pub fn Series.from_bytes(bytes: [u8], capacity: Capacity, max_chunks: MaxChunks)
   id = bytes.load_le64(id_at)
   last = chunks.last() else return Series.new(capacity, max_chunks, id)
   var finished = Ring.new(capacity, max_chunks - 1), at = 0
-  for chunk in chunks[..chunks.size - 1] {
+  for index, chunk in chunks[..chunks.size - 1] {
+    invariant identical(finished.chunks(), chunks[..index]) and at == bytes_of(chunks[..index]).size
+    invariant finished.capacity == capacity and finished.slot_count() == max_chunks - 1
+
+    proof summary.one_more_chunk(chunks, index)
     finished.push(chunk, packed[at..at + chunk.size()])
     at += chunk.size()
   }
 
+  proof summary.one_more_chunk(chunks, chunks.size - 1)
+  prove packed[at..] == last.bytes
   var newest = Chunk.from_bytes(packed[at..]) catch _ { panic("the chunk has been checked") }
   newest.grow_exactly_to(capacity)
+  prove identical(Summary.of(newest, last.start), last)
+  prove identical(chunks_of(finished, newest, last.start), chunks)
   Series { id, newest, newest_start: last.start, finished }
 }
 
 fn check_seal(bytes: [u8]) fails DamagedSeries {
+  claim succeeds == has_seal(bytes)
+
   word = bytes.le64(0) else fail :wrong_size
   if bytes[0] != version { fail :unknown_version(bytes[0]) }
   if Int(word >> 8) != bytes.size or bytes.size < chunks_at + checksum_size { fail :wrong_size }
@@ -99,9 +166,28 @@ fn check_seal(bytes: [u8]) fails DamagedSeries {
 
 // Returns the summaries of the chunks whose plain bytes these are, once it has checked them all.
 fn check_chunks(packed: [u8], dropped: u64) -> List<Summary> fails DamagedSeries {
+  claim if succeeds {
+    is_chain(result) and bytes_of(result) == packed and dropped == (result.first()?.start else 0)
+  }
+
+  claim every saved: Series {
+    if saved.is_packed_as(packed, dropped) { succeeds and identical(result, saved.chunks()) }
+  }
+
+  proof saved_chunk_is_next(packed, dropped, [])
   if dropped > max_loaded_points or (dropped > 0 and packed.is_empty()) { fail :bad_count }
   var chunks = List<Summary>(), start = Int(dropped), at = 0
   while at < packed.size {
+    invariant 0 <= at <= packed.size and bytes_of(chunks) == packed[..at] and is_chain(chunks)
+    invariant start == (chunks.last()?.stop() else Int(dropped)) and start <= max_loaded_points
+    invariant chunks.is_empty() or chunks[0].start == dropped
+    invariant every saved: Series {
+      if saved.is_packed_as(packed, dropped) { chunks.is_prefix_of(saved.chunks()) }
+    }
+
+    decreases packed.size - at
+
+    proof saved_chunk_is_next(packed, dropped, chunks)
     chunk = first_chunk_in(packed[at..], start) else fail :bad_chunk(chunks.size)
     if chunks.last() is some(previous) and chunk.first_time < previous.last_time {
       fail :bad_chunk(chunks.size)
@@ -112,11 +198,22 @@ fn check_chunks(packed: [u8], dropped: u64) -> List<Summary> fails DamagedSeries
     (start, at) = (chunk.stop(), at + chunk.size())
   }
 
+  proof saved_chunk_is_next(packed, dropped, chunks)
   chunks
 }
 
 // Returns the summary of the chunk that the bytes begin with, or none if it's damaged or empty.
 fn first_chunk_in(bytes: [u8], start: Start) -> Summary? {
+  claim if result is some(found) {
+    found.count > 0 and found.start == start and appears_at(bytes, found.bytes, 0)
+  }
+
+  claim every saved: Summary {
+    if saved.count > 0 and saved.start == start and appears_at(bytes, saved.bytes, 0) {
+      result is some(found) and identical(found, saved)
+    }
+  }
+
   size_in_bits = Int((try bytes.le64(0)) >> 8)
   chunk = Chunk.from_bytes(try bytes.slice(0, (size_in_bits + 7) / 8)) catch _ { return none }
   if chunk.count == 0 { none } else { Summary.of(chunk, start) }

@@ -79,3 +79,19 @@ pub proof fn chain_is_in_order(chunks: [Summary]) {
     }
   }
 }
+
+// A chunk's bytes come right after those of the chunks before it.
+pub proof fn one_more_chunk(chunks: [Summary], index: Int) {
+  spec before = bytes_of(chunks[..index])
+
+  require 0 <= index < chunks.size
+
+  claim bytes_of(chunks[..index + 1]) == before + chunks[index].bytes
+  claim bytes_of(chunks) == before + chunks[index].bytes + bytes_of(chunks[index + 1..])
+
+  prove identical(chunks, chunks[..index + 1] + chunks[index + 1..])
+}
+
+pub proof fn size_of_bytes(chunks: [Summary]) {
+  claim bytes_of(chunks).size == chunks.sum(chunk => chunk.bytes.size)
+}

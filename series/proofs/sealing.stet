@@ -1,0 +1,46 @@
+// Lemmas about the sealed form.
+
+part of series
+
+// When loading has found some of a saved series' chunks, what's left begins with the next, if
+// there is one.
+proof fn saved_chunk_is_next(packed: [u8], dropped: u64, found: [Summary]) {
+  claim every saved: Series { saved.goes_on_after(packed, dropped, found) }
+
+  prove every saved: Series { saved.goes_on_after(packed, dropped, found) } by {
+    if found.size < saved.chunks().size {
+      summary.one_more_chunk(saved.chunks(), found.size)
+      summary.points_are_at(saved.chunks(), found.size)
+    }
+  }
+}
+
+spec fn Series.goes_on_after(self, packed: [u8], dropped: u64, found: [Summary]) -> Bool {
+  if not @is_packed_as(packed, dropped) or not found.is_prefix_of(@chunks()) { return true }
+  at = bytes_of(found).size
+  next = @chunks().get(found.size) else return at == packed.size
+  at < packed.size and appears_at(packed[at..], next.bytes, 0) and next.stop() <= max_loaded_points
+}
+
+// A series that has another's id and chunks can stand in for it.
+pub proof fn same_chunks_continue(before: Series, series: Series) {
+  require series.id == before.id, identical(series.chunks(), before.chunks())
+  claim series.continues(before)
+  claim series.contents() == before.contents() and series.dropped() == before.dropped()
+
+  prove series.accepted() == before.accepted()
+  prove every cursor: SeriesCursor {
+    if cursor.follows(before) { cursor.follows(series) }
+  }
+}
+
+// The checksum shows a change to any byte before it, and a change to itself.
+pub proof fn change_breaks_seal(sealed: [u8], at: Int, byte: u8) {
+  spec covered = sealed.size - 4
+
+  require has_seal(sealed), 0 <= at < sealed.size, byte != sealed[at]
+
+  claim not has_seal(sealed.with_item_at(at, byte))
+
+  if at < covered { crc.crc32_shows_change(0, sealed[..covered], at, byte) }
+}
