@@ -1,6 +1,7 @@
 // The rules in NOTES.md that take several calls, each as a function that makes them. It's only here
 // for its claims, which name nothing but what a caller can see, and not the plain reader.
 
+import ./series { DamagedSeries, DoesNotFit, MaxChunks, Series }
 import ./seriespack { Chunk, Cursor, Point }
 
 pub type Step = append(Point) | follow | grow(seriespack.Capacity) | reload | reload_sealed
@@ -151,4 +152,139 @@ pub fn loaded_when_cut_short(chunk: Chunk, size: Size) -> Chunk? {
   bytes = chunk.sealed_bytes()
   if size >= bytes.size { return none }
   Chunk.from_bytes(bytes[..size]) catch _ { none }
+}
+
+// A capacity and a most chunks that a series can be given.
+pub data Limits { capacity: seriespack.Capacity, max_chunks: MaxChunks }
+  where max_chunks * capacity <= 1 << 48
+
+pub type SeriesStep = append(Point) | follow | new_cursor | reload(Limits)
+
+// Rules 2, 11 and 12. However appends, reads and reloads interleave, a series holds the latest
+// points that it accepted. The cursor gives each point once and in order, or counts it as missed,
+// and that only if it has been dropped.
+pub fn keeps_the_latest_points(limits: Limits, id: u64, steps: [SeriesStep]) -> Bool {
+  claim succeeds and result
+
+  var history = Series.new(limits.capacity, limits.max_chunks, id), accepted = List<Point>()
+  var cursor = history.cursor(), passed = 0
+  for step in steps {
+    invariant 0 <= history.dropped() <= accepted.size and history.id == id
+    invariant history.contents() == accepted[history.dropped()..]
+    invariant accepted.is_empty() or history.dropped() < accepted.size
+    invariant cursor.follows(history) and cursor.position() == passed
+
+    spec before = history
+    match step {
+      :append(point) => {
+        is_late = accepted.last() is some(last) and point.time < last.time
+        history.append_bits(point.time, point.bits) catch _ {
+          if is_late { continue } else { return false }
+        }
+
+        if is_late { return false }
+        accepted.push(point)
+        proof series.cursor_keeps_its_place(cursor, before, history)
+      }
+      :follow => {
+        answer = cursor.next(history) catch :missed(count) {
+          if count <= 0 or passed + count != history.dropped() { return false }
+          passed += count
+          continue
+        }
+
+        if answer != accepted.get(passed) { return false }
+        passed += Int(answer is not none)
+      }
+      :new_cursor => (cursor, passed) = (history.cursor(), history.dropped())
+      :reload(next) => {
+        sealed = history.sealed_bytes()
+        history = Series.from_bytes(sealed, next.capacity, next.max_chunks) catch DoesNotFit(_) {
+          continue
+        }
+
+        proof series.same_chunks_continue(before, history)
+        proof series.cursor_keeps_its_place(cursor, before, history)
+      }
+    }
+  }
+
+  all_points(history) == accepted[history.dropped()..] and history.id == id
+}
+
+fn all_points(history: Series) -> List<Point> {
+  claim result == history.contents()
+
+  history.points().list()
+}
+
+// Rule 11. A range gives exactly the points that are held within it.
+pub fn points_in_range(history: Series, from: Int, to: Int) -> List<Point> {
+  claim result == history.contents().filter(point => from <= point.time <= to)
+
+  history.points_between(from, to).list()
+}
+
+// Rule 11. A sealed series loads under its own limits, or any higher ones, with all that it had.
+pub fn series_sealed_and_loaded(saved: Series, limits: Limits) -> Series {
+  proved require saved.limits().0 <= limits.capacity, saved.limits().1 <= limits.max_chunks
+  require saved.dropped() + saved.count() <= series.max_loaded_points
+  claim succeeds and result.id == saved.id and result.dropped() == saved.dropped()
+  claim succeeds and result.contents() == saved.contents()
+
+  proof series.fits_its_limits(saved)
+  loaded = Series.from_bytes(saved.sealed_bytes(), limits.capacity, limits.max_chunks)
+  proof series.same_chunks_continue(saved, loaded)
+  loaded
+}
+
+// Rule 10. A sealed series with any one byte changed is refused as damaged, whatever the limits.
+pub fn series_shows_a_changed_byte(saved: Series, limits: Limits, at: Size, byte: u8) -> Bool {
+  claim result
+
+  var bytes = saved.sealed_bytes()
+  if at >= bytes.size or bytes[at] == byte { return true }
+  proof series.change_breaks_seal(bytes, at, byte)
+  bytes[at] = byte
+  is_damaged_series(bytes, limits)
+}
+
+// So is one that's cut short anywhere.
+pub fn series_shows_a_cut(saved: Series, limits: Limits, size: Size) -> Bool {
+  claim result
+
+  bytes = saved.sealed_bytes()
+  size >= bytes.size or is_damaged_series(bytes[..size], limits)
+}
+
+// Neither form of a chunk loads as a series, and a sealed series doesn't load as a chunk.
+pub fn forms_are_told_apart(chunk: Chunk, saved: Series, limits: Limits) -> Bool {
+  claim result
+
+  _ = Chunk.from_bytes(saved.sealed_bytes()) catch _ {
+    return is_damaged_series(chunk.bytes(), limits)
+      and is_damaged_series(chunk.sealed_bytes(), limits)
+  }
+
+  false
+}
+
+fn is_damaged_series(bytes: [u8], limits: Limits) -> Bool {
+  _ = Series.from_bytes(bytes, limits.capacity, limits.max_chunks) catch problem {
+    return problem is DamagedSeries(_)
+  }
+
+  false
+}
+
+// Rules 2 and 7. Whatever bytes load as a series can be read to the end, and are in order.
+pub fn points_of_any_series(bytes: [u8], limits: Limits) -> List<Point> {
+  claim never panics
+  claim if succeeds {
+    every i in 1..result.size { result[i - 1].time <= result[i].time }
+  }
+
+  loaded = Series.from_bytes(bytes, limits.capacity, limits.max_chunks)
+  proof series.times_never_go_back(loaded)
+  loaded.points().list()
 }

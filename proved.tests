@@ -51,3 +51,40 @@ test "a sealed chunk loads, unless it's damaged anywhere" (id: u64, values: List
     expect loaded_when_cut_short(chunk, at) is none
   }
 }
+
+const two_small_chunks = Limits { capacity: 28, max_chunks: 2 }
+
+test "every kind of step keeps a series' latest points" {
+  // Each of these begins a chunk.
+  a = SeriesStep.append(Point { time: 1, bits: u64.max_value() })
+  b = SeriesStep.append(Point { time: 2, bits: 0x7ffe_0000_0000_0002 })
+  c = SeriesStep.append(Point { time: 3, bits: u64.max_value() })
+  expect keeps_the_latest_points(two_small_chunks, 7, [
+    :follow,
+    a,
+    b,
+    a,
+    :reload(Limits { capacity: 28, max_chunks: 1 }),
+    c,
+    :reload(Limits { capacity: 100, max_chunks: 2 }),
+    :follow,
+    :follow,
+    c,
+    :new_cursor,
+    :follow,
+  ])
+}
+
+test "a sealed series loads, unless it's damaged anywhere" (id: u64, values: List<u64>, byte: u8) {
+  var saved = Series.new(28, 2, id)
+  for time, bits in values { saved.append_bits(time, bits) }
+  points = saved.points().list()
+  expect series_sealed_and_loaded(saved, two_small_chunks).points().list() == points
+  expect points_of_any_series(saved.sealed_bytes(), two_small_chunks) == points
+  expect points_in_range(saved, 2, 9) == points.filter(point => 2 <= point.time <= 9)
+  expect forms_are_told_apart(Chunk.new(28, id), saved, two_small_chunks)
+  for at in 0..saved.sealed_bytes().size {
+    expect series_shows_a_changed_byte(saved, two_small_chunks, at, byte)
+    expect series_shows_a_cut(saved, two_small_chunks, at)
+  }
+}

@@ -107,6 +107,5 @@ inline fn Ring.slot_of(self, index: Size) -> Int {
 
 pub proof fn size_is_bounded(ring: Ring) {
   claim ring.packed_size <= ring.size * ring.capacity <= 1 << 48
-
-  prove every chunk in ring.chunks() { chunk.bytes.size <= ring.capacity }
+  claim every chunk in ring.chunks() { chunk.bytes.size <= ring.capacity }
 }

@@ -42,3 +42,17 @@ proof fn chunk_has_begun(before: Series, series: Series, point: Point) {
   prove before.contents() == before.chunks()[0].points() + points_of(before.chunks()[1..])
   cursors_stay_in_finished(before, series)
 }
+
+pub proof fn fits_its_limits(series: Series) {
+  claim series.fits(series.limits().0, series.limits().1)
+
+  ring.size_is_bounded(series.finished)
+}
+
+pub proof fn times_never_go_back(series: Series) {
+  spec points = series.contents()
+
+  claim every i in 1..points.size { points[i - 1].time <= points[i].time }
+
+  summary.chain_is_in_order(series.chunks())
+}
