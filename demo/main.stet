@@ -1,26 +1,28 @@
-// Records two hours of a thermometer in chunks of 256 bytes, while an alarm watches the chunk
-// that's still growing. Then it reads the sealed chunks back.
+// Records two hours of a thermometer in a series that's too small for them all, with a restart
+// halfway. An alarm looks once a minute, and a report only looks at the end.
 
-import seriespack { Chunk, Cursor }
+import seriespack/series { Series }
 
-const chunk_size = 256
+const chunk_size = 64
+const max_chunks = 4
 const alarm_level = 23.0
 
 // A reading in steps of 0.1 that's warmest after an hour.
 fn temperature(seconds: Int) -> F64 { F64(230 - (seconds - 3600).abs() / 120) / 10.0 }
 
 fn main() {
-  var saved = List<List<u8>>(), chunk = Chunk.new(chunk_size, id: 1)
-  var alarm = Cursor.new(), has_rung = false
+  var history = Series.new(chunk_size, max_chunks, id: 1)
+  var alarm = history.cursor(), report = history.cursor(), has_rung = false
   for time in 0..7200 by 15 {
-    chunk.append(time, temperature(time)) catch :full {
-      // A cursor belongs to one chunk, so the next chunk gets a new id and a new cursor.
-      saved.push(chunk.sealed_bytes())
-      (chunk, alarm) = (Chunk.new(chunk_size, id: chunk.id + 1), Cursor.new())
-      chunk.append(time, temperature(time))
+    history.append(time, temperature(time))
+    if time == 3600 {
+      sealed = history.sealed_bytes()
+      history = Series.from_bytes(sealed, chunk_size, max_chunks)
+      Console.print("restarted: {history.count()} points in {sealed.size} bytes")
     }
 
-    while alarm.next(chunk) is some(point) {
+    if time % 60 != 0 { continue }
+    while alarm.next(history) is some(point) {
       if point.value() >= alarm_level and not has_rung {
         Console.print("alarm: {point.value()} degrees at {point.time}")
         has_rung = true
@@ -28,14 +30,22 @@ fn main() {
     }
   }
 
-  chunk.append(60, 99.9) catch refusal { Console.print("refused: {refusal}") }
-  saved.push(chunk.sealed_bytes())
+  history.append(60, 99.9) catch refusal { Console.print("refused: {refusal}") }
 
-  for bytes in saved {
-    loaded = Chunk.from_bytes(bytes)
-    mean = loaded.points().map(point => point.value()).sum() / F64(loaded.count)
-    Console.print(
-      "chunk {loaded.id}: {loaded.count} points in {bytes.size} bytes, with a mean of {mean.to_fixed(2)}"
-    )
+  // A cursor that has fallen behind says so once, and then goes on from the oldest point.
+  var reported = 0
+  loop {
+    answer = report.next(history) catch :missed(count) {
+      Console.print("report: missed {count} points")
+      continue
+    }
+
+    if answer is none { break }
+    reported += 1
   }
+
+  Console.print("report: read {reported} points")
+  recent = history.points_between(6600, 7200).map(point => point.value())
+  mean = recent.sum() / F64(recent.size)
+  Console.print("last ten minutes: {recent.size} points, with a mean of {mean.to_fixed(2)}")
 }
