@@ -1,7 +1,8 @@
 # seriespack
 Packs timestamps and floating-point readings into chunks that you can read while they grow. Each
 timestamp is stored as the change in its spacing, and each value as its XOR with one of the last 128
-that differed from the one before. A steady series costs 2 bits a point.
+that differed from the one before. A steady series costs 2 bits a point. A [series](#a-series) keeps
+the latest chunks for you.
 
 Add it to a Stet program with `stet add PATH/TO/THIS/FOLDER metrics/seriespack`, and then:
 
@@ -27,8 +28,8 @@ fn main() {
 }
 ```
 
-demo/main.stet goes on to a new chunk when one is full. Let each cursor catch up before you do that,
-or it misses the old chunk's last points. Build the demo with `stet build demo/main.stet`.
+If you go on to a new chunk by hand, let each cursor catch up first, or it misses the old chunk's
+last points. A series does that for you.
 
 | Call | What it does |
 |-|-|
@@ -56,6 +57,61 @@ stale series, use `append_bits` and `point.bits`.
 and codec/format.stet gives it as a plain reader. Use the sealed form for disks and networks. Plain
 bytes have no checksum, so damaged ones may load as wrong points. The checksum is a CRC-32, which
 shows accidents, but doesn't stop someone who changes the bytes on purpose.
+
+## A series
+A series keeps recent history in a fixed amount of memory. It begins a new chunk when a point doesn't
+fit, and drops the oldest whole when that would be one too many.
+
+```stet
+import metrics/seriespack/series { Series }
+
+fn main() {
+  // Each chunk's capacity, the most chunks to keep, and an id that no other series has.
+  var history = Series.new(4096, 24, id: 1)
+  var cursor = history.cursor()
+  for time in 0..86_400 by 15 { history.append(time, 21.3) }
+  Console.print("{history.points_between(82_800, 86_400).count()} points in the last hour")
+
+  // A restart may change the two numbers, and cursors carry on.
+  history = Series.from_bytes(history.sealed_bytes(), 8192, 24)
+  loop {
+    answer = cursor.next(history) catch :missed(count) {
+      Console.print("{count} points were dropped before they were read")
+      continue
+    }
+
+    point = answer else break
+    Console.print("{point.time} {point.value()}")
+  }
+}
+```
+
+demo/main.stet has an alarm that keeps up, and a report that doesn't. Build it with
+`stet build demo/main.stet`.
+
+| Call | What it does |
+|-|-|
+| `Series.new(capacity, max_chunks, id)` | Makes an empty series, with all the memory that it will use. It keeps at least 1 chunk, and the id is 0 if it's left out. |
+| `append(time, value)`, `append_bits(time, bits)` | Add a point, and never allocate. They fail with `OutOfOrder`, which has the last time, if the time is earlier than that. |
+| `id`, `count()`, `dropped()` | Say which series it is, how many points it holds, and how many it has ever dropped. |
+| `oldest_time()`, `last_time()`, `packed_size()` | Give the times at its two ends, or none if it's empty, and the sum of its chunks' plain bytes. |
+| `points()`, `points_between(from, to)` | Iterate over all the points, or those from one time to another, both included. Chunks that are wholly outside the range aren't decoded. |
+| `cursor()` | Makes a `SeriesCursor` that starts at the oldest point that's held. |
+| `cursor.next(series)` | Reads the next point, or returns none for now. If points were dropped first, it fails once with `:missed(count)`, and then goes on from the oldest. |
+| `sealed_bytes()` | Copies the chunks, at any time, with the id, the dropped count and a checksum. That's 28 bytes more than the packed size. |
+| `Series.from_bytes(bytes, capacity, max_chunks)` | Loads that form. Chunks keep their points, and the newest goes on filling to the new capacity. It fails with `DamagedSeries`, or for sound bytes with `DoesNotFit`, which has the least two numbers that would do. |
+
+**Give each series its own id.** A cursor fails with `:wrong_series`, and stays as it was, on a series
+that has another id, or has accepted fewer points than the cursor has passed. Other series with the
+same id can't be told apart, and may give wrong points, though never a crash. That includes a series
+that's loaded from a save which the cursor had read past, and is then given other points, so make
+new cursors after such a restart.
+
+**A full series holds between `max_chunks - 1` and `max_chunks` chunks' worth,** so keep one more than
+your history needs. One that keeps a single chunk drops every point each time that chunk fills.
+
+**The sealed layout** is described at the top of series/sealing.stet. It has no capacity or most
+chunks in it, and doesn't load as a chunk, nor a chunk as a series.
 
 ## Size and speed
 These are from test/millions.stet, with ten million points of each series, on one core of a busy,
@@ -87,6 +143,12 @@ Jitter costs more in a finer unit, so use the coarsest that you need. The second
 A new or loaded chunk takes about 1.7 KB beyond its capacity, and a cursor 1.1 KB. After `grow_to`,
 a chunk may take twice as much in all, which keeps many small growths quick. To store many finished
 chunks, keep their sealed bytes.
+
+A series asks for its chunks' capacities, 48 bytes a chunk and under 2 KB, whether it's new or loaded.
+The allocator may round that up. test/month.stet keeps a month of a reading a second, in 1,024 chunks
+of 4 KB. Appending takes about 23 ns a point, as it does in one chunk, and reading, following or
+reloading about 15 ns. The last hour takes about 50 µs, and the month 35 ms. Beginning a chunk takes
+about 60 ns, and a pass over its bytes, which only shows if a chunk holds just a few points.
 
 ## What's proved
 `stet prove` proves these for the tuned code, and for every chunk, whether it's new, grown or
@@ -120,9 +182,30 @@ loaded. proved.stet states the ones that take several calls, in a caller's terms
   leaves a valid chunk isn't noticed.
 - **A sealed chunk loads with the same id and the same points,** bit for bit. With any one byte
   changed, or cut short anywhere, it's refused. Nothing is proved of damage to several bytes.
-- **No call panics,** given a capacity from 28 to 2^48. That includes loading any bytes, and a
-  cursor that's given the wrong chunk. Loading and `points()` always finish. The one `panic` in the
-  source, in `points()`, is proved never to be reached.
+- **No call on a chunk or its cursor panics,** given a capacity from 28 to 2^48. That includes loading any bytes, and a
+  cursor that's given the wrong chunk. Loading and `points()` always finish. The one `panic` in
+  seriespack.stet, in `points()`, is proved never to be reached.
+
+And for every series, whether it's new or loaded:
+
+- **It holds exactly the latest points that it accepted,** bit for bit and in order. Points are
+  dropped only when a new one doesn't fit in the newest chunk and there's no room for another, and
+  then just the oldest chunk's. Its count, dropped count, two times and packed size are right.
+- **A point is refused exactly when it's earlier than the last,** with that time, and changes
+  nothing.
+- **A range gives exactly the points within it,** in order, and `points()` gives them all.
+- **A cursor gives each point once and in order, or counts it as missed,** however its reads
+  interleave with appends and with reloads of the series as it then stands. It misses only points
+  that have been dropped, and returns none only when it has caught up. It fails as the wrong series
+  on another id or too few points, and that failure always leaves it as it was.
+- **A sealed series loads with the same id, dropped count and chunks if they fit,** as they do under
+  its own two numbers, and otherwise fails with `DoesNotFit`. That's for up to 2^62 points ever
+  accepted. Whatever bytes load, their times never go back.
+- **With any one byte changed, or cut short anywhere, it's refused as damaged,** whatever the two
+  numbers. A saved chunk doesn't load as a series, nor the reverse.
+- **No call panics,** if the capacities add up to at most 2^48 bytes, whatever bytes are loaded and
+  whichever series a cursor is given. The one exception is an append once a series has accepted
+  nearly 2^63 points, which takes centuries.
 
 The compiler also checks that appending, and reading with a cursor, never allocate. The proofs
 assume that memory doesn't run out, and take as given the claims of Stet's std and cursor/low_bits.
@@ -145,3 +228,9 @@ first `stet prove`. If that program says `must not panic`, Stet refuses its call
 - Which kind of `Damaged` is reported, and at which point. tests/reader.tests compares loading with
   a second plain reader, on random codes and damaged ones.
 - That a cursor notices a chunk with the same id and another first point.
+- That each of a series' chunks has the bytes of a new chunk that's given the same points, and that a
+  loaded series goes on to the same bytes as one that was never saved. tests/model.tests compares a
+  series with a list of plain coders, under generated appends, ranges, cursors and reloads.
+- That a series keeps to its memory, and that a range decodes no chunk that's wholly outside it.
+- Which kind of `DamagedSeries` is reported, and the numbers in `DoesNotFit`.
+- That a series' cursor carries on when an earlier save is loaded, and given the same points again.
