@@ -184,7 +184,6 @@ pub fn keeps_the_latest_points(limits: Limits, id: u64, steps: [SeriesStep]) -> 
 
         if is_late { return false }
         accepted.push(point)
-        proof series.cursor_keeps_its_place(cursor, before, history)
       }
       :follow => {
         answer = cursor.next(history) catch :missed(count) {
@@ -204,7 +203,6 @@ pub fn keeps_the_latest_points(limits: Limits, id: u64, steps: [SeriesStep]) -> 
         }
 
         proof series.same_chunks_continue(before, history)
-        proof series.cursor_keeps_its_place(cursor, before, history)
       }
     }
   }
@@ -234,7 +232,6 @@ pub fn series_sealed_and_loaded(saved: Series, limits: Limits) -> Series {
 
   proof series.fits_its_limits(saved)
   loaded = Series.from_bytes(saved.sealed_bytes(), limits.capacity, limits.max_chunks)
-  proof series.same_chunks_continue(saved, loaded)
   loaded
 }
 

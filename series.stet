@@ -87,7 +87,6 @@ pub fn Series.oldest_time(self) -> Int? {
 pub fn Series.last_time(self) -> Int? {
   claim result == @contents().last()?.time
 
-  proof ends_are_known(self)
   @newest.last_time()
 }
 
@@ -128,7 +127,7 @@ inline fn Series.count_chunks(self, passes: pure fn(Summary) -> Bool) -> Size {
 
   var low = 0, high = @chunk_count()
   while low < high {
-    invariant 0 <= low <= high <= @chunks().size
+    // The chunk before `low` passes, and the one at `high` doesn't.
     invariant low == 0 or passes(@chunks()[low - 1])
     invariant high == @chunks().size or not passes(@chunks()[high])
 

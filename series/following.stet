@@ -62,7 +62,6 @@ pub fn Series.cursor(self) -> SeriesCursor {
   claim never panics
   claim result.follows(self) and result.own_id() == @id and result.position() == @dropped()
 
-  proof ends_are_known(self)
   SeriesCursor { id: @id, passed: @dropped() }
 }
 

@@ -4,7 +4,6 @@ part proofs/summary
 
 import ../codec/decoder { padding }
 import ../codec/format { has_points, header_bits, state_after }
-import ../codec/stream { have_same_bits }
 import ../seriespack { Chunk, Point, end_of, is_saved_chunk, point_in, points_in }
 
 // The number of points that a series accepted before a chunk's first. The limit leaves room to

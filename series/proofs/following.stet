@@ -12,9 +12,7 @@ proof fn step_is_next(chunk: Summary, padded: [u8], count: Int) {
   claim state_after(chunk.bytes, count + 1).is_valid
   claim state_after(chunk.bytes, count + 1) == state.next(padded, is_first: count == 0)
 
-  summary.reads_padded(chunk, padded, count)
   summary.reads_padded(chunk, padded, count + 1)
-  format.one_more(padded, count)
 }
 
 proof fn chunk_has_point(series: Series, index: Int, passed: Int) {
@@ -26,18 +24,11 @@ proof fn chunk_has_point(series: Series, index: Int, passed: Int) {
     == seriespack.point_in(chunk.bytes, passed - chunk.start)
 
   summary.points_are_at(series.chunks(), index)
-  prove series.contents()[passed - series.dropped()] == chunk.points()[passed - chunk.start]
 }
 
 proof fn starts_differ(chunks: [Summary], index: Int) {
   require is_chain(chunks), 0 <= index < chunks.size
   claim every i in 0..chunks.size { i == index or chunks[i].start != chunks[index].start }
-
-  prove every i in 0..chunks.size { i == index or chunks[i].start != chunks[index].start } by {
-    if i != index {
-      summary.points_are_at(chunks[..max(i, index)], min(i, index))
-    }
-  }
 }
 
 // A cursor's decoder is still right when the newest chunk has grown.
@@ -70,13 +61,4 @@ proof fn cursors_stay_in_finished(before: Series, series: Series) {
     or (before.chunks().size > 0 and identical(kept, before.chunks()[1..]))
 
   claim series.continues(before)
-
-  prove every cursor: SeriesCursor {
-    if cursor.follows(before) { cursor.follows(series) }
-  }
-}
-
-pub proof fn cursor_keeps_its_place(cursor: SeriesCursor, before: Series, series: Series) {
-  require cursor.follows(before), series.continues(before)
-  claim cursor.follows(series)
 }

@@ -13,17 +13,11 @@ spec fn points_from(chunks: [Summary], index: Int, skipped: Int) -> [Point] {
 proof fn chunks_begin(chunks: [Summary], index: Int) {
   require 0 <= index <= chunks.size
   claim points_from(chunks, index, 0) == points_of(chunks[index..])
-
-  if index < chunks.size {
-    prove identical(chunks[index..], [chunks[index]] + chunks[index + 1..])
-  }
 }
 
 proof fn next_chunk_follows(chunks: [Summary], index: Int) {
   require 0 <= index < chunks.size
   claim points_from(chunks, index, chunks[index].count) == points_from(chunks, index + 1, 0)
-
-  chunks_begin(chunks, index + 1)
 }
 
 // No point after this one is earlier.
@@ -37,7 +31,6 @@ proof fn first_is_earliest(chunks: [Summary], index: Int, skipped: Int) {
 
   chunks_begin(chunks, index)
   summary.chain_is_in_order(chunks[index..])
-  prove points_from(chunks, index, skipped) == points_of(chunks[index..])[skipped..]
 }
 
 proof fn earlier_chunks_are_outside(chunks: [Summary], index: Int, from: Int, to: Int) {
@@ -49,12 +42,9 @@ proof fn earlier_chunks_are_outside(chunks: [Summary], index: Int, from: Int, to
   claim within(points_from(chunks, index, 0), from, to) == within(points_of(chunks), from, to)
 
   chunks_begin(chunks, index)
-  prove identical(chunks, chunks[..index] + chunks[index..])
-  prove points_of(chunks) == earlier + points_of(chunks[index..])
   if from <= to and index > 0 {
     summary.chain_is_in_order(chunks[..index])
     summary.points_are_at(chunks[..index], index - 1)
-    prove earlier[earlier.size - 1].time == chunks[index - 1].last_time
     prove every point in earlier { point.time < from }
   }
 
@@ -68,7 +58,6 @@ proof fn later_chunks_are_outside(chunks: [Summary], index: Int, skipped: Int, f
 
   first_is_earliest(chunks, index, skipped)
   summary.chunk_is_in_order(chunks[index])
-  prove to < chunks[index].points()[skipped].time
 }
 
 // The batch's next point is the first that's unread. If it's too late, so are the rest.

@@ -27,11 +27,6 @@ pub proof fn same_chunks_continue(before: Series, series: Series) {
   require series.id == before.id, identical(series.chunks(), before.chunks())
   claim series.continues(before)
   claim series.contents() == before.contents() and series.dropped() == before.dropped()
-
-  prove series.accepted() == before.accepted()
-  prove every cursor: SeriesCursor {
-    if cursor.follows(before) { cursor.follows(series) }
-  }
 }
 
 // The checksum shows a change to any byte before it, and a change to itself.

@@ -10,10 +10,7 @@ proof fn ends_are_known(series: Series) {
     series.contents().first()?.time == series.chunks()[0].first_time
   }
 
-  if series.newest.count > 0 {
-    summary.points_are_at(series.chunks(), 0)
-    summary.points_are_at(series.chunks(), series.finished.size)
-  }
+  if series.newest.count > 0 { summary.points_are_at(series.chunks(), 0) }
 }
 
 proof fn newest_has_grown(before: Series, series: Series, point: Point) {
@@ -45,8 +42,6 @@ proof fn chunk_has_begun(before: Series, series: Series, point: Point) {
 
 pub proof fn fits_its_limits(series: Series) {
   claim series.fits(series.limits().0, series.limits().1)
-
-  ring.size_is_bounded(series.finished)
 }
 
 pub proof fn times_never_go_back(series: Series) {

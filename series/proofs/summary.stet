@@ -17,13 +17,8 @@ pub proof fn reads_padded(chunk: Summary, padded: [u8], count: Int) {
 
   claim every n in 0..=chunk.count { state_after(padded, n) == state_after(chunk.bytes, n) }
 
-  stream.same_bytes_have_same_bits(chunk.bytes, padded, header_bits, chunk.size_in_bits)
   format.same_points(chunk.bytes, padded, chunk.size_in_bits, chunk.count)
-  if count <= chunk.count {
-    format.earlier_points(padded, count, chunk.count)
-  } else if state.is_valid {
-    format.earlier_points(padded, chunk.count, count)
-  }
+  if count <= chunk.count { format.earlier_points(padded, count, chunk.count) }
 }
 
 // Where a chunk's points are, among those of the chain.
@@ -39,7 +34,6 @@ pub proof fn points_are_at(chunks: [Summary], index: Int) {
   claim points_of(chunks)[chunk.start - dropped..chunk.stop() - dropped] == chunk.points()
 
   older = chunks[..chunks.size - 1]
-  prove points_of(chunks) == points_of(older) + chunks[chunks.size - 1].points()
   if older.size > 0 { points_are_at(older, min(index, older.size - 1)) }
 }
 
@@ -57,7 +51,6 @@ pub proof fn chunk_is_in_order(chunk: Summary) {
     every i in 0..j { chunk.points()[i].time <= chunk.points()[j].time }
   } by {
     format.earlier_points(chunk.bytes, j + 1, chunk.count)
-    format.earlier_points(chunk.bytes, i + 1, j + 1)
   }
 }
 
@@ -68,15 +61,9 @@ pub proof fn chain_is_in_order(chunks: [Summary]) {
 
   if chunks.last() is some(last) {
     older = chunks[..chunks.size - 1]
-    prove points_of(chunks) == points_of(older) + last.points()
     chunk_is_in_order(last)
     chain_is_in_order(older)
-    if older.size > 0 {
-      points_are_at(older, older.size - 1)
-      prove points_of(older)[points_of(older).size - 1].time == older[older.size - 1].last_time
-      prove every point in points_of(older) { point.time <= last.first_time }
-      prove every point in last.points() { last.first_time <= point.time }
-    }
+    if older.size > 0 { points_are_at(older, older.size - 1) }
   }
 }
 
@@ -88,8 +75,6 @@ pub proof fn one_more_chunk(chunks: [Summary], index: Int) {
 
   claim bytes_of(chunks[..index + 1]) == before + chunks[index].bytes
   claim bytes_of(chunks) == before + chunks[index].bytes + bytes_of(chunks[index + 1..])
-
-  prove identical(chunks, chunks[..index + 1] + chunks[index + 1..])
 }
 
 pub proof fn size_of_bytes(chunks: [Summary]) {
