@@ -36,17 +36,18 @@
   there can't be the chunk's.
 - Loading a chunk reports the first of these that applies: under 8 bytes is `:wrong_size`; a version
   other than 1 or 2 is `:unknown_version`; a length that doesn't suit the header and version is
-  `:wrong_size`; a checksum that differs is `:bad_checksum`; and an impossible code, a time that goes
-  back, or padding that isn't zero is `:bad_point`. It accepts a code that isn't the shortest.
+  `:wrong_size`; a checksum that differs is `:bad_checksum`; and an impossible code, a time that
+  goes back, or padding that isn't zero is `:bad_point`. It accepts a code that isn't the shortest.
 - A loaded chunk that's appended to has the same bytes as one that was never saved.
-- Of references that cost the same, the previous value wins, and then the candidate for an exact match.
-- A series' cursor belongs to the series' id from when it's made. The points that were dropped before
-  then count as passed, and not as missed.
+- Of references that cost the same, the previous value wins, and then the candidate for an exact
+  match.
+- A series' cursor belongs to the series' id from when it's made. The points that were dropped
+  before then count as passed, and not as missed.
 - On another series with the same id, a cursor also fails as the wrong series if what it reads there
   can't be a point.
-- Loading a series reports the first of these that applies: under 8 bytes is `:wrong_size`; a version
-  other than 3 is `:unknown_version`; a length that isn't the header's is `:wrong_size`; a checksum
-  that differs is `:bad_checksum`; then, in the order of the bytes, a chunk that's damaged, is empty
-  or goes back in time is `:bad_chunk`, and too many points, or dropped points with no chunk, is
-  `:bad_count`. Only sound bytes are refused as not fitting.
+- Loading a series reports the first of these that applies: under 8 bytes is `:wrong_size`; a
+  version other than 3 is `:unknown_version`; a length that isn't the header's is `:wrong_size`; a
+  checksum that differs is `:bad_checksum`; then, in the order of the bytes, a chunk that's damaged,
+  is empty or goes back in time is `:bad_chunk`, and too many points, or dropped points with no
+  chunk, is `:bad_count`. Only sound bytes are refused as not fitting.
 - A loaded series never merges or splits chunks, and never drops one to fit.

@@ -44,11 +44,11 @@ last points. A series does that for you.
 | `bytes()` | Borrows the plain packed bytes, at any time. |
 | `Chunk.from_bytes(bytes)` | Loads either form, or fails with `Damaged`. Plain bytes load with the id 0. Call `grow_to` to append more. |
 
-**Give each chunk its own id.** A cursor belongs to the id of the chunk that gave it its first point.
-From then on, any chunk with another id, even an empty one, fails with `WrongChunk` and leaves the
-cursor as it was. Chunks with the same id, such as those made without one, can't always be told
-apart. If two of them begin with the same point, a cursor that's moved between them may give a point
-that neither holds, with no failure.
+**Give each chunk its own id.** A cursor belongs to the id of the chunk that gave it its first
+point. From then on, any chunk with another id, even an empty one, fails with `WrongChunk` and
+leaves the cursor as it was. Chunks with the same id, such as those made without one, can't always
+be told apart. If two of them begin with the same point, a cursor that's moved between them may give
+a point that neither holds, with no failure.
 
 **NaN patterns.** Stet's F64 has only one NaN. To keep a particular pattern, such as a marker for a
 stale series, use `append_bits` and `point.bits`.
@@ -59,8 +59,8 @@ bytes have no checksum, so damaged ones may load as wrong points. The checksum i
 shows accidents, but doesn't stop someone who changes the bytes on purpose.
 
 ## A series
-A series keeps recent history in a fixed amount of memory. It begins a new chunk when a point doesn't
-fit, and drops the oldest whole when that would be one too many.
+A series keeps recent history in a fixed amount of memory. It begins a new chunk when a point
+doesn't fit, and drops the oldest whole when that would be one too many.
 
 ```stet
 import metrics/seriespack/series { Series }
@@ -101,14 +101,14 @@ demo/main.stet has an alarm that keeps up, and a report that doesn't. Build it w
 | `sealed_bytes()` | Copies the chunks, at any time, with the id, the dropped count and a checksum. That's 28 bytes more than the packed size. |
 | `Series.from_bytes(bytes, capacity, max_chunks)` | Loads that form. Chunks keep their points, and the newest goes on filling to the new capacity. It fails with `DamagedSeries`, or for sound bytes with `DoesNotFit`, which has the least two numbers that would do. |
 
-**Give each series its own id.** A cursor fails with `:wrong_series`, and stays as it was, on a series
-that has another id, or has accepted fewer points than the cursor has passed. Other series with the
-same id can't be told apart, and may give wrong points, though never a crash. That includes a series
-that's loaded from a save which the cursor had read past, and is then given other points, so make
-new cursors after such a restart.
+**Give each series its own id.** A cursor fails with `:wrong_series`, and stays as it was, on a
+series that has another id, or has accepted fewer points than the cursor has passed. Other series
+with the same id can't be told apart, and may give wrong points, though never a crash. That includes
+a series that's loaded from a save which the cursor had read past, and is then given other points,
+so make new cursors after such a restart.
 
-**A full series holds between `max_chunks - 1` and `max_chunks` chunks' worth,** so keep one more than
-your history needs. One that keeps a single chunk drops every point each time that chunk fills.
+**A full series holds between `max_chunks - 1` and `max_chunks` chunks' worth,** so keep one more
+than your history needs. One that keeps a single chunk drops every point each time that chunk fills.
 
 **The sealed layout** is described at the top of series/sealing.stet. It has no capacity or most
 chunks in it, and doesn't load as a chunk, nor a chunk as a series.
@@ -144,11 +144,12 @@ A new or loaded chunk takes about 1.7 KB beyond its capacity, and a cursor 1.1 K
 a chunk may take twice as much in all, which keeps many small growths quick. To store many finished
 chunks, keep their sealed bytes.
 
-A series asks for its chunks' capacities, 48 bytes a chunk and under 2 KB, whether it's new or loaded.
-The allocator may round that up. test/month.stet keeps a month of a reading a second, in 1,024 chunks
-of 4 KB. Appending takes about 23 ns a point, as it does in one chunk, and reading, following or
-reloading about 15 ns. The last hour takes about 50 µs, and the month 35 ms. Beginning a chunk takes
-about 60 ns, and a pass over its bytes, which only shows if a chunk holds just a few points.
+A series asks for its chunks' capacities, 48 bytes a chunk and under 2 KB, whether it's new or
+loaded. The allocator may round that up. test/month.stet keeps a month of a reading a second, in
+1,024 chunks of 4 KB. Appending takes about 23 ns a point, as it does in one chunk, and reading,
+following or reloading about 15 ns. The last hour takes about 50 µs, and the month 35 ms. Beginning
+a chunk takes about 60 ns, and a pass over its bytes, which only shows if a chunk holds just a few
+points.
 
 ## What's proved
 `stet prove` proves these for the tuned code, and for every chunk, whether it's new, grown or
@@ -159,8 +160,8 @@ loaded. proved.stet states the ones that take several calls, in a caller's terms
   from `bytes()`. That covers any time and any 64 bits. A float from `append` comes back the same,
   with the sign of its zero.
 - **A cursor sees every point once,** however its reads interleave with appends, growth and reloads,
-  and returns none only when it has caught up. That's for a cursor that's kept to one chunk, and
-  for reloads that keep the id, which plain bytes do only if it's 0. A step, a group of repeats and a
+  and returns none only when it has caught up. That's for a cursor that's kept to one chunk, and for
+  reloads that keep the id, which plain bytes do only if it's 0. A step, a group of repeats and a
   copy from the chunk's record all agree with the plain reader.
 - **A cursor keeps to one id.** Once it has given a point, it fails on every chunk with another id,
   whatever it was given in between. A chunk's id never changes.
@@ -177,14 +178,14 @@ loaded. proved.stet states the ones that take several calls, in a caller's terms
   the same. So n points with one value and one spacing fit in 49 + n / 4 bytes. If the spacing
   changes by 7 or less, a repeat costs at most 7 bits.
 - **Loading accepts exactly the plain bytes that the plain reader finds to be a whole chunk, and
-  their sealed forms.** The loaded chunk has those plain bytes and those points, whose times never go
-  back. Its capacity is the plain bytes' size, or 28 if that's more. Damage to plain bytes that
+  their sealed forms.** The loaded chunk has those plain bytes and those points, whose times never
+  go back. Its capacity is the plain bytes' size, or 28 if that's more. Damage to plain bytes that
   leaves a valid chunk isn't noticed.
 - **A sealed chunk loads with the same id and the same points,** bit for bit. With any one byte
   changed, or cut short anywhere, it's refused. Nothing is proved of damage to several bytes.
-- **No call on a chunk or its cursor panics,** given a capacity from 28 to 2^48. That includes loading any bytes, and a
-  cursor that's given the wrong chunk. Loading and `points()` always finish. The one `panic` in
-  seriespack.stet, in `points()`, is proved never to be reached.
+- **No call on a chunk or its cursor panics,** given a capacity from 28 to 2^48. That includes
+  loading any bytes, and a cursor that's given the wrong chunk. Loading and `points()` always
+  finish. The one `panic` in seriespack.stet, in `points()`, is proved never to be reached.
 
 And for every series, whether it's new or loaded:
 
@@ -205,7 +206,8 @@ And for every series, whether it's new or loaded:
   numbers. A saved chunk doesn't load as a series, nor the reverse.
 - **No call panics,** if the capacities add up to at most 2^48 bytes, whatever bytes are loaded and
   whichever series a cursor is given. The one exception is an append once a series has accepted
-  nearly 2^63 points, which takes centuries.
+  nearly 2^63 points, which takes centuries. A caller that claims `never panics` has to add
+  `except [series.too_many_points]`.
 
 The compiler also checks that appending, and reading with a cursor, never allocate. The proofs
 assume that memory doesn't run out, and take as given the claims of Stet's std and cursor/low_bits.
@@ -228,9 +230,9 @@ first `stet prove`. If that program says `must not panic`, Stet refuses its call
 - Which kind of `Damaged` is reported, and at which point. tests/reader.tests compares loading with
   a second plain reader, on random codes and damaged ones.
 - That a cursor notices a chunk with the same id and another first point.
-- That each of a series' chunks has the bytes of a new chunk that's given the same points, and that a
-  loaded series goes on to the same bytes as one that was never saved. tests/model.tests compares a
-  series with a list of plain coders, under generated appends, ranges, cursors and reloads.
+- That each of a series' chunks has the bytes of a new chunk that's given the same points, and that
+  a loaded series goes on to the same bytes as one that was never saved. tests/model.tests compares
+  a series with a list of plain coders, under generated appends, ranges, cursors and reloads.
 - That a series keeps to its memory, and that a range decodes no chunk that's wholly outside it.
 - Which kind of `DamagedSeries` is reported, and the numbers in `DoesNotFit`.
 - That a series' cursor carries on when an earlier save is loaded, and given the same points again.
