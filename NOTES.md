@@ -1,15 +1,16 @@
 # Notes
 
 ## Open questions
-- A series is never full, but it counts its points in an Int. Bytes that claim more than 2^62 points
-  are refused as damaged, so that forged ones can't overflow that count (rule 7). A series that
-  really neared 2^63, which takes centuries at a point a nanosecond, would panic. Is that all right?
+- Expiring can empty a series, and the ticket doesn't say what it accepts next. Rule 2 still holds,
+  so it remembers the time of its last point, and refuses an earlier one, also once it's sealed and
+  loaded. That makes its sealed form 36 bytes and not 28, and a program from before expiring refuses
+  that form as damaged. `last_time()` is none, as for any empty series. Is that what you want?
 
 ## Rules that must always hold
 1. Every timestamp and every value comes back bit for bit and in order, including negative zero and
    every not-a-number pattern.
-2. A point that's earlier than the last one is refused, and a refused point leaves the chunk or the
-   series exactly as it was.
+2. A point that's earlier than the last one is refused, even if that one has expired, and a refused
+   point leaves the chunk or the series exactly as it was.
 3. Each value is stored against the cheapest of the earlier values that were examined.
 4. A steady series costs a few bits a point.
 5. Appending never allocates, even when a series begins a chunk or drops one.
@@ -21,9 +22,16 @@
 10. A sealed chunk or series with any one byte changed, or cut short anywhere, is refused.
 11. A series holds exactly the latest points that it accepted, bit for bit and in order, also once
     sealed and loaded. A range gives exactly those within it.
-12. However reads, appends and reloads interleave, a series' cursor gives each point once and in
-    order, or counts it as missed. It never misses one that's still held.
+12. However reads, appends, expiries and reloads interleave, a series' cursor gives each point once
+    and in order, or counts it as missed. It never misses one that's still held.
 13. A series takes no more memory than its chunks' capacities, plus 4 KB, plus 64 bytes a chunk.
+14. Expiring never drops a point that's at the given time or later, and leaves no chunk whose points
+    are all earlier.
+15. The number that expiring returns is exactly how much the dropped count rises, and how much the
+    count of points held falls.
+16. Expiring takes any time, never fails, never allocates, and decodes no point.
+17. Bytes that claim more than 2^62 points are refused as damaged, so that forged ones can't
+    overflow a series' count. An append panics once a series has really accepted nearly 2^63.
 
 ## Other rules
 - A point at the same time as the last one is accepted.
@@ -48,6 +56,8 @@
 - Loading a series reports the first of these that applies: under 8 bytes is `:wrong_size`; a
   version other than 3 is `:unknown_version`; a length that isn't the header's is `:wrong_size`; a
   checksum that differs is `:bad_checksum`; then, in the order of the bytes, a chunk that's damaged,
-  is empty or goes back in time is `:bad_chunk`, and too many points, or dropped points with no
-  chunk, is `:bad_count`. Only sound bytes are refused as not fitting.
+  is empty or goes back in time is `:bad_chunk`, and too many points, or dropped points with neither
+  a chunk nor a last time, is `:bad_count`. Only sound bytes are refused as not fitting.
 - A loaded series never merges or splits chunks, and never drops one to fit.
+- The time that's given to expiring isn't remembered. A point that's earlier than it is still
+  accepted if it's in order, and stays until its chunk is dropped or expired.
