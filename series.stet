@@ -207,6 +207,17 @@ fn Series.begin_chunk(edit self, time: Int, bits: u64) {
   proof chunk_has_begun(old self, self, point)
 }
 
+// Drops each finished chunk whose points are all earlier than `time`, and returns how many points
+// that was. A chunk with any point at that time or later stays whole.
+pub fn Series.expire_before(edit self, time: Int) -> Int {
+  claim never allocates
+
+  dropped_before = @dropped()
+  expired = @count_chunks(chunk => chunk.last_time < time)
+  @finished.drop(min(expired, @finished.size))
+  @dropped() - dropped_before
+}
+
 // This takes centuries, at a point a nanosecond.
 fn too_many_points() -> never {
   panic("the series has accepted more points than an Int can count")

@@ -1,3 +1,4 @@
+import codec
 import sim
 
 // The ticket's series S. Each chunk holds 27 of its points.
@@ -316,4 +317,76 @@ test "a count that no series could reach is damage, and the largest that loads c
   var series = Series.from_bytes(sealed_by_hand((1 << 62) - 1, chunk.bytes()), 28, 1)
   for bits in odd_patterns { series.append_bits(5, bits) }
   expect series.dropped() > 1 << 62 and series.dropped() + series.count() == (1 << 62) + 4
+}
+
+// The chunks of S at 60 run from 1000 to 1390, from 1405 to 1795, and from 1810 to 1885.
+test "a chunk expires once its last point is earlier than the time, and no sooner" {
+  var series = s_at(60, max_chunks: 3)
+  sealed = series.sealed_bytes()
+  for time in [Int.min_value(), 1390] {
+    expect series.expire_before(time) == 0
+    expect series.sealed_bytes() == sealed
+  }
+
+  expect series.expire_before(1391) == 27
+  expect series.facts() == (33, 1405, 1885, 27, 51)
+  expect series.points_between(0, 1405).list() == s_points(1405, 1405)
+  expect series.expire_before(1391) == 0
+}
+
+test "several chunks expire at once, and one that the time is within stays whole" {
+  var series = s_at(60, max_chunks: 3)
+  expect series.expire_before(1850) == 54
+  expect series.facts() == (6, 1810, 1885, 54, 23)
+}
+
+test "a chunk that ends at the time when the next begins expires by its own last point" {
+  var series = s_at(27, max_chunks: 3)
+  series.append(1390, 2.0)
+  series.append(1391, 2.0)
+  expect series.expire_before(1390) == 0
+  expect series.expire_before(1391) == 27
+  expect series.points().list() == [1390, 1391].map(time => Point { time, bits: 2.0.bits() })
+  expect series.packed_size() == 20
+}
+
+test "a cursor misses the expired points that it hadn't given, and no others" {
+  var series = s_at(60, max_chunks: 3)
+  var a = series.cursor(), b = series.cursor(), c = series.cursor()
+  for _ in 0..10 { expect a.next(series) is not none }
+  for _ in 0..27 { expect b.next(series) is not none }
+  for _ in 0..40 { expect c.next(series) is not none }
+  expect series.expire_before(1391) == 27
+  var d = series.cursor()
+  expect a.next(series) fails :missed(17)
+  var cursors = [a, b, d]
+  for edit cursor in cursors { expect cursor.rest(series) == s_points(1405, 1885) }
+  expect c.rest(series) == s_points(1600, 1885)
+}
+
+test "an expired chunk's room is free for a later one, and the most chunks stays" {
+  var series = s_at(81, max_chunks: 3)
+  expect series.expire_before(1405) == 27
+  series.go_on_to(108)
+  expect series.facts() == (81, 1405, 2605, 27, 84)
+  series.go_on_to(109)
+  expect series.dropped() == 54
+}
+
+test "expired chunks aren't sealed" {
+  var series = s_at(60, max_chunks: 3)
+  expect Series.from_bytes(series.sealed_bytes(), 28, 2) fails DoesNotFit { .. }
+  expect series.expire_before(1391) == 27
+  loaded = Series.from_bytes(series.sealed_bytes(), 28, 2)
+  expect loaded.id == 7 and loaded.facts() == (33, 1405, 1885, 27, 51)
+}
+
+test "bytes that were sealed before there was expiring still load, and expire" {
+  hex = "034d0000000000000700000000000000000000000000000001e0000000000000005ef0ffffffffffff"
+    + "4b27ffd34355555555555501a2000000000000000aeaffffffffffff4b27ff03f87cdbb8"
+  sealed = codec.from_hex(hex) else panic("it's hex")
+  expect s_at(28).sealed_bytes() == sealed
+  var series = Series.from_bytes(sealed, 28, 3)
+  expect series.expire_before(1400) == 27
+  expect series.points().list() == s_points(1405, 1405)
 }

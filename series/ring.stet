@@ -93,6 +93,13 @@ pub fn Ring.push(edit self, chunk: Summary, plain: [u8]) {
   @size += 1
 }
 
+// Drops that many of the oldest chunks, which frees their slots.
+pub fn Ring.drop(edit self, count: Size) {
+  require count <= @size
+
+  for _ in 0..count { @drop_oldest() }
+}
+
 fn Ring.drop_oldest(edit self) {
   require @size > 0
   claim identical(@chunks(), (old self).chunks()[1..])
