@@ -19,7 +19,11 @@ import ./seriespack { Capacity, Chunk, Point }
 
 pub type MaxChunks = Int where 1 <= it <= 1 << 48
 
-// A point was refused, since it's earlier than the series' last.
+// No chunk begins after more points than this. So the count at a chunk's end is still a Start, and
+// expiring never has to panic.
+const max_points_before_chunk = Int.max_value() - (1 << 52)
+
+// A point was refused, since it's earlier than the last one that the series accepted.
 pub data OutOfOrder { last_time: Int }
 
 OutOfOrder is Shown {
@@ -32,8 +36,13 @@ pub type Series {
   newest: Chunk,  // It's only empty if the series is.
   newest_start: Start = 0,
   finished: Ring,
+  expired_time: Int = 0,  // The last point's time, while expiring has left the series empty.
 } where finished.capacity == newest.capacity
-  claim if @newest.count == 0 { @finished.size == 0 and @newest_start == 0 }
+  claim if @newest.count == 0 {
+    @finished.size == 0
+  } else {
+    @newest_start <= max_points_before_chunk
+  }
   claim is_chain(chunks_of(@finished, @newest, @newest_start))
 
 spec fn chunks_of(finished: Ring, newest: Chunk, newest_start: Start) -> [Summary] {
@@ -48,6 +57,11 @@ pub spec fn Series.contents(self) -> [Point] { points_of(@chunks()) }
 
 // The capacity and the most chunks.
 pub spec fn Series.limits(self) -> (Int, Int) { (@newest.capacity, @finished.slot_count() + 1) }
+
+// The time of the last point that was accepted, even if it has expired.
+pub spec fn Series.last_accepted_time(self) -> Int? {
+  if @is_emptied() { @expired_time } else { @last_time() }
+}
 
 // Returns an empty series that keeps up to `max_chunks` chunks of `capacity` bytes. Give each
 // series its own id, so that a cursor can tell them apart.
@@ -69,10 +83,13 @@ pub fn Series.count(self) -> Int {
   @accepted() - @dropped()
 }
 
-// Returns how many points it has ever dropped.
+// Returns how many points it has ever dropped, to make room or as they expired.
 pub fn Series.dropped(self) -> Int { @chunk(0).start }
 
 inline fn Series.accepted(self) -> Int { @newest_start + @newest.count }
+
+// Whether the series has had points, and all of them have expired.
+inline fn Series.is_emptied(self) -> Bool { @newest.count == 0 and @newest_start > 0 }
 
 // Returns the time of the oldest point that's held, or none if the series is empty.
 pub fn Series.oldest_time(self) -> Int? {
@@ -156,13 +173,14 @@ pub spec fn Series.is_after(self, before: Series, point: Point) -> Bool {
     and @continues(before)
 }
 
-// Adds a point, unless it's earlier than the last one. This may drop the oldest chunk.
+// Adds a point, unless it's earlier than the last one, even one that has expired. This may drop the
+// oldest chunk.
 pub inline fn Series.append(edit self, time: Int, value: F64) fails OutOfOrder {
   claim never allocates
   claim never panics except [too_many_points]
-  claim fails == ((old self).last_time() is some(last) and time < last)
+  claim fails == ((old self).last_accepted_time() is some(last) and time < last)
   claim if fails refusal {
-    refusal.last_time == (old self).last_time() and identical(self, old self)
+    refusal.last_time == (old self).last_accepted_time() and identical(self, old self)
   }
 
   claim if succeeds { @is_after(old self, Point { time, bits: value.bits() }) }
@@ -174,13 +192,14 @@ pub inline fn Series.append(edit self, time: Int, value: F64) fails OutOfOrder {
 pub inline fn Series.append_bits(edit self, time: Int, bits: u64) fails OutOfOrder {
   claim never allocates
   claim never panics except [too_many_points]
-  claim fails == ((old self).last_time() is some(last) and time < last)
+  claim fails == ((old self).last_accepted_time() is some(last) and time < last)
   claim if fails refusal {
-    refusal.last_time == (old self).last_time() and identical(self, old self)
+    refusal.last_time == (old self).last_accepted_time() and identical(self, old self)
   }
 
   claim if succeeds { @is_after(old self, Point { time, bits }) }
 
+  if @is_emptied() { @check_restart(time) }
   @newest.append_bits(time, bits) catch refusal {
     match refusal {
       :out_of_order(last_time) => fail OutOfOrder { last_time }
@@ -191,6 +210,12 @@ pub inline fn Series.append_bits(edit self, time: Int, bits: u64) fails OutOfOrd
   proof newest_has_grown(old self, self, Point { time, bits })
 }
 
+// An empty chunk accepts any time, so a series that has been emptied has to keep the order itself.
+fn Series.check_restart(self, time: Int) fails OutOfOrder {
+  if time < @expired_time { fail OutOfOrder { last_time: @expired_time } }
+  if @accepted() > max_points_before_chunk { too_many_points() }
+}
+
 // Finishes the newest chunk, and begins another with a point that's in order.
 fn Series.begin_chunk(edit self, time: Int, bits: u64) {
   spec point = Point { time, bits }
@@ -199,7 +224,8 @@ fn Series.begin_chunk(edit self, time: Int, bits: u64) {
   claim @is_after(old self, point)
 
   proof seriespack.empty_chunk_has_room(@newest, point)
-  start = Start.of(@accepted()) else too_many_points()
+  start = @accepted()
+  if start > max_points_before_chunk { too_many_points() }
   @finished.push(Summary.of(@newest, @newest_start), @newest.bytes())
   @newest_start = start
   @newest.clear()
@@ -207,14 +233,19 @@ fn Series.begin_chunk(edit self, time: Int, bits: u64) {
   proof chunk_has_begun(old self, self, point)
 }
 
-// Drops each finished chunk whose points are all earlier than `time`, and returns how many points
-// that was. A chunk with any point at that time or later stays whole.
+// Drops each chunk whose points are all earlier than `time`, and returns how many points that was.
+// A chunk with any point at that time or later stays whole. This may leave the series empty.
 pub fn Series.expire_before(edit self, time: Int) -> Int {
   claim never allocates
 
   dropped_before = @dropped()
   expired = @count_chunks(chunk => chunk.last_time < time)
   @finished.drop(min(expired, @finished.size))
+  if @newest.last_time() is some(last) and last < time {
+    (@newest_start, @expired_time) = (@accepted(), last)
+    @newest.clear()
+  }
+
   @dropped() - dropped_before
 }
 

@@ -231,7 +231,7 @@ test "a chunk fits a capacity of its own size, and no less" {
 }
 
 test "a changed byte, a cut or an extra byte is damage, even if the series wouldn't fit" {
-  sealed = s_at(55).sealed_bytes()
+  sealed = each(s_at(55), emptied_s()).sealed_bytes()
   max_chunks = each(1, 2)
   for at in 0..sealed.size {
     expect Series.from_bytes(sealed[..at], 28, max_chunks) fails :wrong_size
@@ -389,4 +389,81 @@ test "bytes that were sealed before there was expiring still load, and expire" {
   var series = Series.from_bytes(sealed, 28, 3)
   expect series.expire_before(1400) == 27
   expect series.points().list() == s_points(1405, 1405)
+}
+
+fn emptied_s() -> Series {
+  var series = s_at(60, max_chunks: 3)
+  expect series.expire_before(1886) == 60
+  series
+}
+
+test "the newest chunk expires too, and leaves the series empty" {
+  var series = s_at(60, max_chunks: each(1, 3))
+  _ = series.expire_before(1885)
+  expect series.facts() == (6, 1810, 1885, 54, 23)
+  expect series.expire_before(each(1886, Int.max_value())) == 6
+  expect series.expire_before(Int.max_value()) == 0
+  expect series.facts() == (0, none, none, 60, 0) and series.points().list() == []
+}
+
+test "expiring changes nothing in a new series, and never drops a point at the latest time" {
+  var series = s_at(0)
+  expect series.expire_before(Int.max_value()) == 0
+  expect series.sealed_bytes() == s_at(0).sealed_bytes()
+  series.append(Int.min_value(), 1.0)
+  expect series.expire_before(Int.min_value()) == 0
+  series.append(Int.max_value(), 1.0)
+  expect series.expire_before(Int.max_value()) == 0
+}
+
+test "an emptied series refuses a point that's earlier than its last, also once it's loaded" {
+  last = each(Int.min_value() + 1, -5, 0, 1885, Int.max_value() - 1)
+  var series = Series.new(28, 2, id: 7)
+  series.append(last, 1.0)
+  expect series.expire_before(Int.max_value()) == 1
+  sealed = series.sealed_bytes()
+  expect sealed == sealed_by_hand(1, u64.wrap(last).le_bytes())
+  if each(false, true) { series = Series.from_bytes(sealed, 28, 1) }
+  expect series.append(last - 1, 1.0) fails OutOfOrder { last_time: last }
+  expect series.sealed_bytes() == sealed and series.facts() == (0, none, none, 1, 0)
+  series.append(last, 2.0)
+  expect series.points().list() == [Point { time: last, bits: 2.0.bits() }]
+}
+
+test "an emptied series fills all of its chunks again" {
+  var series = emptied_s()
+  series.go_on_to(141)
+  expect series.facts() == (81, 1900, 3100, 60, 84)
+  expect series.points().list() == s_points(1900, 3100)
+}
+
+test "cursors carry on when a series is emptied, whether or not it's then loaded" {
+  var series = s_at(57, max_chunks: 3), behind = series.cursor(), prompt = series.cursor()
+  expect behind.rest(series).size == 57
+  series.go_on_to(60)
+  expect prompt.rest(series).size == 60
+  expect series.expire_before(2000) == 60
+  if each(false, true) { series = Series.from_bytes(series.sealed_bytes(), 28, 1) }
+  expect behind.next(series) fails :missed(3)
+  var cursors = [behind, prompt, series.cursor()]
+  for edit cursor in cursors { expect cursor.next(series) is none }
+  series.go_on_to(70)
+  for edit cursor in cursors { expect cursor.rest(series) == s_points(1900, 2035) }
+}
+
+test "a last time with no dropped points, too many, or the wrong size is damage" {
+  time = u64(1885).le_bytes()
+  expect Series.from_bytes(sealed_by_hand(0, time), 28, 1) fails :bad_chunk(0)
+  expect Series.from_bytes(sealed_by_hand(1, time[..7]), 28, 1) fails :bad_chunk(0)
+  expect Series.from_bytes(sealed_by_hand(1, concat([time, [0]])), 28, 1) fails :bad_chunk(0)
+  expect Series.from_bytes(sealed_by_hand((1 << 62) + 1, time), 28, 1) fails :bad_count
+  expect Series.from_bytes(sealed_by_hand(1 << 62, time), 28, 1).dropped() == 1 << 62
+}
+
+// Its one point takes 2 bits, so a time is only a byte shorter.
+test "the smallest chunk isn't taken for a last time" {
+  var chunk = Chunk.new(28)
+  chunk.append_bits(Int.min_value(), 0)
+  expect Series.from_bytes(sealed_by_hand(1, chunk.bytes()), 28, 1).facts()
+    == (1, Int.min_value(), Int.min_value(), 1, 9)
 }

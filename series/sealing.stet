@@ -7,6 +7,9 @@
 //   the rest  each chunk's plain bytes (seriespack.stet), oldest first. None of them is empty, and
 //             each begins with its own size
 //   4 bytes   the CRC-32 (gzip's) of all that came before
+//
+// A series whose points have all expired has no chunks. In their place it has the time of its last
+// point, as 8 bytes in two's complement. A chunk with a point in it is always longer than that.
 
 part of series
 
@@ -14,6 +17,7 @@ const version = 3
 const id_at = 8
 const dropped_at = 16
 const chunks_at = 24
+const time_size = 8
 const checksum_size = 4
 
 // No real series has accepted more. Forged bytes that did could make a later append overflow.
@@ -60,7 +64,11 @@ pub spec fn Series.is_sealed_as(self, bytes: [u8]) -> Bool {
   has_seal(bytes)
     and bytes.load_le64(8) == @id
     and bytes.load_le64(16) == @dropped()
-    and bytes[24..bytes.size - 4] == bytes_of(@chunks())
+    and if @is_emptied() {
+      bytes.size == 36 and bytes.le_i64(24) == @last_accepted_time()
+    } else {
+      bytes[24..bytes.size - 4] == bytes_of(@chunks())
+    }
 }
 
 pub spec fn Series.fits(self, capacity: Int, max_chunks: Int) -> Bool {
@@ -72,18 +80,19 @@ spec fn Series.is_packed_as(self, packed: [u8], dropped: u64) -> Bool {
   packed == bytes_of(@chunks()) and dropped == @dropped() and @accepted() <= max_loaded_points
 }
 
-// Returns the series as it stands, to be saved or sent. It's 28 bytes more than the packed size.
-// This allocates.
+// Returns the series as it stands, to be saved or sent. It's 28 bytes more than the packed size,
+// or 36 if every point has expired. This allocates.
 pub fn Series.sealed_bytes(self) -> List<u8> {
   claim never panics
   claim @is_sealed_as(result)
 
-  size = chunks_at + @packed_size() + checksum_size
+  size = chunks_at + (if @is_emptied() { time_size } else { @packed_size() }) + checksum_size
   var sealed = List<u8>()
   sealed.reserve(size)
   sealed.put_le64((u64(size) << 8) | version)
   sealed.put_le64(@id)
   sealed.put_le64(u64(@dropped()))
+  if @is_emptied() { sealed.put_le64(u64.wrap(@expired_time)) }
   spec header = sealed
   for index in 0..@chunk_count() {
     invariant sealed == header + bytes_of(@chunks()[..index])
@@ -122,7 +131,17 @@ pub fn Series.from_bytes(bytes: [u8], capacity: Capacity, max_chunks: MaxChunks)
 
   check_seal(bytes)
   packed = bytes[chunks_at..bytes.size - checksum_size]
-  chunks = check_chunks(packed, dropped: bytes.load_le64(dropped_at))
+  (id, dropped) = (bytes.load_le64(id_at), bytes.load_le64(dropped_at))
+  if dropped > 0 and packed.size == time_size {
+    if dropped > max_loaded_points { fail :bad_count }
+    return Series {
+      ..Series.new(capacity, max_chunks, id),
+      newest_start: Int(dropped),
+      expired_time: Int.wrap(packed.load_le64(0)),
+    }
+  }
+
+  chunks = check_chunks(packed, dropped)
   var needed = seriespack.min_capacity
   for index, chunk in chunks {
     invariant (needed <= capacity) == chunks[..index].all(each => each.bytes.size <= capacity)
@@ -134,7 +153,6 @@ pub fn Series.from_bytes(bytes: [u8], capacity: Capacity, max_chunks: MaxChunks)
     fail DoesNotFit { capacity: needed, max_chunks: chunks.size }
   }
 
-  id = bytes.load_le64(id_at)
   last = chunks.last() else return Series.new(capacity, max_chunks, id)
   var finished = Ring.new(capacity, max_chunks - 1), at = 0
   for index, chunk in chunks[..chunks.size - 1] {
