@@ -252,10 +252,17 @@ fn SeriesModel.append(edit self, point: Point) {
   if @chunks.size > @max_chunks { @chunks.remove(0) }
 }
 
+fn SeriesModel.expire_before(edit self, time: Int) -> Int {
+  count = @held().size
+  @chunks.retain(chunk => not chunk.points.all(point => point.time < time))
+  count - @held().size
+}
+
 fn SeriesModel.sealed_bytes(self) -> List<u8> {
-  var bytes = List<u8>()
-  for word in [3 + 256 * u64(28 + @packed().size), @id, u64(@dropped())] { bytes.put_le64(word) }
-  bytes.extend(@packed())
+  var rest = @packed(), bytes = List<u8>()
+  if @chunks.is_empty() and @accepted.last() is some(last) { rest.put_le64(u64.wrap(last.time)) }
+  for word in [3 + 256 * u64(28 + rest.size), @id, u64(@dropped())] { bytes.put_le64(word) }
+  bytes.extend(rest)
   bytes.put_le32(checksum(bytes))
   bytes
 }
@@ -274,6 +281,8 @@ type SeriesStep =
   | new_cursor(Reader)
   | range(u8, u8)
   | reload(u8, u8)
+  | expire_near(u8)
+  | expire_at(Int)
 
 // Returns the model as the steps left it, and how many points the cursors missed.
 fn check_series(
@@ -287,7 +296,7 @@ fn check_series(
   for step in steps {
     match step {
       :append(when, reading) => {
-        point = (model.chunks.last() else Model {}).point_for(when, reading)
+        point = (model.chunks.last() else Model { points: model.accepted }).point_for(when, reading)
         if model.accepted.last() is some(last) and point.time < last.time {
           expect real.append_bits(point.time, point.bits) fails OutOfOrder { last_time: last.time }
         } else {
@@ -323,6 +332,11 @@ fn check_series(
 
         real = Series.from_bytes(real.sealed_bytes(), model.capacity, model.max_chunks)
       }
+      :expire_near(a) => {
+        time = model.time_near(a)
+        expect real.expire_before(time) == model.expire_before(time)
+      }
+      :expire_at(time) => expect real.expire_before(time) == model.expire_before(time)
     }
 
     held = model.held()
@@ -361,4 +375,25 @@ test "so does a long series that goes round its chunks many times" (seed: u8) {
 
   (model, missed) = check_series(steps, 40, 2, id: 7)
   expect model.dropped() > 200 and missed > 0
+}
+
+// The choice 2 is just after the last point, so a quarter of these expiries empty the series.
+test "so does one that's often expired, in part or in whole" (seed: u8) {
+  var rng = random.new(Int(seed))
+  steps: List<SeriesStep> = List.filled_by(400, _ => {
+    (a, b, reader) = (u8(rng.below(256)), u8(rng.below(256)), Reader.all[rng.below(3)])
+    match rng.below(16) {
+      0 | 1 => SeriesStep.append(:before(1), :again)
+      2 | 3 => SeriesStep.follow(reader, a)
+      4 => SeriesStep.range(a % 40, b % 40)
+      5 => SeriesStep.reload(a % 8, b)
+      6 if rng.below(4) == 0 => SeriesStep.new_cursor(reader)
+      7 | 8 => SeriesStep.expire_near(if b % 4 == 0 { 2 } else { a % 30 })
+      9 | 10 => SeriesStep.append(:after(15), :again)
+      else => SeriesStep.append(:after(a % 2), :exactly(rng.next()))
+    }
+  })
+
+  (model, missed) = check_series(steps, 28, 5, id: 7)
+  expect model.dropped() > 100 and missed > 0
 }
