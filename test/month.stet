@@ -1,6 +1,6 @@
 // Keeps about a month of a reading a second in a series, while four months go by. It prints what
-// each part cost, and exits with 1 if a point was lost, or if the last hour isn't far quicker to
-// read than the month. To try other chunks, pass a capacity.
+// each part cost, and exits with 1 if a point was lost, or if reading the last hour or expiring the
+// month isn't far quicker than reading the month. To try other chunks, pass a capacity.
 
 import random
 import seriespack { Chunk, Point }
@@ -55,6 +55,18 @@ fn catches_up(edit cursor: series.SeriesCursor, history: Series, points: [Point]
   }
 }
 
+// Whether expiring a day at a time keeps every later point, and in the end drops them all.
+fn expires_by_days(edit history: Series, held: [Point]) -> Bool {
+  var expired = 0
+  for kept_from in 0..held.size by 24 * hour {
+    expired += history.expire_before(held[kept_from].time)
+    if expired > kept_from or history.oldest_time() != held[expired].time { return false }
+  }
+
+  expired += history.expire_before(Int.max_value())
+  expired == held.size and history.count() == 0
+}
+
 fn main() -> u8 {
   capacity = Env.args().first()?.to_int() else 4096
   max_chunks = total_capacity / capacity
@@ -89,6 +101,12 @@ fn main() -> u8 {
 
   _ = timed("follow what was loaded", held.size, () => catches_up(edit cursor, history, points))
   Console.print("{held.size} points are held in {history.packed_size()} bytes")
+  expiring = timed("expire it all", held.size, () => expires_by_days(edit history, held))
+  if expiring > whole / 2 {
+    Log.line("expiring the month took more than half as long as reading it")
+    return 1
+  }
+
   if hours / 100 > whole / 10 {
     Log.line("the last hour took more than a tenth as long as the month")
     return 1
