@@ -158,11 +158,12 @@ pub fn loaded_when_cut_short(chunk: Chunk, size: Size) -> Chunk? {
 pub data Limits { capacity: seriespack.Capacity, max_chunks: MaxChunks }
   where max_chunks * capacity <= 1 << 48
 
-pub type SeriesStep = append(Point) | follow | new_cursor | reload(Limits)
+pub type SeriesStep = append(Point) | follow | new_cursor | reload(Limits) | expire(Int)
 
-// Rules 2, 11 and 12. However appends, reads and reloads interleave, a series holds the latest
-// points that it accepted. The cursor gives each point once and in order, or counts it as missed,
-// and that only if it has been dropped.
+// Rules 2, 11 and 12. However appends, reads, expiries and reloads interleave, a series holds the
+// latest points that it accepted, and refuses just those that are earlier than the last of them.
+// The cursor gives each point once and in order, or counts it as missed, and that only if it has
+// been dropped.
 pub fn keeps_the_latest_points(limits: Limits, id: u64, steps: [SeriesStep]) -> Bool {
   claim succeeds and result
 
@@ -171,7 +172,7 @@ pub fn keeps_the_latest_points(limits: Limits, id: u64, steps: [SeriesStep]) -> 
   for step in steps {
     invariant 0 <= history.dropped() <= accepted.size and history.id == id
     invariant history.contents() == accepted[history.dropped()..]
-    invariant accepted.is_empty() or history.dropped() < accepted.size
+    invariant history.last_accepted_time() == accepted.last()?.time
     invariant cursor.follows(history) and cursor.position() == passed
 
     spec before = history
@@ -204,6 +205,7 @@ pub fn keeps_the_latest_points(limits: Limits, id: u64, steps: [SeriesStep]) -> 
 
         proof series.same_chunks_continue(before, history)
       }
+      :expire(time) => _ = history.expire_before(time)
     }
   }
 
@@ -223,12 +225,37 @@ pub fn points_in_range(history: Series, from: Int, to: Int) -> List<Point> {
   history.points_between(from, to).list()
 }
 
+// Rule 14. Whoever reads a range that begins at the time or later can't tell that a series was
+// expired.
+pub fn expiring_spares_later_points(edit history: Series, time: Int, from: Int, to: Int) -> Bool {
+  require time <= from
+  claim result
+
+  before = points_in_range(history, from, to)
+  _ = history.expire_before(time)
+  points_in_range(history, from, to) == before
+}
+
+// Rules 14 and 15. The number that's returned is what both counts change by. A series with nothing
+// as late as the time is left empty, so a quiet one keeps nothing for ever.
+pub fn expiring_counts_its_points(edit history: Series, time: Int) -> Bool {
+  claim result
+
+  (dropped, count) = (history.dropped(), history.count())
+  is_quiet = all_points(history).all(point => point.time < time)
+  expired = history.expire_before(time)
+  history.dropped() - dropped == expired
+    and count - history.count() == expired
+    and (history.count() == 0) == is_quiet
+}
+
 // Rule 11. A sealed series loads under its own limits, or any higher ones, with all that it had.
 pub fn series_sealed_and_loaded(saved: Series, limits: Limits) -> Series {
   proved require saved.limits().0 <= limits.capacity, saved.limits().1 <= limits.max_chunks
   require saved.dropped() + saved.count() <= series.max_loaded_points
   claim succeeds and result.id == saved.id and result.dropped() == saved.dropped()
   claim succeeds and result.contents() == saved.contents()
+  claim succeeds and result.last_accepted_time() == saved.last_accepted_time()
 
   proof series.fits_its_limits(saved)
   loaded = Series.from_bytes(saved.sealed_bytes(), limits.capacity, limits.max_chunks)

@@ -72,12 +72,31 @@ test "every kind of step keeps a series' latest points" {
     c,
     :new_cursor,
     :follow,
+    :expire(3),
+    :expire(4),
+    :reload(two_small_chunks),
+    b,
+    :follow,
+    c,
+    :follow,
   ])
+}
+
+test "expiring spares later points, and counts the others" (values: List<u64>, time: u8) {
+  var history = Series.new(28, 3)
+  for at, bits in values { history.append_bits(at / 2, bits) }
+  before = Int(time) % (values.size / 2 + 2)
+  if each(false, true) {
+    expect expiring_spares_later_points(edit history, before, before, Int.max_value())
+  } else {
+    expect expiring_counts_its_points(edit history, before)
+  }
 }
 
 test "a sealed series loads, unless it's damaged anywhere" (id: u64, values: List<u64>, byte: u8) {
   var saved = Series.new(28, 2, id)
   for time, bits in values { saved.append_bits(time, bits) }
+  _ = saved.expire_before(each(0, Int.max_value()))
   points = saved.points().list()
   expect series_sealed_and_loaded(saved, two_small_chunks).points().list() == points
   expect points_of_any_series(saved.sealed_bytes(), two_small_chunks) == points

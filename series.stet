@@ -70,6 +70,7 @@ pub fn Series.new(capacity: Capacity, max_chunks: MaxChunks, id: u64 = 0) -> Ser
   claim never panics
   claim result.id == id and result.limits() == (capacity, max_chunks)
   claim result.chunks().is_empty() and result.contents().is_empty() and result.dropped() == 0
+  claim result.last_accepted_time() is none
 
   Series { id, newest: Chunk.new(capacity), finished: Ring.new(capacity, max_chunks - 1) }
 }
@@ -170,6 +171,7 @@ pub spec fn Series.is_after(self, before: Series, point: Point) -> Bool {
     and 0 <= displaced <= before.contents().size
     and @dropped() == before.dropped() + displaced
     and @contents() == before.contents()[displaced..] + [point]
+    and @last_accepted_time() == point.time
     and @continues(before)
 }
 
@@ -236,16 +238,33 @@ fn Series.begin_chunk(edit self, time: Int, bits: u64) {
 // Drops each chunk whose points are all earlier than `time`, and returns how many points that was.
 // A chunk with any point at that time or later stays whole. This may leave the series empty.
 pub fn Series.expire_before(edit self, time: Int) -> Int {
+  spec chunks = (old self).chunks()
+  spec points = (old self).contents()
+
   claim never allocates
+  claim never panics
+  claim terminates
+  claim @id == old @id and @limits() == (old self).limits() and @continues(old self)
+  claim @last_accepted_time() == (old self).last_accepted_time()
+  claim 0 <= result <= points.size and @contents() == points[result..]
+  claim @dropped() == (old self).dropped() + result
+  claim every point in points[..result] { point.time < time }
+
+  // The latest chunks stay whole, and each has a point that's too late to expire.
+  claim @chunks().size <= chunks.size
+    and identical(@chunks(), chunks[chunks.size - @chunks().size..])
+  claim every chunk in @chunks() { chunk.points().any(point => point.time >= time) }
 
   dropped_before = @dropped()
   expired = @count_chunks(chunk => chunk.last_time < time)
+  proof last_times_are_in_order(chunks)
   @finished.drop(min(expired, @finished.size))
   if @newest.last_time() is some(last) and last < time {
     (@newest_start, @expired_time) = (@accepted(), last)
     @newest.clear()
   }
 
+  proof chunks_have_expired(old self, self, expired, time)
   @dropped() - dropped_before
 }
 

@@ -96,8 +96,15 @@ pub fn Ring.push(edit self, chunk: Summary, plain: [u8]) {
 // Drops that many of the oldest chunks, which frees their slots.
 pub fn Ring.drop(edit self, count: Size) {
   require count <= @size
+  claim @capacity == old @capacity and @slot_count() == (old self).slot_count()
+  claim identical(@chunks(), (old self).chunks()[count..])
 
-  for _ in 0..count { @drop_oldest() }
+  for done in 0..count {
+    invariant @capacity == old @capacity and @slot_count() == (old self).slot_count()
+    invariant identical(@chunks(), (old self).chunks()[done..])
+
+    @drop_oldest()
+  }
 }
 
 fn Ring.drop_oldest(edit self) {

@@ -75,9 +75,13 @@ pub spec fn Series.fits(self, capacity: Int, max_chunks: Int) -> Bool {
   @chunks().size <= max_chunks and @chunks().all(chunk => chunk.bytes.size <= capacity)
 }
 
-// Whether the series has these chunks and this dropped count, and hasn't too many points to load.
+// Whether the series is sealed with these chunks and this dropped count, and hasn't too many points
+// to load.
 spec fn Series.is_packed_as(self, packed: [u8], dropped: u64) -> Bool {
-  packed == bytes_of(@chunks()) and dropped == @dropped() and @accepted() <= max_loaded_points
+  not @is_emptied()
+    and packed == bytes_of(@chunks())
+    and dropped == @dropped()
+    and @accepted() <= max_loaded_points
 }
 
 // Returns the series as it stands, to be saved or sent. It's 28 bytes more than the packed size,
@@ -122,7 +126,9 @@ pub fn Series.from_bytes(bytes: [u8], capacity: Capacity, max_chunks: MaxChunks)
   claim every saved: Series {
     if saved.is_sealed_as(bytes) and saved.dropped() + saved.count() <= max_loaded_points {
       if saved.fits(capacity, max_chunks) {
-        succeeds and identical(result.chunks(), saved.chunks())
+        succeeds
+          and identical(result.chunks(), saved.chunks())
+          and result.last_accepted_time() == saved.last_accepted_time()
       } else {
         fails DoesNotFit
       }
@@ -132,6 +138,7 @@ pub fn Series.from_bytes(bytes: [u8], capacity: Capacity, max_chunks: MaxChunks)
   check_seal(bytes)
   packed = bytes[chunks_at..bytes.size - checksum_size]
   (id, dropped) = (bytes.load_le64(id_at), bytes.load_le64(dropped_at))
+  proof chunks_are_longer_than_a_time()
   if dropped > 0 and packed.size == time_size {
     if dropped > max_loaded_points { fail :bad_count }
     return Series {
@@ -188,6 +195,7 @@ fn check_chunks(packed: [u8], dropped: u64) -> List<Summary> fails DamagedSeries
     is_chain(result) and bytes_of(result) == packed and dropped == (result.first()?.start else 0)
   }
 
+  claim if succeeds and result.last() is some(last) { last.stop() <= max_loaded_points }
   claim every saved: Series {
     if saved.is_packed_as(packed, dropped) { succeeds and identical(result, saved.chunks()) }
   }

@@ -22,11 +22,27 @@ spec fn Series.goes_on_after(self, packed: [u8], dropped: u64, found: [Summary])
   at < packed.size and appears_at(packed[at..], next.bytes, 0) and next.stop() <= max_loaded_points
 }
 
-// A series that has another's id and chunks can stand in for it.
+// So a series with chunks never loads as one that has been emptied.
+proof fn chunks_are_longer_than_a_time() {
+  claim every saved: Series {
+    saved.chunks().is_empty() or bytes_of(saved.chunks()).size > time_size
+  }
+
+  prove every saved: Series {
+    saved.chunks().is_empty() or bytes_of(saved.chunks()).size > time_size
+  } by {
+    if saved.chunks().first() is some(first) {
+      summary.one_more_chunk(saved.chunks(), 0)
+      format.earlier_points(first.bytes, 0, first.count)
+    }
+  }
+}
+
+// A series that has another's id, dropped count and chunks can stand in for it.
 pub proof fn same_chunks_continue(before: Series, series: Series) {
   require series.id == before.id, identical(series.chunks(), before.chunks())
-  claim series.continues(before)
-  claim series.contents() == before.contents() and series.dropped() == before.dropped()
+  require series.dropped() == before.dropped()
+  claim series.continues(before) and series.contents() == before.contents()
 }
 
 // The checksum shows a change to any byte before it, and a change to itself.

@@ -67,6 +67,17 @@ pub proof fn chain_is_in_order(chunks: [Summary]) {
   }
 }
 
+pub proof fn last_is_latest(chunks: [Summary]) {
+  spec points = points_of(chunks)
+
+  require is_chain(chunks), chunks.size > 0
+
+  claim every point in points { point.time <= chunks[chunks.size - 1].last_time }
+
+  chain_is_in_order(chunks)
+  prove points[points.size - 1].time == chunks[chunks.size - 1].last_time
+}
+
 // A chunk's bytes come right after those of the chunks before it.
 pub proof fn one_more_chunk(chunks: [Summary], index: Int) {
   spec before = bytes_of(chunks[..index])
