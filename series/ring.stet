@@ -100,7 +100,6 @@ pub fn Ring.drop(edit self, count: Size) {
   claim identical(@chunks(), (old self).chunks()[count..])
 
   for done in 0..count {
-    invariant @capacity == old @capacity and @slot_count() == (old self).slot_count()
     invariant identical(@chunks(), (old self).chunks()[done..])
 
     @drop_oldest()

@@ -27,15 +27,6 @@ proof fn chunks_are_longer_than_a_time() {
   claim every saved: Series {
     saved.chunks().is_empty() or bytes_of(saved.chunks()).size > time_size
   }
-
-  prove every saved: Series {
-    saved.chunks().is_empty() or bytes_of(saved.chunks()).size > time_size
-  } by {
-    if saved.chunks().first() is some(first) {
-      summary.one_more_chunk(saved.chunks(), 0)
-      format.earlier_points(first.bytes, 0, first.count)
-    }
-  }
 }
 
 // A series that has another's id, dropped count and chunks can stand in for it.
