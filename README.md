@@ -60,17 +60,22 @@ shows accidents, but doesn't stop someone who changes the bytes on purpose.
 
 ## A series
 A series keeps recent history in a fixed amount of memory. It begins a new chunk when a point
-doesn't fit, and drops the oldest whole when that would be one too many.
+doesn't fit, and drops the oldest whole when that would be one too many. You can also expire its
+chunks by their age.
 
 ```stet
 import metrics/seriespack/series { Series }
 
 fn main() {
   // Each chunk's capacity, the most chunks to keep, and an id that no other series has.
-  var history = Series.new(4096, 24, id: 1)
+  var history = Series.new(1024, 24, id: 1)
   var cursor = history.cursor()
   for time in 0..86_400 by 15 { history.append(time, 21.3) }
   Console.print("{history.points_between(82_800, 86_400).count()} points in the last hour")
+
+  // Keep the last six hours, and whatever shares a chunk with them.
+  expired = history.expire_before(86_400 - 6 * 3600)
+  Console.print("{expired} points expired")
 
   // A restart may change the two numbers, and cursors carry on.
   history = Series.from_bytes(history.sealed_bytes(), 8192, 24)
@@ -93,12 +98,13 @@ demo/main.stet has an alarm that keeps up, and a report that doesn't. Build it w
 |-|-|
 | `Series.new(capacity, max_chunks, id)` | Makes an empty series, with all the memory that it will use. It keeps at least 1 chunk, and the id is 0 if it's left out. |
 | `append(time, value)`, `append_bits(time, bits)` | Add a point, and never allocate. They fail with `OutOfOrder`, which has the last time, if the time is earlier than that. |
+| `expire_before(time)` | Drops each chunk whose points are all earlier than the time, and returns how many points that was. They count as dropped, and their room is free for later chunks. It takes any time, never fails or allocates, and decodes no point. |
 | `id`, `count()`, `dropped()` | Say which series it is, how many points it holds, and how many it has ever dropped. |
 | `oldest_time()`, `last_time()`, `packed_size()` | Give the times at its two ends, or none if it's empty, and the sum of its chunks' plain bytes. |
 | `points()`, `points_between(from, to)` | Iterate over all the points, or those from one time to another, both included. Chunks that are wholly outside the range aren't decoded. |
 | `cursor()` | Makes a `SeriesCursor` that starts at the oldest point that's held. |
 | `cursor.next(series)` | Reads the next point, or returns none for now. If points were dropped first, it fails once with `:missed(count)`, and then goes on from the oldest. |
-| `sealed_bytes()` | Copies the chunks, at any time, with the id, the dropped count and a checksum. That's 28 bytes more than the packed size. |
+| `sealed_bytes()` | Copies the chunks, at any time, with the id, the dropped count and a checksum. That's 28 bytes more than the packed size, or 36 if every point has expired. |
 | `Series.from_bytes(bytes, capacity, max_chunks)` | Loads that form. Chunks keep their points, and the newest goes on filling to the new capacity. It fails with `DamagedSeries`, or for sound bytes with `DoesNotFit`, which has the least two numbers that would do. |
 
 **Give each series its own id.** A cursor fails with `:wrong_series`, and stays as it was, on a
@@ -109,6 +115,15 @@ so make new cursors after such a restart.
 
 **A full series holds between `max_chunks - 1` and `max_chunks` chunks' worth,** so keep one more
 than your history needs. One that keeps a single chunk drops every point each time that chunk fills.
+
+**Expiring drops whole chunks.** A chunk with any point at that time or later stays whole, with its
+earlier points too. To leave those out when you read, use `points_between`. Smaller chunks expire
+closer to the time, which matters most for a steady series, whose chunks last longest.
+
+**A series whose points have all expired is empty, but still keeps order.** Its two times are none,
+and it refuses a point that's earlier than the last one that it accepted, also once it's sealed and
+loaded. Versions of this package that can't expire refuse its sealed form as damaged, until it has a
+point again.
 
 **The sealed layout** is described at the top of series/sealing.stet. It has no capacity or most
 chunks in it, and doesn't load as a chunk, nor a chunk as a series.
@@ -151,6 +166,9 @@ following or reloading about 15 ns. The last hour takes about 50 µs, and the mo
 a chunk takes about 60 ns, and a pass over its bytes, which only shows if a chunk holds just a few
 points.
 
+Expiring searches the chunks' times, and then takes a few nanoseconds for each that it drops. If
+that empties the series, it also makes one pass over a chunk's capacity.
+
 ## What's proved
 `stet prove` proves these for the tuned code, and for every chunk, whether it's new, grown or
 loaded. proved.stet states the ones that take several calls, in a caller's terms.
@@ -187,21 +205,25 @@ loaded. proved.stet states the ones that take several calls, in a caller's terms
   loading any bytes, and a cursor that's given the wrong chunk. Loading and `points()` always
   finish. The one `panic` in seriespack.stet, in `points()`, is proved never to be reached.
 
-And for every series, whether it's new or loaded:
+And for every series, whether it's new, expired or loaded:
 
-- **It holds exactly the latest points that it accepted,** bit for bit and in order. Points are
-  dropped only when a new one doesn't fit in the newest chunk and there's no room for another, and
-  then just the oldest chunk's. Its count, dropped count, two times and packed size are right.
-- **A point is refused exactly when it's earlier than the last,** with that time, and changes
-  nothing.
+- **It holds exactly the latest points that it accepted,** bit for bit and in order. An append drops
+  points only when it doesn't fit in the newest chunk and there's no room for another, and then just
+  the oldest chunk's. Its count, dropped count, two times and packed size are right.
+- **A point is refused exactly when it's earlier than the last that was accepted,** even if that one
+  has expired. The refusal has that time, and changes nothing.
+- **Expiring drops exactly the chunks whose points are all earlier than the time.** The others stay
+  whole, so a range from that time on gives what it did before. The number that it returns is how
+  much the dropped count rises and the count falls. The id, the capacity and the most chunks stay.
+  It always finishes, and never fails or panics.
 - **A range gives exactly the points within it,** in order, and `points()` gives them all.
 - **A cursor gives each point once and in order, or counts it as missed,** however its reads
-  interleave with appends and with reloads of the series as it then stands. It misses only points
-  that have been dropped, and returns none only when it has caught up. It fails as the wrong series
-  on another id or too few points, and that failure always leaves it as it was.
-- **A sealed series loads with the same id, dropped count and chunks if they fit,** as they do under
-  its own two numbers, and otherwise fails with `DoesNotFit`. That's for up to 2^62 points ever
-  accepted. Whatever bytes load, their times never go back.
+  interleave with appends, expiries and reloads of the series as it then stands. It misses only
+  points that have been dropped, and returns none only when it has caught up. It fails as the wrong
+  series on another id or too few points, and that failure always leaves it as it was.
+- **A sealed series loads with the same id, dropped count, last accepted time and chunks if they
+  fit,** as they do under its own two numbers, and otherwise fails with `DoesNotFit`. That's for up
+  to 2^62 points ever accepted. Whatever bytes load, their times never go back.
 - **With any one byte changed, or cut short anywhere, it's refused as damaged,** whatever the two
   numbers. A saved chunk doesn't load as a series, nor the reverse.
 - **No call panics,** if the capacities add up to at most 2^48 bytes, whatever bytes are loaded and
@@ -209,8 +231,10 @@ And for every series, whether it's new or loaded:
   nearly 2^63 points, which takes centuries. A caller that claims `never panics` has to add
   `except [series.too_many_points]`.
 
-The compiler also checks that appending, and reading with a cursor, never allocate. The proofs
-assume that memory doesn't run out, and take as given the claims of Stet's std and cursor/low_bits.
+The compiler also checks that appending, expiring and reading with a cursor never allocate. The
+proofs assume that memory doesn't run out, and take as given the claims of Stet's std and
+cursor/low_bits.
+
 A program that imports the package proves some of this again, which adds about half a minute to its
 first `stet prove`. If that program says `must not panic`, Stet refuses its calls of `append` and
 `points()`. It can say `must only panic explicitly`, with `claim never panics` on `main`.
@@ -232,7 +256,10 @@ first `stet prove`. If that program says `must not panic`, Stet refuses its call
 - That a cursor notices a chunk with the same id and another first point.
 - That each of a series' chunks has the bytes of a new chunk that's given the same points, and that
   a loaded series goes on to the same bytes as one that was never saved. tests/model.tests compares
-  a series with a list of plain coders, under generated appends, ranges, cursors and reloads.
+  a series with a list of plain coders, under generated appends, expiries, ranges, cursors and
+  reloads.
 - That a series keeps to its memory, and that a range decodes no chunk that's wholly outside it.
+- That expiring decodes no point, which test/month.stet judges by its time.
+- That a series that was sealed by the version before expiring still loads.
 - Which kind of `DamagedSeries` is reported, and the numbers in `DoesNotFit`.
 - That a series' cursor carries on when an earlier save is loaded, and given the same points again.
