@@ -467,3 +467,11 @@ test "the smallest chunk isn't taken for a last time" {
   expect Series.from_bytes(sealed_by_hand(1, chunk.bytes()), 28, 1).facts()
     == (1, Int.min_value(), Int.min_value(), 1, 9)
 }
+
+test "an emptied series loads in no more memory than a new one takes" {
+  sealed = emptied_s().sealed_bytes()
+  allocated =
+    sim.bytes_allocated(() => { expect Series.from_bytes(sealed, 5000, 3).dropped() == 60 })
+
+  expect 5000 * 3 < allocated <= (5000 + 64) * 3 + 4096
+}
