@@ -170,46 +170,46 @@ Expiring searches the chunks' times, and then takes a few nanoseconds for each t
 that empties the series, it also makes one pass over a chunk's capacity.
 
 ## What's proved
-`stet prove` proves these for the tuned code, and for every chunk, whether it's new, grown or
-loaded. proved.stet states the ones that take several calls, in a caller's terms.
+`stet prove` proves these of the code that you run. proved.stet states the rules that take several
+calls. For every chunk, whether it's new, grown or loaded:
 
 - **Every point comes back.** An accepted point is added after the others, and none of those
   changes. `points()` gives them all, bit for bit and in order, and so does a chunk that's loaded
-  from `bytes()`. That covers any time and any 64 bits. A float from `append` comes back the same,
-  with the sign of its zero.
-- **A cursor sees every point once,** however its reads interleave with appends, growth and reloads,
-  and returns none only when it has caught up. That's for a cursor that's kept to one chunk, and for
-  reloads that keep the id, which plain bytes do only if it's 0. A step, a group of repeats and a
-  copy from the chunk's record all agree with the plain reader.
+  from `bytes()`. That covers any time, and any 64 bits from `append_bits`. A float from `append`
+  keeps the sign of its zero, and a NaN stays a NaN, but loses its pattern.
+- **A cursor that's kept to one chunk sees every point once,** however its reads interleave with
+  appends, growth and reloads, and returns none only when it has caught up. A reload has to keep the
+  id, which plain bytes do only if it's 0.
 - **A cursor keeps to one id.** Once it has given a point, it fails on every chunk with another id,
-  whatever it was given in between. A chunk's id never changes.
+  whatever it was given in between. `WrongChunk` always leaves it as it was. A chunk's id never
+  changes.
 - **Even on the wrong chunk with the same id,** a cursor's times never go back or pass that chunk's
   last. It returns none only if the chunk is empty or ends with the point that it gave last. It may
-  still give points that aren't in that chunk. `WrongChunk` always leaves it as it was.
-- **Refusal is exact,** for `append` and `append_bits`. A point is out of order exactly when it's
-  earlier than the last. Any other is refused as full exactly when its code doesn't fit, which is
-  never if 20 bytes are free. A refused point leaves the chunk exactly as it was.
-- **The cheapest candidate is chosen.** A value takes no more bits than any code that the format
-  allows against its three candidates. Those are the previous value, and the two slots that the hash
-  tables name. That the tables name good ones is only tested.
+  still give points that aren't in that chunk.
+- **A point is refused exactly when it's earlier than the last, or else doesn't fit,** and the
+  refusal says which. It always fits if 20 bytes are free. A refused point leaves the chunk exactly
+  as it was.
+- **Each value is stored against the cheapest of three earlier values,** in the fewest bits that the
+  format allows. One is the previous value, and hash tables suggest the other two. That they suggest
+  good ones is only tested.
 - **A steady point costs 2 bits,** from the third point on, if its value repeats and its spacing is
   the same. So n points with one value and one spacing fit in 49 + n / 4 bytes. If the spacing
   changes by 7 or less, a repeat costs at most 7 bits.
-- **Loading accepts exactly the plain bytes that the plain reader finds to be a whole chunk, and
-  their sealed forms.** The loaded chunk has those plain bytes and those points, whose times never
-  go back. Its capacity is the plain bytes' size, or 28 if that's more. Damage to plain bytes that
-  leaves a valid chunk isn't noticed.
+- **Loading accepts exactly the bytes that are a whole chunk,** plain or sealed, as the plain reader
+  in codec/format.stet defines one. The loaded chunk has those plain bytes and those points, whose
+  times never go back. Its capacity is the plain bytes' size, or 28 if that's more. Damaged plain
+  bytes are often still a whole chunk, and then they load.
 - **A sealed chunk loads with the same id and the same points,** bit for bit. With any one byte
-  changed, or cut short anywhere, it's refused. Nothing is proved of damage to several bytes.
+  changed, or cut short anywhere, it's refused.
 - **No call on a chunk or its cursor panics,** given a capacity from 28 to 2^48. That includes
   loading any bytes, and a cursor that's given the wrong chunk. Loading and `points()` always
-  finish. The one `panic` in seriespack.stet, in `points()`, is proved never to be reached.
+  finish.
 
 And for every series, whether it's new, expired or loaded:
 
 - **It holds exactly the latest points that it accepted,** bit for bit and in order. An append drops
   points only when it doesn't fit in the newest chunk and there's no room for another, and then just
-  the oldest chunk's. Its count, dropped count, two times and packed size are right.
+  the oldest chunk's. Its count, dropped count, oldest and last times, and packed size are right.
 - **A point is refused exactly when it's earlier than the last that was accepted,** even if that one
   has expired. The refusal has that time, and changes nothing.
 - **Expiring drops exactly the chunks whose points are all earlier than the time.** The others stay
@@ -217,23 +217,33 @@ And for every series, whether it's new, expired or loaded:
   much the dropped count rises and the count falls. The id, the capacity and the most chunks stay.
   It always finishes, and never fails or panics.
 - **A range gives exactly the points within it,** in order, and `points()` gives them all.
-- **A cursor gives each point once and in order, or counts it as missed,** however its reads
-  interleave with appends, expiries and reloads of the series as it then stands. It misses only
-  points that have been dropped, and returns none only when it has caught up. It fails as the wrong
-  series on another id or too few points, and that failure always leaves it as it was.
-- **A sealed series loads with the same id, dropped count, last accepted time and chunks if they
-  fit,** as they do under its own two numbers, and otherwise fails with `DoesNotFit`. That's for up
-  to 2^62 points ever accepted. Whatever bytes load, their times never go back.
-- **With any one byte changed, or cut short anywhere, it's refused as damaged,** whatever the two
-  numbers. A saved chunk doesn't load as a series, nor the reverse.
+- **A cursor that's kept to its own series gives each point once and in order, or counts it as
+  missed,** however its reads interleave with appends, expiries and reloads. It misses only points
+  that have been dropped, and returns none only when it has caught up.
+- **A cursor fails with `:wrong_series`** on a series that has another id, or has accepted fewer
+  points than the cursor has passed, and it stays as it was. On any other wrong series, it may give
+  points that were never appended, and their times may go back.
+- **A sealed series loads with the same id, dropped count, last accepted time and chunks,** if they
+  fit the capacity and the most chunks that you give, and otherwise fails with `DoesNotFit`. They
+  always fit the series' own. That's for up to 2^62 points ever accepted. Whatever bytes load, their
+  times never go back.
+- **A sealed series with any one byte changed, or cut short anywhere, is refused as damaged,** and
+  never as not fitting. A saved chunk doesn't load as a series, nor the reverse.
 - **No call panics,** if the capacities add up to at most 2^48 bytes, whatever bytes are loaded and
   whichever series a cursor is given. The one exception is an append once a series has accepted
   nearly 2^63 points, which takes centuries. A caller that claims `never panics` has to add
   `except [series.too_many_points]`.
 
-The compiler also checks that appending, expiring and reading with a cursor never allocate. The
-proofs assume that memory doesn't run out, and take as given the claims of Stet's std and
-cursor/low_bits.
+The compiler also checks that appending, expiring and reading with a cursor never allocate.
+
+For both chunks and series, the proofs have these limits:
+
+- **The rules for cursors cover reloading an up-to-date save, and not an earlier one.** If you go
+  back to an earlier save and append other points, an old cursor may make up points with no failure,
+  so make new cursors.
+- Nothing is proved of damage to several bytes.
+- They assume that memory doesn't run out, and take as given the claims of Stet's std and
+  cursor/low_bits.
 
 A program that imports the package proves some of this again, which adds about half a minute to its
 first `stet prove`. If that program says `must not panic`, Stet refuses its calls of `append` and
