@@ -475,3 +475,40 @@ test "an emptied series loads in no more memory than a new one takes" {
 
   expect 5000 * 3 < allocated <= (5000 + 64) * 3 + 4096
 }
+
+fn readings(pairs: [(Int, F64)]) -> List<Point> {
+  pairs.map(((time, value)) => Point { time, bits: value.bits() })
+}
+
+fn Series.give(edit self, pairs: [(Int, F64)]) {
+  for (time, value) in pairs { @append(time, value) }
+}
+
+// The ticket's series T with three points, what was saved of it at two, and its cursor A, which has
+// read all three.
+fn t_and_save_and_a() -> (Series, Series, SeriesCursor) {
+  var t = Series.new(4096, 24, id: 1), a = t.cursor()
+  t.give([(1000, 21.3), (1015, 21.4)])
+  loaded = Series.from_bytes(t.sealed_bytes(), 4096, 24)
+  t.give([(1030, 21.4)])
+  expect a.rest(t).size == 3
+  (t, loaded, a)
+}
+
+test "a cursor fails on an earlier save that has been given other points, and stays as it was" {
+  var (t, loaded, a) = t_and_save_and_a()
+  before = copy a
+  is_asked_each_time = each(false, true)
+  others = [(1090, 21.7), (1105, 21.6), (1120, 21.6), (1135, 21.5)]
+  for (time, value) in others {
+    if is_asked_each_time { expect a.next(loaded) fails :wrong_series }
+    loaded.append(time, value)
+  }
+
+  expect a.next(loaded) fails :wrong_series
+  expect a == before
+  var fresh = loaded.cursor()
+  expect fresh.rest(loaded) == readings([(1000, 21.3), (1015, 21.4)]) + readings(others)
+  t.append(1045, 21.5)
+  expect a.rest(t) == readings([(1045, 21.5)])
+}
