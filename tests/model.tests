@@ -3,7 +3,7 @@
 
 import random
 import seriespack { Chunk, Cursor, Point, WrongChunk }
-import seriespack/series { DoesNotFit, OutOfOrder, Series }
+import seriespack/series { CursorProblem, DoesNotFit, OutOfOrder, Series }
 
 type Model {
   id: u64 = 0,
@@ -273,6 +273,28 @@ fn SeriesModel.time_near(self, choice: u8) -> Int {
   point.time +% (Int(choice % 3) - 1)
 }
 
+// A series' cursor, from the ticket's words. It has a place, and the last point that it gave.
+type CursorModel { passed: Int, last: Point? = none }
+
+type Answer = gave(Point?) | failed(CursorProblem)
+
+fn CursorModel.next(edit self, model: SeriesModel) -> Answer {
+  if @passed > model.accepted.size { return :failed(:wrong_series) }
+  if @last is some(last) and @passed > model.dropped() and model.accepted[@passed - 1] != last {
+    return :failed(:wrong_series)
+  }
+
+  missed = model.dropped() - @passed
+  if missed > 0 {
+    self = CursorModel { passed: model.dropped() }
+    return :failed(:missed(missed))
+  }
+
+  point = model.accepted.get(@passed) else return :gave(none)
+  self = CursorModel { passed: @passed + 1, last: point }
+  :gave(point)
+}
+
 type Reader = first | second | third
 
 type SeriesStep =
@@ -283,16 +305,20 @@ type SeriesStep =
   | reload(u8, u8)
   | expire_near(u8)
   | expire_at(Int)
+  | save
+  | restore(u8)
 
-// Returns the model as the steps left it, and how many points the cursors missed.
+// Returns the model as the steps left it, and each of the cursors' failures.
 fn check_series(
   steps: [SeriesStep],
   capacity: Int,
   max_chunks: Int,
   id: u64,
-) -> (SeriesModel, Int) {
+) -> (SeriesModel, List<CursorProblem>) {
   var real = Series.new(capacity, max_chunks, id), model = SeriesModel { id, capacity, max_chunks }
-  var cursors = [real.cursor(), real.cursor(), real.cursor()], passed = [0, 0, 0], all_missed = 0
+  var cursors = [real.cursor(), real.cursor(), real.cursor()], problems = List<CursorProblem>()
+  var cursor_models = [CursorModel { passed: 0 }; 3]
+  var sealed = real.sealed_bytes(), saved_model = model
   for step in steps {
     match step {
       :append(when, reading) => {
@@ -306,17 +332,24 @@ fn check_series(
       }
       :follow(reader, reads) => for _ in 0..=reads % 16 {
         i = Int(reader)
-        missed = model.dropped() - passed[i]
-        if missed > 0 {
-          expect cursors[i].next(real) fails :missed(missed)
-          (passed[i], all_missed) = (passed[i] + missed, all_missed + missed)
-        } else {
-          expect cursors[i].next(real) == model.accepted.get(passed[i])
-          passed[i] = min(passed[i] + 1, model.accepted.size)
+        before = copy cursors[i]
+        match cursor_models[i].next(model) {
+          :gave(point) => expect cursors[i].next(real) == point
+          :failed(:missed(count)) => {
+            expect cursors[i].next(real) fails :missed(count)
+            problems.push(:missed(count))
+          }
+          :failed(:wrong_series) => {
+            expect cursors[i].next(real) fails :wrong_series
+            expect cursors[i] == before
+            problems.push(:wrong_series)
+          }
         }
       }
-      :new_cursor(reader) =>
-        (cursors[Int(reader)], passed[Int(reader)]) = (real.cursor(), model.dropped())
+      :new_cursor(reader) => {
+        cursors[Int(reader)] = real.cursor()
+        cursor_models[Int(reader)] = CursorModel { passed: model.dropped() }
+      }
       :range(a, b) => {
         (from, to) = (model.time_near(a), model.time_near(b))
         expect real.points_between(from, to).list()
@@ -337,6 +370,11 @@ fn check_series(
         expect real.expire_before(time) == model.expire_before(time)
       }
       :expire_at(time) => expect real.expire_before(time) == model.expire_before(time)
+      :save => (sealed, saved_model) = (real.sealed_bytes(), model)
+      :restore(more) => {
+        model = SeriesModel { ..saved_model, capacity: saved_model.capacity + more % 8 }
+        real = Series.from_bytes(sealed, model.capacity, model.max_chunks)
+      }
     }
 
     held = model.held()
@@ -346,7 +384,7 @@ fn check_series(
   }
 
   expect real.id == id and real.sealed_bytes() == model.sealed_bytes()
-  (model, all_missed)
+  (model, problems)
 }
 
 test "a series agrees with a list of plain coders, whatever is done in whatever order" (
@@ -373,8 +411,8 @@ test "so does a long series that goes round its chunks many times" (seed: u8) {
     }
   })
 
-  (model, missed) = check_series(steps, 40, 2, id: 7)
-  expect model.dropped() > 200 and missed > 0
+  (model, problems) = check_series(steps, 40, 2, id: 7)
+  expect model.dropped() > 200 and problems.any(problem => problem is :missed(_))
 }
 
 // The choice 2 is just after the last point, so a quarter of these expiries empty the series.
@@ -394,6 +432,27 @@ test "so does one that's often expired, in part or in whole" (seed: u8) {
     }
   })
 
-  (model, missed) = check_series(steps, 28, 5, id: 7)
-  expect model.dropped() > 100 and missed > 0
+  (model, problems) = check_series(steps, 28, 5, id: 7)
+  expect model.dropped() > 100 and problems.any(problem => problem is :missed(_))
+}
+
+// There are few spacings and values, so what follows a restore often has a cursor's last point in
+// its place, with other points or other chunks before it.
+test "so does one that often goes back to an earlier save, and is given other points" (seed: u8) {
+  var rng = random.new(Int(seed))
+  steps: List<SeriesStep> = List.filled_by(600, _ => {
+    (a, reader) = (u8(rng.below(256)), Reader.all[rng.below(3)])
+    match rng.below(32) {
+      0 => SeriesStep.save
+      1 | 2 | 3 => SeriesStep.restore(a)
+      4 => SeriesStep.new_cursor(reader)
+      5 if a < 64 => SeriesStep.expire_near(a)
+      6..=15 => SeriesStep.follow(reader, a)
+      16 | 17 => SeriesStep.append(:after(a % 2), :again)
+      else => SeriesStep.append(:after(0), :tenths(a % 3))
+    }
+  })
+
+  (_, problems) = check_series(steps, each(28, 200), 3, id: 7)
+  expect problems.has(:wrong_series)
 }
