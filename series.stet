@@ -13,6 +13,7 @@ import crc
 import ./codec/decoder { Batch, Decoder, padding }
 import ./codec/format { header_bits, state_after }
 import ./codec/values { Slots, slot_count }
+import ./series/fingerprint { Fingerprint, digest_of }
 import ./series/ring { Ring }
 import ./series/summary { Start, Summary, bytes_of, is_chain, points_of }
 import ./seriespack { Capacity, Chunk, Point }
@@ -35,6 +36,7 @@ pub type Series {
   pub readonly id: u64,
   newest: Chunk,  // It's only empty if the series is.
   newest_start: Start = 0,
+  newest_digest: u64 = 0,
   finished: Ring,
   expired_time: Int = 0,  // The last point's time, while expiring has left the series empty.
 } where finished.capacity == newest.capacity
@@ -43,6 +45,7 @@ pub type Series {
   } else {
     @newest_start <= max_points_before_chunk
   }
+  claim @newest_digest == digest_of(@newest.padded_bytes(), @newest.writer.end)
   claim is_chain(chunks_of(@finished, @newest, @newest_start))
 
 spec fn chunks_of(finished: Ring, newest: Chunk, newest_start: Start) -> [Summary] {
@@ -127,7 +130,11 @@ inline fn Series.chunk_count(self) -> Int {
 inline fn Series.chunk(self, index: Size) -> Summary {
   claim if index < @chunks().size { identical(result, @chunks()[index]) }
 
-  if index < @finished.size { @finished.get(index) } else { Summary.of(@newest, @newest_start) }
+  if index < @finished.size { @finished.get(index) } else { @newest_summary() }
+}
+
+inline fn Series.newest_summary(self) -> Summary {
+  Summary.with_digest(@newest, @newest_start, @newest_digest)
 }
 
 // Returns a chunk's plain bytes, and enough of what follows for a decoder.
@@ -202,6 +209,7 @@ pub inline fn Series.append_bits(edit self, time: Int, bits: u64) fails OutOfOrd
   claim if succeeds { @is_after(old self, Point { time, bits }) }
 
   if @is_emptied() { @check_restart(time) }
+  end = @newest.writer.end
   @newest.append_bits(time, bits) catch refusal {
     match refusal {
       :out_of_order(last_time) => fail OutOfOrder { last_time }
@@ -209,6 +217,8 @@ pub inline fn Series.append_bits(edit self, time: Int, bits: u64) fails OutOfOrd
     }
   }
 
+  @newest_digest =
+    fingerprint.extend(@newest_digest, @newest.padded_bytes(), end, @newest.writer.end)
   proof newest_has_grown(old self, self, Point { time, bits })
 }
 
@@ -228,10 +238,11 @@ fn Series.begin_chunk(edit self, time: Int, bits: u64) {
   proof seriespack.empty_chunk_has_room(@newest, point)
   start = @accepted()
   if start > max_points_before_chunk { too_many_points() }
-  @finished.push(Summary.of(@newest, @newest_start), @newest.bytes())
+  @finished.push(@newest_summary(), @newest.bytes())
   @newest_start = start
   @newest.clear()
   @newest.append_bits(time, bits) catch _ { panic("an empty chunk accepts any point") }
+  @newest_digest = summary.whole_digest(@newest)
   proof chunk_has_begun(old self, self, point)
 }
 
@@ -260,7 +271,7 @@ pub fn Series.expire_before(edit self, time: Int) -> Int {
   proof last_times_are_in_order(chunks)
   @finished.drop(min(expired, @finished.size))
   if @newest.last_time() is some(last) and last < time {
-    (@newest_start, @expired_time) = (@accepted(), last)
+    (@newest_start, @newest_digest, @expired_time) = (@accepted(), 0, last)
     @newest.clear()
   }
 

@@ -512,3 +512,83 @@ test "a cursor fails on an earlier save that has been given other points, and st
   t.append(1045, 21.5)
   expect a.rest(t) == readings([(1045, 21.5)])
 }
+
+test "a cursor carries on in an earlier save only if that has been given its last point again" {
+  var (_, same, a) = t_and_save_and_a()
+  var other = copy same
+  other.give([(1030, 21.5)])
+  expect a.next(other) fails :wrong_series
+  other.give([(1045, 21.5)])
+  expect a.next(other) fails :wrong_series
+  same.give([(1030, 21.4), (1045, 21.5)])
+  expect a.rest(same) == readings([(1045, 21.5)])
+}
+
+test "a cursor gives a series' own points, though others came before its last one" {
+  var (_, _, a) = t_and_save_and_a()
+  var other = Series.new(4096, 24, id: 1)
+  other.give([(1000, 21.3), (1020, 99.0), (1030, 21.4), (1045, 21.5), (1060, 21.5)])
+  expect a.rest(other) == readings([(1045, 21.5), (1060, 21.5)])
+}
+
+test "a cursor tells apart two loads of one save" {
+  sealed = s_at(10, max_chunks: 3).sealed_bytes()
+  var first = Series.from_bytes(sealed, 28, 3), cursor = first.cursor()
+  first.go_on_to(15)
+  expect cursor.rest(first) == s_points(1000, 1210)
+  var second = Series.from_bytes(sealed, 28, 3)
+  second.append(1150, 1.0)
+  for time in 1225..=1360 by 15 { second.append(time, 1.0) }
+  expect cursor.next(second) fails :wrong_series
+}
+
+test "a cursor compares its last point across chunks, until that's dropped" {
+  var series = s_at(28, max_chunks: 3), cursor = series.cursor()
+  expect cursor.rest(series) == s_points(1000, 1405)
+  var loaded = Series.from_bytes(s_at(27, max_chunks: 3).sealed_bytes(), 28, 3)
+  loaded.give([(1405, 21.3), (1420, 0.1)])
+  expect loaded.chunk_count() == 3
+  expect cursor.next(loaded) fails :wrong_series
+  expect loaded.expire_before(1406) == 28
+  expect cursor.rest(loaded) == readings([(1420, 0.1)])
+}
+
+test "a cursor compares bits, so it tells apart the two zeros, and two NaNs" {
+  (given, held) = each((u64(0), u64(1 << 63)), (u64.max_value(), u64(0x7ff8 << 48)))
+  var series = Series.new(100, 1), other = copy series, cursor = series.cursor()
+  series.append_bits(5, given)
+  other.append_bits(5, held)
+  expect cursor.rest(series).size == 1
+  expect cursor.next(other) fails :wrong_series
+  expect cursor.next(series) is none
+}
+
+test "a cursor that has just missed points knows no last point" {
+  var series = s_at(27, max_chunks: 1), cursor = series.cursor()
+  expect cursor.next(series) is not none
+  series.go_on_to(28)
+  expect cursor.next(series) fails :missed(26)
+  var other = Series.new(4096, 1, id: 7)
+  for time in 0..28 { other.append(time, 2.0) }
+  expect cursor.rest(other) == readings([(27, 2.0)])
+}
+
+// The two chunks have the same size and the same latest points. The last is stored as a slot, whose
+// value the cursor read long before.
+test "a cursor notices one other value, however long ago it read that" {
+  odd_at = each(1..40)
+  both = [2.5, 3.5].map(odd => {
+    var series = Series.new(4096, 1)
+    for time in 0..50 {
+      series.append(time, if time == odd_at { odd } else { -1.0 })
+    }
+
+    series.append(50, odd)
+    series
+  })
+
+  var cursor = both[0].cursor()
+  for _ in 0..50 { expect cursor.next(both[0]) is not none }
+  expect both[0].packed_size() == both[1].packed_size()
+  expect cursor.rest(both[1]) == readings([(50, 3.5)])
+}

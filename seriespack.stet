@@ -345,6 +345,9 @@ pub fn Chunk.last_time(self) -> Int? {
   if @count == 0 { none } else { @ticks.last }
 }
 
+// Returns the last point's bits, which mean nothing if the chunk is empty.
+internal inline fn Chunk.last_bits(self) -> u64 { @finder.latest.value }
+
 // The size of the header and the points. `bytes` rounds it up to a whole byte.
 pub spec fn Chunk.size_in_bits(self) -> Int { @writer.end }
 

@@ -17,13 +17,15 @@ CursorProblem is Shown {
 
 // A reader's place in one series. It doesn't borrow the series, which can go on growing.
 //
-// The place is a number of points, which no reload changes. The rest only saves finding and
-// decoding that point's chunk again.
+// The place is a number of points, which no reload changes. That, the id and the last point decide
+// every answer. The rest only saves finding and decoding the place's chunk again.
 pub type SeriesCursor {
   id: u64,
   passed: Int,
-  index: Size = 0,           // Where the chunk last was. It moves when an older one is dropped.
+  last: Point? = none,  // The point before the place, if the cursor gave it.
+  index: Size = 0,  // Where the chunk last was. It moves when an older one is dropped.
   chunk_start: Int? = none,  // The start of the chunk that the decoder is in.
+  seen: Fingerprint = Fingerprint.new(),  // That chunk, when the cursor last read from it.
   decoder: Decoder = Decoder {},
   slots: Slots = [0; slot_count],
 } where passed >= 0
@@ -67,9 +69,9 @@ pub fn Series.cursor(self) -> SeriesCursor {
 
 // Returns the next point, or none if the cursor has caught up. Ask again after more are appended.
 //
-// Pass the series that made the cursor, or a later copy of it. This fails with `wrong_series` for
-// one that has another id, or has accepted fewer points than the cursor has passed. It can't always
-// tell apart two others with the same id.
+// Pass the series that made the cursor, or one that's loaded from any save of it. This fails with
+// `wrong_series` for one that has another id, has accepted fewer points than the cursor has passed,
+// or holds another point where the cursor gave its last.
 pub fn SeriesCursor.next(edit self, series: Series) -> Point? fails CursorProblem {
   spec behind = (old self).position() - series.dropped()
 
@@ -94,10 +96,19 @@ pub fn SeriesCursor.next(edit self, series: Series) -> Point? fails CursorProble
 
   proof ends_are_known(series)
   if series.id != @id or series.accepted() < @passed { fail :wrong_series }
-  if @passed == series.accepted() { return none }
+  if @passed == series.accepted() {
+    if series.newest.count > 0
+        and @last is some(last)
+        and last != series.newest_summary().last_point() {
+      fail :wrong_series
+    }
+
+    return none
+  }
+
   if @passed < series.dropped() {
     missed = series.dropped() - @passed
-    (@passed, @chunk_start) = (series.dropped(), none)
+    (@passed, @last, @chunk_start) = (series.dropped(), none, none)
     fail :missed(missed)
   }
 
@@ -106,11 +117,35 @@ pub fn SeriesCursor.next(edit self, series: Series) -> Point? fails CursorProble
   bytes = series.padded_bytes(index)
   proof chunk_has_point(series, index, @passed)
   proof step_is_next(chunk, bytes, @passed - chunk.start)
-  if @chunk_start != chunk.start { @enter(chunk, bytes) }
+
+  // After a restore, a chunk with the same start can have other bits, which the decoder would
+  // misread.
+  if @chunk_start != chunk.start or not @seen.begins(bytes, chunk.size_in_bits, chunk.digest) {
+    if @last is some(last) and series.point_before(@passed, index) is some(held) and held != last {
+      fail :wrong_series
+    }
+
+    @enter(chunk, bytes)
+  }
+
   if not @step(chunk, bytes) { fail :wrong_series }
-  (@passed, @index) = (@passed + 1, index)
+  point = Point { time: @decoder.ticks.last, bits: @decoder.latest.value }
+  (@passed, @last, @index) = (@passed + 1, point, index)
+  if @seen.end != chunk.size_in_bits { @seen = chunk.fingerprint(bytes) }
   proof starts_differ(series.chunks(), index)
-  Point { time: @decoder.ticks.last, bits: @decoder.latest.value }
+  point
+}
+
+// Returns the point before a place in one of the chunks, or none if that has been dropped.
+fn Series.point_before(self, passed: Int, index: Size) -> Point? {
+  chunk = @chunk(index)
+  if passed == chunk.start {
+    return if index == 0 { none } else { @chunk(index - 1).last_point() }
+  }
+
+  var reader = SeriesCursor { id: @id, passed }
+  reader.enter(chunk, @padded_bytes(index))
+  Point { time: reader.decoder.ticks.last, bits: reader.decoder.latest.value }
 }
 
 // Returns the index of the chunk that holds the point after the first `passed`.
@@ -125,13 +160,13 @@ inline fn Series.find_chunk(self, passed: Int, guess: Size) -> Size {
   @count_chunks(chunk => chunk.stop() <= passed)
 }
 
-// Brings the decoder to the cursor's place in a chunk. That's the chunk's start, unless the series
-// was loaded from an earlier save, and has split the same points in another way since.
+// Brings the decoder to the cursor's place in a chunk, from the chunk's start.
 fn SeriesCursor.enter(edit self, chunk: Summary, bytes: [u8]) {
   proved require chunk.begins(bytes), chunk.start <= @passed < chunk.stop()
   claim @is_in(chunk) and @chunk_start == chunk.start and @passed == old @passed and @id == old @id
 
   (@chunk_start, @decoder, @slots) = (chunk.start, Decoder {}, [0; slot_count])
+  @seen = chunk.fingerprint(bytes)
   for done in 0..@passed - chunk.start {
     invariant @decoder.state(@slots) == state_after(chunk.bytes, done)
 

@@ -177,7 +177,7 @@ pub fn Series.from_bytes(bytes: [u8], capacity: Capacity, max_chunks: MaxChunks)
   newest.grow_exactly_to(capacity)
   prove identical(Summary.of(newest, last.start), last)
   prove identical(chunks_of(finished, newest, last.start), chunks)
-  Series { id, newest, newest_start: last.start, finished }
+  Series { id, newest, newest_start: last.start, newest_digest: last.digest, finished }
 }
 
 fn check_seal(bytes: [u8]) fails DamagedSeries {

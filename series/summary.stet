@@ -5,6 +5,7 @@ part proofs/summary
 import ../codec/decoder { padding }
 import ../codec/format { has_points, header_bits, state_after }
 import ../seriespack { Chunk, Point, end_of, is_saved_chunk, point_in, points_in }
+import ./fingerprint { Fingerprint, digest_of }
 
 // The number of points that a series accepted before a chunk's first. The limit leaves room to
 // count all that the chunk can hold.
@@ -16,6 +17,8 @@ pub type Summary {
   pub readonly size_in_bits: Size,
   pub readonly first_time: Int,
   pub readonly last_time: Int,
+  pub readonly last_bits: u64,
+  pub readonly digest: u64,
   // The chunk's plain bytes, which are really kept elsewhere.
   pub readonly bytes: ProofOnly<List<u8>>,
 } where count <= 1 << 51
@@ -26,6 +29,9 @@ pub type Summary {
   claim if @count > 0 {
     @first_time == point_in(@bytes, 0).time and @last_time == point_in(@bytes, @count - 1).time
   }
+  claim if @count > 0 {
+    @last_bits == point_in(@bytes, @count - 1).bits and @digest == digest_of(@bytes, @size_in_bits)
+  }
 
 // What a slot has before its first chunk.
 pub fn Summary.unused() -> Summary {
@@ -35,12 +41,22 @@ pub fn Summary.unused() -> Summary {
     size_in_bits: 0,
     first_time: 0,
     last_time: 0,
+    last_bits: 0,
+    digest: 0,
     bytes: proof_only([]),
   }
 }
 
-// The times mean nothing if the chunk is empty.
-pub inline fn Summary.of(chunk: Chunk, start: Start) -> Summary {
+// The times and the last bits mean nothing if the chunk is empty.
+pub fn Summary.of(chunk: Chunk, start: Start) -> Summary {
+  claim result.start == start and result.count == chunk.count and result.bytes == chunk.bytes()
+
+  Summary.with_digest(chunk, start, whole_digest(chunk))
+}
+
+// Like `of`, but with no pass over the bytes.
+pub inline fn Summary.with_digest(chunk: Chunk, start: Start, digest: u64) -> Summary {
+  proved require digest == digest_of(chunk.padded_bytes(), chunk.writer.end)
   claim result.start == start and result.count == chunk.count and result.bytes == chunk.bytes()
 
   Summary {
@@ -49,12 +65,26 @@ pub inline fn Summary.of(chunk: Chunk, start: Start) -> Summary {
     size_in_bits: chunk.writer.end,
     first_time: chunk.first.time,
     last_time: chunk.last_time() else chunk.first.time,
+    last_bits: chunk.last_bits(),
+    digest,
     bytes: proof_only(chunk.bytes()),
   }
 }
 
+pub inline fn whole_digest(chunk: Chunk) -> u64 {
+  claim result == digest_of(chunk.padded_bytes(), chunk.writer.end)
+
+  fingerprint.extend(0, chunk.padded_bytes(), header_bits, chunk.writer.end)
+}
+
 // Where the next chunk starts.
 pub inline fn Summary.stop(self) -> Int { @start + @count }
+
+pub inline fn Summary.last_point(self) -> Point { Point { time: @last_time, bits: @last_bits } }
+
+pub inline fn Summary.fingerprint(self, padded: [u8]) -> Fingerprint {
+  Fingerprint.of(padded, @size_in_bits, @digest)
+}
 
 // The size of the chunk's plain bytes.
 pub inline fn Summary.size(self) -> Int { (@size_in_bits + 7) / 8 }
