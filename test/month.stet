@@ -1,6 +1,7 @@
 // Keeps about a month of a reading a second in a series, while four months go by. It prints what
-// each part cost, and exits with 1 if a point was lost, or if reading the last hour or expiring the
-// month isn't far quicker than reading the month. To try other chunks, pass a capacity.
+// each part cost, and exits with 1 if a point was lost, if reading the last hour or expiring the
+// month isn't far quicker than reading the month, or if following a growing chunk is far slower
+// than appending. To try other chunks, pass a capacity.
 
 import random
 import seriespack { Chunk, Point }
@@ -55,6 +56,19 @@ fn catches_up(edit cursor: series.SeriesCursor, history: Series, points: [Point]
   }
 }
 
+// Whether two cursors give every point of one huge chunk as it grows. One keeps up, and the other
+// stays an hour behind.
+fn follow_as_it_grows(points: [Point]) -> Bool {
+  var history = Series.new(4 * points.size, 1), prompt = history.cursor(), late = history.cursor()
+  for index, point in points {
+    history.append_bits(point.time, point.bits)
+    if prompt.next(history) != point or prompt.next(history) is not none { return false }
+    if index >= hour and late.next(history) != points[index - hour] { return false }
+  }
+
+  true
+}
+
 // Whether expiring a day at a time keeps every later point, and in the end drops them all.
 fn expires_by_days(edit history: Series, held: [Point]) -> Bool {
   var expired = 0
@@ -79,10 +93,16 @@ fn main() -> u8 {
   })
 
   var history = Series.new(capacity, max_chunks, id: 1), cursor = history.cursor()
-  _ = timed("append to the series", point_count, () => {
+  appending = timed("append to the series", point_count, () => {
     for point in points { history.append_bits(point.time, point.bits) }
     history.dropped() + history.count() == point_count
   })
+
+  following = timed("append and follow twice", point_count, () => follow_as_it_grows(points))
+  if following > appending * 20 {
+    Log.line("following a growing chunk took more than 20 times as long as appending")
+    return 1
+  }
 
   held = points[history.dropped()..]
   whole = timed("read it all", held.size, () => ends_with(history, held))
