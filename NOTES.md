@@ -1,10 +1,7 @@
 # Notes
 
 ## Open questions
-- Expiring can empty a series, and the ticket doesn't say what it accepts next. Rule 2 still holds,
-  so it remembers the time of its last point, and refuses an earlier one, also once it's sealed and
-  loaded. That makes its sealed form 36 bytes and not 28, and a program from before expiring refuses
-  that form as damaged. `last_time()` is none, as for any empty series. Is that what you want?
+None.
 
 ## Rules that must always hold
 1. Every timestamp and every value comes back bit for bit and in order, including negative zero and
@@ -24,14 +21,24 @@
     sealed and loaded. A range gives exactly those within it.
 12. However reads, appends, expiries and reloads interleave, a series' cursor gives each point once
     and in order, or counts it as missed. It never misses one that's still held.
-13. A series takes no more memory than its chunks' capacities, plus 4 KB, plus 64 bytes a chunk.
+13. A series asks for no more memory than its chunks' capacities, plus 4 KB, plus 64 bytes a chunk.
+    The allocator may round that up.
 14. Expiring never drops a point that's at the given time or later, and leaves no chunk whose points
     are all earlier.
 15. The number that expiring returns is exactly how much the dropped count rises, and how much the
     count of points held falls.
 16. Expiring takes any time, never fails, never allocates, and decodes no point.
-17. Bytes that claim more than 2^62 points are refused as damaged, so that forged ones can't
-    overflow a series' count. An append panics once a series has really accepted nearly 2^63.
+17. A sealed series that claims more than 2^62 points is refused as damaged, so that forged bytes
+    can't overflow its count. An append panics once a series has really accepted nearly 2^63.
+18. A series that expiring has emptied remembers the time of its last point, and refuses an earlier
+    one, also once it's sealed and loaded. Its `last_time()` is none, as for any empty series.
+19. Whichever save was loaded, a series' cursor gives only points that the series holds, each in its
+    own place. This needn't withstand points that were chosen to fool it.
+20. A series' cursor knows the last point that it gave, unless it's new or has just reported missed
+    points. If the series holds another point in that place, the cursor fails as the wrong series
+    and stays as it was, even with nothing more to read.
+21. A sealed cursor is at most 64 bytes, and loads as one that gives the same answers. With any one
+    byte changed, or cut short anywhere, it's refused.
 
 ## Other rules
 - A point at the same time as the last one is accepted.
@@ -51,8 +58,11 @@
   match.
 - A series' cursor belongs to the series' id from when it's made. The points that were dropped
   before then count as passed, and not as missed.
-- On another series with the same id, a cursor also fails as the wrong series if what it reads there
-  can't be a point.
+- A series' cursor that has been fooled fails as the wrong series if what it reads can't be a point.
+- Loading a cursor reports the first of these that applies: no bytes is `:wrong_size`; a version
+  other than 4 is `:unknown_version`; a length other than 38 is `:wrong_size`; a checksum that
+  differs is `:bad_checksum`; and a place or a last point that no cursor could have is `:bad_place`.
+  Any place that an Int can count loads, since a series that's running can pass 2^62 points.
 - Loading a series reports the first of these that applies: under 8 bytes is `:wrong_size`; a
   version other than 3 is `:unknown_version`; a length that isn't the header's is `:wrong_size`; a
   checksum that differs is `:bad_checksum`; then, in the order of the bytes, a chunk that's damaged,
