@@ -6,7 +6,7 @@ pub module
 // The only panic that can be reached is `too_many_points`.
 must only panic explicitly
 
-part series/following, series/reading, series/sealing
+part series/following, series/reading, series/sealing, series/sealing_cursors
 part series/proofs/following, series/proofs/reading, series/proofs/sealing, series/proofs/series
 
 import crc

@@ -485,15 +485,17 @@ fn Series.give(edit self, pairs: [(Int, F64)]) {
 }
 
 // The ticket's series T with three points, what was saved of it at two, and its cursor A, which has
-// read all three.
+// read all three. Each test of them runs again with an A that has been sealed and loaded.
 fn t_and_save_and_a() -> (Series, Series, SeriesCursor) {
   var t = Series.new(4096, 24, id: 1), a = t.cursor()
   t.give([(1000, 21.3), (1015, 21.4)])
   loaded = Series.from_bytes(t.sealed_bytes(), 4096, 24)
   t.give([(1030, 21.4)])
   expect a.rest(t).size == 3
-  (t, loaded, a)
+  (t, loaded, if each(false, true) { a.reloaded() } else { a })
 }
+
+fn SeriesCursor.reloaded(self) -> SeriesCursor { SeriesCursor.from_bytes(@sealed_bytes()) }
 
 test "a cursor fails on an earlier save that has been given other points, and stays as it was" {
   var (t, loaded, a) = t_and_save_and_a()
@@ -591,4 +593,85 @@ test "a cursor notices one other value, however long ago it read that" {
   for _ in 0..50 { expect cursor.next(both[0]) is not none }
   expect both[0].packed_size() == both[1].packed_size()
   expect cursor.rest(both[1]) == readings([(50, 3.5)])
+}
+
+test "a sealed cursor answers as the saved one does" {
+  var series = s_at(60, max_chunks: 3), saved = series.cursor()
+  for _ in 0..40 { expect saved.next(series) is not none }
+  var cursor = if each(false, true) { saved.reloaded() } else { copy saved }
+  var other = Series.new(28, 3, id: 8)
+  other.go_on_to(60)
+  expect cursor.next(other) fails :wrong_series
+  expect cursor.next(s_at(39, max_chunks: 3)) fails :wrong_series
+  if each(false, true) {
+    expect cursor.rest(Series.from_bytes(series.sealed_bytes(), 8192, 3)) == s_points(1600, 1885)
+  } else {
+    series.go_on_to(110)
+    expect cursor.next(series) fails :missed(14)
+    expect cursor.next(series) == Point { time: 1810, bits: 1.0.bits() }
+  }
+}
+
+test "a cursor that has given no point is sealed and loaded too" {
+  var cursor = s_at(0).cursor().reloaded()
+  expect cursor.next(s_at(60, max_chunks: 3)) == Point { time: 1000, bits: 1.0.bits() }
+}
+
+test "a sealed cursor with a changed byte, a cut or an extra byte is damaged" {
+  sealed = t_and_save_and_a().2.sealed_bytes()
+  expect sealed.size <= 64
+  for at in 0..sealed.size {
+    expect SeriesCursor.from_bytes(sealed[..at]) fails :wrong_size
+    for flipped in 1..256 {
+      var changed = copy sealed
+      changed[at] ^= u8(flipped)
+      if at == 0 {
+        expect SeriesCursor.from_bytes(changed) fails :unknown_version(_)
+      } else {
+        expect SeriesCursor.from_bytes(changed) fails :bad_checksum
+      }
+    }
+  }
+
+  expect SeriesCursor.from_bytes(sealed + [0]) fails :wrong_size
+  expect "{DamagedCursor.bad_checksum}" == "the cursor doesn't match its checksum"
+}
+
+test "a sealed cursor doesn't load as a chunk or a series, nor the reverse" {
+  (t, _, a) = t_and_save_and_a()
+  expect Chunk.from_bytes(a.sealed_bytes()) fails :unknown_version(4)
+  expect Series.from_bytes(a.sealed_bytes(), 4096, 24) fails :unknown_version(4)
+  expect SeriesCursor.from_bytes(t.sealed_bytes()) fails :unknown_version(3)
+  expect SeriesCursor.from_bytes(Chunk.new(28).bytes()) fails :unknown_version(1)
+  expect SeriesCursor.from_bytes(Chunk.new(28).sealed_bytes()) fails :unknown_version(2)
+}
+
+// The layout by hand, for T's id, with a checksum that's right for whatever it's given.
+fn cursor_by_hand(knows_last: u8, passed: u64, time: Int, bits: u64) -> List<u8> {
+  var bytes: List<u8> = [4, knows_last]
+  for word in [1, passed, u64.wrap(time), bits] { bytes.put_le64(word) }
+  bytes.put_le32(crc.crc32(0, bytes))
+  bytes
+}
+
+test "a sealed cursor has the layout that's described" {
+  (t, _, a) = t_and_save_and_a()
+  expect a.sealed_bytes() == cursor_by_hand(1, 3, 1030, 21.4.bits())
+  expect t.cursor().sealed_bytes() == cursor_by_hand(0, 0, 0, 0)
+}
+
+test "a place that no cursor could have is damage even with a right checksum, and any other loads" {
+  for forged in [
+    cursor_by_hand(0, 1 << 63, 0, 0),
+    cursor_by_hand(1, 0, 5, 5),
+    cursor_by_hand(2, 3, 0, 0),
+    cursor_by_hand(0, 3, 1, 0),
+    cursor_by_hand(0, 3, 0, 1),
+  ] {
+    expect SeriesCursor.from_bytes(forged) fails :bad_place
+  }
+
+  for sound in [cursor_by_hand(1, 1, 0, 0), cursor_by_hand(1, (1 << 63) - 1, -5, u64.max_value())] {
+    expect SeriesCursor.from_bytes(sound).sealed_bytes() == sound
+  }
 }

@@ -3,7 +3,7 @@
 
 import random
 import seriespack { Chunk, Cursor, Point, WrongChunk }
-import seriespack/series { CursorProblem, DoesNotFit, OutOfOrder, Series }
+import seriespack/series { CursorProblem, DoesNotFit, OutOfOrder, Series, SeriesCursor }
 
 type Model {
   id: u64 = 0,
@@ -301,6 +301,7 @@ type SeriesStep =
   | append(When, Reading)
   | follow(Reader, u8)
   | new_cursor(Reader)
+  | reload_cursor(Reader)
   | range(u8, u8)
   | reload(u8, u8)
   | expire_near(u8)
@@ -350,6 +351,8 @@ fn check_series(
         cursors[Int(reader)] = real.cursor()
         cursor_models[Int(reader)] = CursorModel { passed: model.dropped() }
       }
+      :reload_cursor(reader) =>
+        cursors[Int(reader)] = SeriesCursor.from_bytes(cursors[Int(reader)].sealed_bytes())
       :range(a, b) => {
         (from, to) = (model.time_near(a), model.time_near(b))
         expect real.points_between(from, to).list()
@@ -449,10 +452,23 @@ test "so does one that often goes back to an earlier save, and is given other po
       5 if a < 64 => SeriesStep.expire_near(a)
       6..=15 => SeriesStep.follow(reader, a)
       16 | 17 => SeriesStep.append(:after(a % 2), :again)
+      18 => SeriesStep.reload_cursor(reader)
       else => SeriesStep.append(:after(0), :tenths(a % 3))
     }
   })
 
   (_, problems) = check_series(steps, each(28, 200), 3, id: 7)
   expect problems.has(:wrong_series)
+}
+
+test "a cursor that has caught up notices that its one point now has another time" {
+  steps: List<SeriesStep> = [
+    :append(:after(0), :again),
+    :follow(:first, 0),
+    :restore(0),
+    :append(:before(1), :again),
+    :follow(:first, 0),
+  ]
+
+  expect check_series(steps, 28, 1, id: 0).1 == [:wrong_series]
 }
