@@ -12,6 +12,7 @@ part series/proofs/following, series/proofs/reading, series/proofs/sealing, seri
 import crc
 import ./codec/decoder { Batch, Decoder, padding }
 import ./codec/format { header_bits, state_after }
+import ./codec/stream { have_same_bits }
 import ./codec/values { Slots, slot_count }
 import ./series/fingerprint { Fingerprint, digest_of }
 import ./series/ring { Ring }
@@ -217,6 +218,7 @@ pub inline fn Series.append_bits(edit self, time: Int, bits: u64) fails OutOfOrd
     }
   }
 
+  proof fingerprint.same_digest((old @newest).padded_bytes(), @newest.padded_bytes(), end)
   @newest_digest =
     fingerprint.extend(@newest_digest, @newest.padded_bytes(), end, @newest.writer.end)
   proof newest_has_grown(old self, self, Point { time, bits })

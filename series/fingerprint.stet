@@ -5,6 +5,8 @@
 // kept up as the chunk grows. It's never saved, and it doesn't withstand bits that are chosen to
 // fool it.
 
+part proofs/fingerprint
+
 import ../codec/format { header_bits }
 import ../codec/stream { bits_at, have_same_bits }
 
@@ -49,10 +51,19 @@ pub type Fingerprint {
   tail: u64 = 0,  // The bits after the last whole word.
 } where end >= header_bits
 
+// Whether it's the fingerprint of these bytes, up to its own end.
+pub spec fn Fingerprint.is_of(self, bytes: [u8]) -> Bool {
+  @digest == digest_of(bytes, @end) and @tail == tail_in(bytes, @end)
+}
+
+spec fn tail_in(bytes: [u8], end: Int) -> u64 { bits_at(bytes, 64 * (end / 64), end % 64) }
+
 pub fn Fingerprint.new() -> Fingerprint { Fingerprint {} }
 
 pub inline fn Fingerprint.of(bytes: [u8], end: Size, digest: u64) -> Fingerprint {
   require header_bits <= end, end / 8 + 16 <= bytes.size
+  proved require digest == digest_of(bytes, end)
+  claim result.end == end and result.is_of(bytes)
 
   Fingerprint { end, digest, tail: tail_of(bytes, end) }
 }
@@ -60,12 +71,23 @@ pub inline fn Fingerprint.of(bytes: [u8], end: Size, digest: u64) -> Fingerprint
 // Whether it's the fingerprint of the start of a chunk that has that end and that digest.
 pub inline fn Fingerprint.begins(self, bytes: [u8], end: Size, digest: u64) -> Bool {
   require end / 8 + 16 <= bytes.size
+  proved require digest == digest_of(bytes, end)
+  claim result == (@end <= end and @is_of(bytes))
 
   @end <= end and @tail == tail_of(bytes, @end) and extend(@digest, bytes, @end, end) == digest
 }
 
 inline fn tail_of(bytes: [u8], end: Size) -> u64 {
   require end / 8 + 16 <= bytes.size
+  claim result == tail_in(bytes, end)
 
+  proof stream.field_in_peek(
+    bytes,
+    64 * (end / 64),
+    bits_at(bytes, 64 * (end / 64), 64),
+    64,
+    0,
+    end % 64,
+  )
   stream.peek(bytes, 64 * (end / 64)) & ((u64(1) << (end % 64)) - 1)
 }

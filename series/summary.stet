@@ -59,6 +59,7 @@ pub inline fn Summary.with_digest(chunk: Chunk, start: Start, digest: u64) -> Su
   proved require digest == digest_of(chunk.padded_bytes(), chunk.writer.end)
   claim result.start == start and result.count == chunk.count and result.bytes == chunk.bytes()
 
+  proof fingerprint.same_digest(chunk.padded_bytes(), chunk.bytes(), chunk.writer.end)
   Summary {
     start,
     count: chunk.count,
@@ -83,7 +84,24 @@ pub inline fn Summary.stop(self) -> Int { @start + @count }
 pub inline fn Summary.last_point(self) -> Point { Point { time: @last_time, bits: @last_bits } }
 
 pub inline fn Summary.fingerprint(self, padded: [u8]) -> Fingerprint {
+  proved require @count > 0, @begins(padded)
+  claim result.end == @size_in_bits and @has_fingerprint(result)
+
+  proof padding_keeps_fingerprints(self, padded)
   Fingerprint.of(padded, @size_in_bits, @digest)
+}
+
+// Whether the chunk begins with bits that have this fingerprint.
+pub spec fn Summary.has_fingerprint(self, seen: Fingerprint) -> Bool {
+  seen.end <= @size_in_bits and seen.is_of(@bytes)
+}
+
+pub inline fn Summary.matches(self, seen: Fingerprint, padded: [u8]) -> Bool {
+  proved require @count > 0, @begins(padded)
+  claim result == @has_fingerprint(seen)
+
+  proof padding_keeps_fingerprints(self, padded)
+  seen.begins(padded, @size_in_bits, @digest)
 }
 
 // The size of the chunk's plain bytes.

@@ -7,6 +7,10 @@ proof fn ends_are_known(series: Series) {
   claim series.contents().size == series.accepted() - series.dropped()
   claim series.contents().last()?.time == series.newest.last_time()
   claim if series.newest.count > 0 {
+    series.contents().last() == series.newest_summary().last_point()
+  }
+
+  claim if series.newest.count > 0 {
     series.contents().first()?.time == series.chunks()[0].first_time
   }
 
@@ -15,13 +19,18 @@ proof fn ends_are_known(series: Series) {
 
 proof fn newest_has_grown(before: Series, series: Series, point: Point) {
   require before.newest.refusal_of(point) is none, series.newest.is_after(before.newest, point)
-  require identical(series, Series { ..before, newest: series.newest })
+  require identical(series, Series {
+    ..before,
+    newest: series.newest,
+    newest_digest: series.newest_digest,
+  })
+
   claim series.is_after(before, point)
 
   prove series.contents() == points_of(series.finished.chunks()) + series.newest.contents()
   prove before.contents() == points_of(series.finished.chunks()) + before.newest.contents()
 
-  cursors_stay_in_newest(before, series)
+  cursors_stay_in_newest(before, series, point)
 }
 
 proof fn chunk_has_begun(before: Series, series: Series, point: Point) {
@@ -37,7 +46,7 @@ proof fn chunk_has_begun(before: Series, series: Series, point: Point) {
 
   prove series.contents() == points_of(kept) + [point]
   prove before.contents() == before.chunks()[0].points() + points_of(before.chunks()[1..])
-  cursors_stay_in_finished(before, series)
+  cursors_stay_in_finished(before, series, point)
 }
 
 proof fn last_times_are_in_order(chunks: [Summary]) {

@@ -21,6 +21,22 @@ pub proof fn reads_padded(chunk: Summary, padded: [u8], count: Int) {
   if count <= chunk.count { format.earlier_points(padded, count, chunk.count) }
 }
 
+proof fn padding_keeps_fingerprints(chunk: Summary, padded: [u8]) {
+  require chunk.count > 0, chunk.begins(padded)
+
+  claim chunk.digest == digest_of(padded, chunk.size_in_bits)
+  claim every seen: Fingerprint {
+    if seen.end <= chunk.size_in_bits { seen.is_of(padded) == seen.is_of(chunk.bytes) }
+  }
+
+  fingerprint.same_digest(chunk.bytes, padded, chunk.size_in_bits)
+  prove every seen: Fingerprint {
+    if seen.end <= chunk.size_in_bits { seen.is_of(padded) == seen.is_of(chunk.bytes) }
+  } by {
+    if seen.end <= chunk.size_in_bits { fingerprint.same_fingerprint(seen, chunk.bytes, padded) }
+  }
+}
+
 // Where a chunk's points are, among those of the chain.
 pub proof fn points_are_at(chunks: [Summary], index: Int) {
   spec chunk = chunks[index]
