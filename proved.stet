@@ -1,7 +1,7 @@
 // The rules in NOTES.md that take several calls, each as a function that makes them. It's only here
 // for its claims, which name nothing but what a caller can see, and not the plain reader.
 
-import ./series { DamagedSeries, DoesNotFit, MaxChunks, Series }
+import ./series { DamagedSeries, DoesNotFit, MaxChunks, Series, SeriesCursor }
 import ./seriespack { Chunk, Cursor, Point }
 
 pub type Step = append(Point) | follow | grow(seriespack.Capacity) | reload | reload_sealed
@@ -158,7 +158,13 @@ pub fn loaded_when_cut_short(chunk: Chunk, size: Size) -> Chunk? {
 pub data Limits { capacity: seriespack.Capacity, max_chunks: MaxChunks }
   where max_chunks * capacity <= 1 << 48
 
-pub type SeriesStep = append(Point) | follow | new_cursor | reload(Limits) | expire(Int)
+pub type SeriesStep =
+  | append(Point)
+  | follow
+  | new_cursor
+  | reload_cursor
+  | reload(Limits)
+  | expire(Int)
 
 // Rules 2, 11 and 12. However appends, reads, expiries and reloads interleave, a series holds the
 // latest points that it accepted, and refuses just those that are earlier than the last of them.
@@ -197,6 +203,7 @@ pub fn keeps_the_latest_points(limits: Limits, id: u64, steps: [SeriesStep]) -> 
         passed += Int(answer is not none)
       }
       :new_cursor => (cursor, passed) = (history.cursor(), history.dropped())
+      :reload_cursor => cursor = cursor_sealed_and_loaded(cursor)
       :reload(next) => {
         sealed = history.sealed_bytes()
         history = Series.from_bytes(sealed, next.capacity, next.max_chunks) catch DoesNotFit(_) {
@@ -311,4 +318,101 @@ pub fn points_of_any_series(bytes: [u8], limits: Limits) -> List<Point> {
   loaded = Series.from_bytes(bytes, limits.capacity, limits.max_chunks)
   proof series.times_never_go_back(loaded)
   loaded.points().list()
+}
+
+// Rules 19, 20 and 21. A cursor is given any series at all, in any order, and is sealed and loaded
+// before any of those reads. Unless two of the series have fingerprints that collide, each answer
+// is the one that its place and last point call for, and each point is that series' own.
+pub fn answers_by_its_place(first: Series, histories: [Series], reloads: [Int]) -> Bool {
+  spec has_collision = any a in histories {
+    any b in histories { a.collides_with(b) }
+  }
+
+  claim if not has_collision { succeeds and result }
+
+  var cursor = first.cursor(), passed = first.dropped(), last: Point? = none
+  spec var source = 0
+  for index, history in histories {
+    invariant cursor.own_id() == first.id and 0 <= source <= index
+    invariant if not has_collision { cursor.position() == passed and cursor.last_point() == last }
+    invariant if not has_collision and source < histories.size {
+      cursor.comes_from(histories[source])
+    }
+
+    if reloads.has(index) { cursor = cursor_sealed_and_loaded(cursor) }
+    held = all_points(history)
+    behind = passed - history.dropped()
+    is_wrong = history.id != first.id
+      or behind > held.size
+      or (last is not none and behind > 0 and held[behind - 1] != last)
+
+    proof if not has_collision {
+      series.cursor_is_not_fooled(cursor, histories[source], history)
+    }
+
+    answer = cursor.next(history) catch problem {
+      match problem {
+        :wrong_series if is_wrong => {}
+        :missed(count) if not is_wrong and behind < 0 and count == -behind =>
+          (passed, last) = (history.dropped(), none)
+        else => return false
+      }
+
+      continue
+    }
+
+    if is_wrong or behind < 0 or answer != held.get(behind) { return false }
+    if answer is none { continue }
+    (passed, last) = (passed + 1, answer)
+    spec source = index
+  }
+
+  true
+}
+
+// Rule 21. A sealed cursor loads with all that decides its answers.
+pub fn cursor_sealed_and_loaded(saved: SeriesCursor) -> SeriesCursor {
+  claim succeeds and result.own_id() == saved.own_id() and result.position() == saved.position()
+  claim succeeds and result.last_point() == saved.last_point()
+
+  SeriesCursor.from_bytes(saved.sealed_bytes())
+}
+
+// Rule 21. It's at most 64 bytes, and is refused with any one of them changed, or cut short
+// anywhere.
+pub fn cursor_shows_damage(saved: SeriesCursor, at: Size, byte: u8) -> Bool {
+  claim result
+
+  var bytes = saved.sealed_bytes()
+  if bytes.size > 64 { return false }
+  if at >= bytes.size { return true }
+  if not is_damaged_cursor(bytes[..at]) { return false }
+  if bytes[at] == byte { return true }
+  proof series.change_breaks_cursor_seal(bytes, at, byte)
+  bytes[at] = byte
+  is_damaged_cursor(bytes)
+}
+
+// A sealed cursor doesn't load as a chunk or a series, nor any form of those as a cursor.
+pub fn cursors_are_told_apart(
+  cursor: SeriesCursor,
+  chunk: Chunk,
+  saved: Series,
+  limits: Limits,
+) -> Bool {
+  claim result
+
+  _ = Chunk.from_bytes(cursor.sealed_bytes()) catch _ {
+    return is_damaged_series(cursor.sealed_bytes(), limits)
+      and is_damaged_cursor(chunk.bytes())
+      and is_damaged_cursor(chunk.sealed_bytes())
+      and is_damaged_cursor(saved.sealed_bytes())
+  }
+
+  false
+}
+
+fn is_damaged_cursor(bytes: [u8]) -> Bool {
+  _ = SeriesCursor.from_bytes(bytes) catch _ { return true }
+  false
 }

@@ -72,6 +72,7 @@ test "every kind of step keeps a series' latest points" {
     c,
     :new_cursor,
     :follow,
+    :reload_cursor,
     :expire(3),
     :expire(4),
     :reload(two_small_chunks),
@@ -106,4 +107,28 @@ test "a sealed series loads, unless it's damaged anywhere" (id: u64, values: Lis
     expect series_shows_a_changed_byte(saved, two_small_chunks, at, byte)
     expect series_shows_a_cut(saved, two_small_chunks, at)
   }
+}
+
+test "a cursor answers by its place, among series with few values" (
+  drawn: List<List<u8>>,
+  turns: List<u8>,
+  reloads: List<u8>,
+) {
+  all = drawn.map(values => {
+    var history = Series.new(28, 2)
+    for time, value in values { history.append(time, F64(value % 2)) }
+    history
+  }) + [Series.new(28, 2, id: 1)]
+
+  histories = turns.map(turn => all[Int(turn) % all.size])
+  expect answers_by_its_place(all[0], histories, reloads.map(index => Int(index % 8)))
+}
+
+test "a sealed cursor is refused if it's damaged anywhere" (id: u64, values: List<u64>, byte: u8) {
+  var saved = Series.new(28, 2, id)
+  for time, bits in values { saved.append_bits(time, bits) }
+  var cursor = saved.cursor()
+  _ = cursor.next(saved)
+  expect cursors_are_told_apart(cursor, Chunk.new(28, id), saved, two_small_chunks)
+  for at in 0..64 { expect cursor_shows_damage(cursor, at, byte) }
 }

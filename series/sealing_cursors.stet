@@ -35,9 +35,26 @@ DamagedCursor is Shown {
   }
 }
 
+// Whether bytes have a sealed cursor's version and size, and end with the checksum of the rest.
+pub spec fn has_cursor_seal(bytes: [u8]) -> Bool {
+  bytes.size == 38 and bytes[0] == 4 and bytes.load_le32(34) == crc.crc32_of(0, bytes[..34])
+}
+
+pub spec fn SeriesCursor.is_sealed_as(self, bytes: [u8]) -> Bool {
+  has_cursor_seal(bytes)
+    and bytes[1] == Int(@last is not none)
+    and bytes.load_le64(2) == @id
+    and bytes.load_le64(10) == @passed
+    and bytes.le_i64(18) == (@last?.time else 0)
+    and bytes.load_le64(26) == (@last?.bits else 0)
+}
+
 // Returns the cursor as it stands, to be saved or sent. Save it before its series, since a cursor
 // that's ahead of the series' save fails as the wrong series. This allocates.
 pub fn SeriesCursor.sealed_bytes(self) -> List<u8> {
+  claim never panics
+  claim @is_sealed_as(result)
+
   last = @last else no_point
   var sealed = List<u8>()
   sealed.reserve(cursor_size)
@@ -54,6 +71,20 @@ pub fn SeriesCursor.sealed_bytes(self) -> List<u8> {
 // Loads what `sealed_bytes` returned. Its first read decodes the chunk that it's in, up to its
 // place.
 pub fn SeriesCursor.from_bytes(bytes: [u8]) -> SeriesCursor fails DamagedCursor {
+  claim never panics
+  claim terminates
+  claim if succeeds { result.is_sealed_as(bytes) }
+  claim every saved: SeriesCursor {
+    if saved.is_sealed_as(bytes) { succeeds }
+  }
+
+  // It has read from no chunk, so none can fool it.
+  claim if succeeds {
+    every series: Series {
+      result.comes_from(series) and result.follows(series) == result.has_place_in(series)
+    }
+  }
+
   found = bytes.first() else fail :wrong_size
   if found != cursor_version { fail :unknown_version(found) }
   if bytes.size != cursor_size { fail :wrong_size }

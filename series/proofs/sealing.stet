@@ -46,3 +46,12 @@ pub proof fn change_breaks_seal(sealed: [u8], at: Int, byte: u8) {
 
   if at < covered { crc.crc32_shows_change(0, sealed[..covered], at, byte) }
 }
+
+// So does a cursor's.
+pub proof fn change_breaks_cursor_seal(sealed: [u8], at: Int, byte: u8) {
+  require has_cursor_seal(sealed), 0 <= at < sealed.size, byte != sealed[at]
+
+  claim not has_cursor_seal(sealed.with_item_at(at, byte))
+
+  if at < 34 { crc.crc32_shows_change(0, sealed[..34], at, byte) }
+}
