@@ -173,6 +173,7 @@ pub fn Series.from_bytes(bytes: [u8], capacity: Capacity, max_chunks: MaxChunks)
 
   proof summary.one_more_chunk(chunks, chunks.size - 1)
   prove packed[at..] == last.bytes
+  prove seriespack.is_saved_chunk(seriespack.plain_form(packed[at..]), last.count)
   var newest = Chunk.from_bytes(packed[at..]) catch _ { panic("the chunk has been checked") }
   newest.grow_exactly_to(capacity)
   prove identical(Summary.of(newest, last.start), last)
