@@ -28,6 +28,7 @@ pub inline fn extend(digest: u64, bytes: [u8], from: Size, to: Size) -> u64 {
 
   var sum = digest
   for index in from / 64..to / 64 {
+    // Both sums gain the same terms, so one that began wrong never comes right.
     invariant (sum == sum_of_terms(bytes, index)) == (digest == digest_of(bytes, from))
 
     sum +%= term(stream.peek(bytes, 64 * index), u64(index))
@@ -81,13 +82,5 @@ inline fn tail_of(bytes: [u8], end: Size) -> u64 {
   require end / 8 + 16 <= bytes.size
   claim result == tail_in(bytes, end)
 
-  proof stream.field_in_peek(
-    bytes,
-    64 * (end / 64),
-    bits_at(bytes, 64 * (end / 64), 64),
-    64,
-    0,
-    end % 64,
-  )
   stream.peek(bytes, 64 * (end / 64)) & ((u64(1) << (end % 64)) - 1)
 }

@@ -76,10 +76,7 @@ pub proof fn cursor_is_not_fooled(cursor: SeriesCursor, source: Series, series: 
     }
   } by {
     if cursor.has_read(was) and now.start == was.start and now.has_fingerprint(cursor.seen) {
-      prove have_same_bits(was.bytes, now.bytes, header_bits, cursor.seen.end) by {
-        unfold source.collides_with(series)
-      }
-
+      prove have_same_bits(was.bytes, now.bytes, header_bits, cursor.seen.end)
       same_bits_are_read(cursor, was, now)
     }
   }
@@ -137,6 +134,5 @@ proof fn cursors_stay_in_finished(before: Series, series: Series, point: Point) 
 
   claim series.continues(before)
 
-  places_stay(before, series, [point])
   ends_are_known(before)
 }
