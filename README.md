@@ -64,7 +64,7 @@ doesn't fit, and drops the oldest whole when that would be one too many. You can
 chunks by their age.
 
 ```stet
-import metrics/seriespack/series { Series }
+import metrics/seriespack/series { Series, SeriesCursor }
 
 fn main() {
   // Each chunk's capacity, the most chunks to keep, and an id that no other series has.
@@ -77,8 +77,13 @@ fn main() {
   expired = history.expire_before(86_400 - 6 * 3600)
   Console.print("{expired} points expired")
 
-  // A restart may change the two numbers, and cursors carry on.
-  history = Series.from_bytes(history.sealed_bytes(), 8192, 24)
+  // Save the cursor first. One that's ahead of its series' save fails as the wrong series.
+  saved_cursor = cursor.sealed_bytes()
+  saved_history = history.sealed_bytes()
+
+  // A restart may change the two numbers, and the cursor carries on.
+  history = Series.from_bytes(saved_history, 8192, 24)
+  cursor = SeriesCursor.from_bytes(saved_cursor)
   loop {
     answer = cursor.next(history) catch :missed(count) {
       Console.print("{count} points were dropped before they were read")
@@ -106,12 +111,27 @@ demo/main.stet has an alarm that keeps up, and a report that doesn't. Build it w
 | `cursor.next(series)` | Reads the next point, or returns none for now. If points were dropped first, it fails once with `:missed(count)`, and then goes on from the oldest. |
 | `sealed_bytes()` | Copies the chunks, at any time, with the id, the dropped count and a checksum. That's 28 bytes more than the packed size, or 36 if every point has expired. |
 | `Series.from_bytes(bytes, capacity, max_chunks)` | Loads that form. Chunks keep their points, and the newest goes on filling to the new capacity. It fails with `DamagedSeries`, or for sound bytes with `DoesNotFit`, which has the least two numbers that would do. |
+| `cursor.sealed_bytes()` | Copies the cursor's id, place and last point, at any time, with a checksum. That's 38 bytes. |
+| `SeriesCursor.from_bytes(bytes)` | Loads that form, with no series, or fails with `DamagedCursor`. |
 
 **Give each series its own id.** A cursor fails with `:wrong_series`, and stays as it was, on a
-series that has another id, or has accepted fewer points than the cursor has passed. Other series
-with the same id can't be told apart, and may give wrong points, though never a crash. That includes
-a series that's loaded from a save which the cursor had read past, and is then given other points,
-so make new cursors after such a restart.
+series that has another id, or has accepted fewer points than the cursor has passed.
+
+**A cursor knows the last point that it gave,** unless it's new or has just reported missed points.
+If the series holds a point in that place with another time or other bits, as it may after an
+earlier save is loaded, the cursor fails with `:wrong_series` too, even with nothing more to read.
+Make a new cursor then. Otherwise it answers by its place, and any point that it gives is the
+series' own in that place. There are limits:
+
+- A point that has been dropped can't be compared, and no point but the last is. So a cursor may
+  carry on in a series whose earlier points aren't the ones that it gave.
+- This needn't withstand points that were chosen to fool it. A cursor knows the chunk that it's
+  reading by a 64-bit digest. If another chunk has other bits and the same digest, the cursor may
+  give points that were never appended, though it never crashes.
+
+**Save the cursor first,** since one that's ahead of its series' save fails as the wrong series. One
+that's behind only gives some points again. What counts is the order of the two `sealed_bytes`
+calls. If you store them separately, don't let a crash leave the new cursor with the old series.
 
 **A full series holds between `max_chunks - 1` and `max_chunks` chunks' worth,** so keep one more
 than your history needs. One that keeps a single chunk drops every point each time that chunk fills.
@@ -125,8 +145,13 @@ and it refuses a point that's earlier than the last one that it accepted, also o
 loaded. Versions of this package that can't expire refuse its sealed form as damaged, until it has a
 point again.
 
-**The sealed layout** is described at the top of series/sealing.stet. It has no capacity or most
-chunks in it, and doesn't load as a chunk, nor a chunk as a series.
+**One mistaken time that's far in the future blocks a series,** since every earlier point is then
+refused. That goes on once the point has expired, and after a reload. The way out is a new series,
+with a new id and new cursors.
+
+**The sealed layouts** are described at the top of series/sealing.stet and
+series/sealing_cursors.stet. A series' has no capacity or most chunks in it. None of a chunk, a
+series and a cursor loads as another of them.
 
 ## Size and speed
 These are from test/millions.stet, with ten million points of each series, on one core of a busy,
@@ -159,12 +184,26 @@ A new or loaded chunk takes about 1.7 KB beyond its capacity, and a cursor 1.1 K
 a chunk may take twice as much in all, which keeps many small growths quick. To store many finished
 chunks, keep their sealed bytes.
 
-A series asks for its chunks' capacities, 48 bytes a chunk and under 2 KB, whether it's new or
-loaded. The allocator may round that up. test/month.stet keeps a month of a reading a second, in
-1,024 chunks of 4 KB. Appending takes about 23 ns a point, as it does in one chunk, and reading,
-following or reloading about 15 ns. The last hour takes about 50 µs, and the month 35 ms. Beginning
-a chunk takes about 60 ns, and a pass over its bytes, which only shows if a chunk holds just a few
-points.
+A series asks for its chunks' capacities, 56 bytes a chunk and under 2 KB, whether it's new or
+loaded. So it never asks for more than the capacities, 64 bytes a chunk and 4 KB. **The allocator
+rounds that up, so budget for more.** These are the measured peaks of 10,000 full series, on Linux:
+
+| Chunks | That limit | Peak | Excess | With `cores.use_huge_pages()` |
+|-|-:|-:|-:|-:|
+| 24 of 1,024 bytes | 295,000 KB | 290,544 KB | none | none |
+| 24 of 4,096 | 1,015,000 KB | 1,045,084 KB | 3% | 8% |
+| 2 of 8,192 | 201,250 KB | 202,640 KB | 1% | 2% |
+| 2 of 16,384 | 361,250 KB | 405,080 KB | 12% | 13% |
+| 2 of 32,768 | 681,250 KB | 725,956 KB | 7% | 19% |
+
+test/month.stet keeps a month of a reading a second, in 1,024 chunks of 4 KB. Appending takes about
+23 ns a point, much as it does in one chunk, and reading, following or reloading about 15 ns. The
+last hour takes about 50 µs, and the month 35 ms. Beginning a chunk takes about 60 ns, and a pass
+over its bytes, which only shows if a chunk holds just a few points.
+
+A series' cursor decodes its chunk again, up to its place, on its first read after it's loaded or
+after a restore has changed that chunk. So may each read that finds another point in place of its
+last.
 
 Expiring searches the chunks' times, and then takes a few nanoseconds for each that it drops. If
 that empties the series, it also makes one pass over a chunk's capacity.
@@ -218,11 +257,18 @@ And for every series, whether it's new, expired or loaded:
   It always finishes, and never fails or panics.
 - **A range gives exactly the points within it,** in order, and `points()` gives them all.
 - **A cursor that's kept to its own series gives each point once and in order, or counts it as
-  missed,** however its reads interleave with appends, expiries and reloads. It misses only points
-  that have been dropped, and returns none only when it has caught up.
+  missed,** however its reads interleave with appends, expiries, and up-to-date reloads of the
+  series or the cursor. It misses only points that have been dropped, and returns none only when it
+  has caught up.
 - **A cursor fails with `:wrong_series`** on a series that has another id, or has accepted fewer
-  points than the cursor has passed, and it stays as it was. On any other wrong series, it may give
-  points that were never appended, and their times may go back.
+  points than the cursor has passed. That failure always leaves it as it was.
+- **Whichever saves or other series a cursor is given, it gives only the point that's held in its
+  place,** unless two of their chunks begin with different bits that have the same digest. With that
+  same exception, it fails with `:wrong_series` exactly as above or when another point is held in
+  place of its last, and counts missed points rightly. That such chunks are rare is only tested.
+- **A sealed cursor is at most 64 bytes, and loads with the same id, place and last point,** so it
+  gives the same answers, with that exception. With any one byte changed, or cut short anywhere,
+  it's refused. It doesn't load as a chunk or a series, nor either of those as a cursor.
 - **A sealed series loads with the same id, dropped count, last accepted time and chunks,** if they
   fit the capacity and the most chunks that you give, and otherwise fails with `DoesNotFit`. They
   always fit the series' own. That's for up to 2^62 points ever accepted. Whatever bytes load, their
@@ -238,9 +284,9 @@ The compiler also checks that appending, expiring and reading with a cursor neve
 
 For both chunks and series, the proofs have these limits:
 
-- **The rules for cursors cover reloading an up-to-date save, and not an earlier one.** If you go
-  back to an earlier save and append other points, an old cursor may make up points with no failure,
-  so make new cursors.
+- **The rules for a lone chunk's cursor cover an up-to-date save, and not an earlier one.** If you
+  go back to an earlier save of a chunk and append other points, an old cursor may make up points
+  with no failure, so make new cursors.
 - Nothing is proved of damage to several bytes.
 - They assume that memory doesn't run out, and take as given the claims of Stet's std and
   cursor/low_bits.
@@ -266,10 +312,13 @@ first `stet prove`. If that program says `must not panic`, Stet refuses its call
 - That a cursor notices a chunk with the same id and another first point.
 - That each of a series' chunks has the bytes of a new chunk that's given the same points, and that
   a loaded series goes on to the same bytes as one that was never saved. tests/model.tests compares
-  a series with a list of plain coders, under generated appends, expiries, ranges, cursors and
-  reloads.
-- That a series keeps to its memory, and that a range decodes no chunk that's wholly outside it.
+  a series with a list of plain coders, under generated appends, expiries, ranges, cursors,
+  reloads and restores of earlier saves.
+- That a series asks for no more than its memory, and that a range decodes no chunk that's wholly
+  outside it.
 - That expiring decodes no point, which test/month.stet judges by its time.
 - That a series that was sealed by the version before expiring still loads.
-- Which kind of `DamagedSeries` is reported, and the numbers in `DoesNotFit`.
-- That a series' cursor carries on when an earlier save is loaded, and given the same points again.
+- Which kind of `DamagedSeries` or `DamagedCursor` is reported, and the numbers in `DoesNotFit`.
+- That chunks with different bits have different digests. series/fingerprint.tests tries changes of
+  one bit and of two.
+- That following a growing chunk doesn't decode it again, which test/month.stet judges by its time.

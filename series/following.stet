@@ -126,7 +126,6 @@ pub fn Series.cursor(self) -> SeriesCursor {
 // or holds another point where the cursor gave its last.
 pub fn SeriesCursor.next(edit self, series: Series) -> Point? fails CursorProblem {
   spec behind = (old self).position() - series.dropped()
-
   spec is_right = (old self).is_right_about(series)
   spec has_place = (old self).has_place_in(series)
 
