@@ -1,26 +1,29 @@
 # Notes
 
-## Open questions
-None.
-
 ## Rules that must always hold
 1. Every timestamp and every value comes back bit for bit and in order, including negative zero and
    every not-a-number pattern.
-2. A point that's earlier than the last one is refused, even if that one has expired, and a refused
-   point leaves the chunk or the series exactly as it was.
+2. A point that's earlier than the last one that was accepted is refused, and a refused point leaves
+   the chunk or the series exactly as it was. A series that expiring has emptied remembers that
+   time, also once it's sealed and loaded, though its `last_time()` is none.
 3. Each value is stored against the cheapest of the earlier values that were examined.
 4. A steady series costs a few bits a point.
 5. Appending never allocates, even when a series begins a chunk or drops one.
 6. A reader of a growing chunk sees every point once, however its reads and the appends interleave.
 7. Damaged bytes never crash the program that loads them.
-8. A cursor that has given a point never gives a point, or says it has caught up, on a chunk with
-   another id.
-9. A sealed chunk loads with the same id and the same points, bit for bit.
-10. A sealed chunk or series with any one byte changed, or cut short anywhere, is refused.
-11. A series holds exactly the latest points that it accepted, bit for bit and in order, also once
-    sealed and loaded. A range gives exactly those within it.
+8. A chunk's cursor that has given a point never gives a point, or says it has caught up, on a chunk
+   with another id.
+9. A sealed chunk or series loads with the same id and the same points, bit for bit. A sealed cursor
+   is at most 64 bytes, and loads as one that gives the same answers.
+10. A sealed chunk, series or cursor with any one byte changed, or cut short anywhere, is refused.
+11. A series holds exactly the latest points that it accepted, bit for bit and in order. A range
+    gives exactly those within it.
 12. However reads, appends, expiries and reloads interleave, a series' cursor gives each point once
-    and in order, or counts it as missed. It never misses one that's still held.
+    and in order, or counts it as missed, and never misses one that's still held. Whichever save was
+    loaded, it gives only points that the series holds, each in its own place, though that needn't
+    withstand points that were chosen to fool it. It knows the last point that it gave, unless it's
+    new or has just reported missed points. If the series holds another point in that place, the
+    cursor fails as the wrong series and stays as it was, even with nothing more to read.
 13. A series asks for no more memory than its chunks' capacities, plus 4 KB, plus 64 bytes a chunk.
     The allocator may round that up.
 14. Expiring never drops a point that's at the given time or later, and leaves no chunk whose points
@@ -30,15 +33,6 @@ None.
 16. Expiring takes any time, never fails, never allocates, and decodes no point.
 17. A sealed series that claims more than 2^62 points is refused as damaged, so that forged bytes
     can't overflow its count. An append panics once a series has really accepted nearly 2^63.
-18. A series that expiring has emptied remembers the time of its last point, and refuses an earlier
-    one, also once it's sealed and loaded. Its `last_time()` is none, as for any empty series.
-19. Whichever save was loaded, a series' cursor gives only points that the series holds, each in its
-    own place. This needn't withstand points that were chosen to fool it.
-20. A series' cursor knows the last point that it gave, unless it's new or has just reported missed
-    points. If the series holds another point in that place, the cursor fails as the wrong series
-    and stays as it was, even with nothing more to read.
-21. A sealed cursor is at most 64 bytes, and loads as one that gives the same answers. With any one
-    byte changed, or cut short anywhere, it's refused.
 
 ## Other rules
 - A point at the same time as the last one is accepted.

@@ -256,7 +256,7 @@ pub fn expiring_counts_its_points(edit history: Series, time: Int) -> Bool {
     and (history.count() == 0) == is_quiet
 }
 
-// Rule 11. A sealed series loads under its own limits, or any higher ones, with all that it had.
+// Rule 9. A sealed series loads under its own limits, or any higher ones, with all that it had.
 pub fn series_sealed_and_loaded(saved: Series, limits: Limits) -> Series {
   proved require saved.limits().0 <= limits.capacity, saved.limits().1 <= limits.max_chunks
   require saved.dropped() + saved.count() <= series.max_loaded_points
@@ -320,7 +320,7 @@ pub fn points_of_any_series(bytes: [u8], limits: Limits) -> List<Point> {
   loaded.points().list()
 }
 
-// Rules 19, 20 and 21. A cursor is given any series at all, in any order, and is sealed and loaded
+// Rules 9 and 12. A cursor is given any series at all, in any order, and is sealed and loaded
 // before any of those reads. Unless two of the series have fingerprints that collide, each answer
 // is the one that its place and last point call for, and each point is that series' own.
 pub fn answers_by_its_place(first: Series, histories: [Series], reloads: [Int]) -> Bool {
@@ -370,7 +370,7 @@ pub fn answers_by_its_place(first: Series, histories: [Series], reloads: [Int]) 
   true
 }
 
-// Rule 21. A sealed cursor loads with all that decides its answers.
+// Rule 9. A sealed cursor loads with all that decides its answers.
 pub fn cursor_sealed_and_loaded(saved: SeriesCursor) -> SeriesCursor {
   claim succeeds and result.own_id() == saved.own_id() and result.position() == saved.position()
   claim succeeds and result.last_point() == saved.last_point()
@@ -378,7 +378,7 @@ pub fn cursor_sealed_and_loaded(saved: SeriesCursor) -> SeriesCursor {
   SeriesCursor.from_bytes(saved.sealed_bytes())
 }
 
-// Rule 21. It's at most 64 bytes, and is refused with any one of them changed, or cut short
+// Rules 9 and 10. It's at most 64 bytes, and is refused with any one of them changed, or cut short
 // anywhere.
 pub fn cursor_shows_damage(saved: SeriesCursor, at: Size, byte: u8) -> Bool {
   claim result
