@@ -65,7 +65,17 @@ fn reads_back(history: History, value: u64, slot: Slot, at: u8) -> Bool {
   end == at + code.size() and history.read(bytes, at) == Decoded { value, span, end }
 }
 
-test "any value is read back against any slot" (history: History, value: u64, slot: Slot, at: u8) {
+// The newest slot always holds the previous value, and `Latest.read` requires that. All else in a
+// history is free.
+test "any value is read back against any slot" (
+  latest: Latest,
+  slots: Slots,
+  value: u64,
+  slot: Slot,
+  at: u8,
+) {
+  var history = History { latest, slots }
+  history.slots[latest.slot] = latest.value
   expect reads_back(history, value, slot, at)
   expect reads_back(history, value, history.latest.slot, at)
   expect reads_back(history, history.slots[slot], slot, at)
