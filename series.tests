@@ -1,5 +1,5 @@
-import codec
 import sim
+import ./tests/helpers { hex_bytes, reading, with_checksum }
 
 // The ticket's series S. Each chunk holds 27 of its points.
 fn s_at(count: Int, max_chunks: Int = 2, capacity: Int = 28) -> Series {
@@ -60,7 +60,7 @@ test "a loaded chunk grows by just what's asked" {
 }
 
 fn s_points(from: Int, to: Int) -> List<Point> {
-  List.filled_by((to - from) / 15 + 1, i => Point { time: from + 15 * i, bits: 1.0.bits() })
+  List.filled_by((to - from) / 15 + 1, i => reading(from + 15 * i, 1.0))
 }
 
 test "a series gives the points that it holds" {
@@ -258,15 +258,8 @@ test "a saved chunk doesn't load as a series, nor the reverse" {
 
 // The layout by hand, for S's id, with a checksum that's right for whatever it's given.
 fn sealed_by_hand(dropped: u64, packed: [u8]) -> List<u8> {
-  var bytes = concat([
-    [3],
-    u64(28 + packed.size).le_bytes()[..7],
-    u64(7).le_bytes(),
-    dropped.le_bytes(),
-    packed,
-  ])
-  bytes.put_le32(crc.crc32(0, bytes))
-  bytes
+  size = u64(28 + packed.size).le_bytes()
+  with_checksum(concat([[3], size[..7], u64(7).le_bytes(), dropped.le_bytes(), packed]))
 }
 
 fn chunk_at(times: [Int]) -> Chunk {
@@ -346,7 +339,7 @@ test "a chunk that ends at the time when the next begins expires by its own last
   series.append(1391, 2.0)
   expect series.expire_before(1390) == 0
   expect series.expire_before(1391) == 27
-  expect series.points().list() == [1390, 1391].map(time => Point { time, bits: 2.0.bits() })
+  expect series.points().list() == [1390, 1391].map(time => reading(time, 2.0))
   expect series.packed_size() == 20
 }
 
@@ -384,7 +377,7 @@ test "expired chunks aren't sealed" {
 test "bytes that were sealed before there was expiring still load, and expire" {
   hex = "034d0000000000000700000000000000000000000000000001e0000000000000005ef0ffffffffffff"
     + "4b27ffd34355555555555501a2000000000000000aeaffffffffffff4b27ff03f87cdbb8"
-  sealed = codec.from_hex(hex) else panic("it's hex")
+  sealed = hex_bytes(hex)
   expect s_at(28).sealed_bytes() == sealed
   var series = Series.from_bytes(sealed, 28, 3)
   expect series.expire_before(1400) == 27
@@ -427,7 +420,7 @@ test "an emptied series refuses a point that's earlier than its last, also once 
   expect series.append(last - 1, 1.0) fails OutOfOrder { last_time: last }
   expect series.sealed_bytes() == sealed and series.facts() == (0, none, none, 1, 0)
   series.append(last, 2.0)
-  expect series.points().list() == [Point { time: last, bits: 2.0.bits() }]
+  expect series.points().list() == [reading(last, 2.0)]
 }
 
 test "an emptied series fills all of its chunks again" {
@@ -476,10 +469,6 @@ test "an emptied series loads in no more memory than a new one takes" {
   expect 5000 * 3 < allocated <= (5000 + 64) * 3 + 4096
 }
 
-fn readings(pairs: [(Int, F64)]) -> List<Point> {
-  pairs.map(((time, value)) => Point { time, bits: value.bits() })
-}
-
 fn Series.give(edit self, pairs: [(Int, F64)]) {
   for (time, value) in pairs { @append(time, value) }
 }
@@ -501,18 +490,18 @@ test "a cursor fails on an earlier save that has been given other points, and st
   var (t, loaded, a) = t_and_save_and_a()
   before = copy a
   is_asked_each_time = each(false, true)
-  others = [(1090, 21.7), (1105, 21.6), (1120, 21.6), (1135, 21.5)]
-  for (time, value) in others {
+  others = [reading(1090, 21.7), reading(1105, 21.6), reading(1120, 21.6), reading(1135, 21.5)]
+  for point in others {
     if is_asked_each_time { expect a.next(loaded) fails :wrong_series }
-    loaded.append(time, value)
+    loaded.append_bits(point.time, point.bits)
   }
 
   expect a.next(loaded) fails :wrong_series
   expect a == before
   var fresh = loaded.cursor()
-  expect fresh.rest(loaded) == readings([(1000, 21.3), (1015, 21.4)]) + readings(others)
+  expect fresh.rest(loaded) == [reading(1000, 21.3), reading(1015, 21.4)] + others[..]
   t.append(1045, 21.5)
-  expect a.rest(t) == readings([(1045, 21.5)])
+  expect a.rest(t) == [reading(1045, 21.5)]
 }
 
 test "a cursor carries on in an earlier save only if that has been given its last point again" {
@@ -523,14 +512,14 @@ test "a cursor carries on in an earlier save only if that has been given its las
   other.give([(1045, 21.5)])
   expect a.next(other) fails :wrong_series
   same.give([(1030, 21.4), (1045, 21.5)])
-  expect a.rest(same) == readings([(1045, 21.5)])
+  expect a.rest(same) == [reading(1045, 21.5)]
 }
 
 test "a cursor gives a series' own points, though others came before its last one" {
   var (_, _, a) = t_and_save_and_a()
   var other = Series.new(4096, 24, id: 1)
   other.give([(1000, 21.3), (1020, 99.0), (1030, 21.4), (1045, 21.5), (1060, 21.5)])
-  expect a.rest(other) == readings([(1045, 21.5), (1060, 21.5)])
+  expect a.rest(other) == [reading(1045, 21.5), reading(1060, 21.5)]
 }
 
 test "a cursor tells apart two loads of one save" {
@@ -552,7 +541,7 @@ test "a cursor compares its last point across chunks, until that's dropped" {
   expect loaded.chunk_count() == 3
   expect cursor.next(loaded) fails :wrong_series
   expect loaded.expire_before(1406) == 28
-  expect cursor.rest(loaded) == readings([(1420, 0.1)])
+  expect cursor.rest(loaded) == [reading(1420, 0.1)]
 }
 
 test "a cursor compares bits, so it tells apart the two zeros, and two NaNs" {
@@ -572,7 +561,7 @@ test "a cursor that has just missed points knows no last point" {
   expect cursor.next(series) fails :missed(26)
   var other = Series.new(4096, 1, id: 7)
   for time in 0..28 { other.append(time, 2.0) }
-  expect cursor.rest(other) == readings([(27, 2.0)])
+  expect cursor.rest(other) == [reading(27, 2.0)]
 }
 
 // The two chunks have the same size and the same latest points. The last is stored as a slot, whose
@@ -592,7 +581,7 @@ test "a cursor notices one other value, however long ago it read that" {
   var cursor = both[0].cursor()
   for _ in 0..50 { expect cursor.next(both[0]) is not none }
   expect both[0].packed_size() == both[1].packed_size()
-  expect cursor.rest(both[1]) == readings([(50, 3.5)])
+  expect cursor.rest(both[1]) == [reading(50, 3.5)]
 }
 
 test "a sealed cursor answers as the saved one does" {
@@ -608,13 +597,13 @@ test "a sealed cursor answers as the saved one does" {
   } else {
     series.go_on_to(110)
     expect cursor.next(series) fails :missed(14)
-    expect cursor.next(series) == Point { time: 1810, bits: 1.0.bits() }
+    expect cursor.next(series) == reading(1810, 1.0)
   }
 }
 
 test "a cursor that has given no point is sealed and loaded too" {
   var cursor = s_at(0).cursor().reloaded()
-  expect cursor.next(s_at(60, max_chunks: 3)) == Point { time: 1000, bits: 1.0.bits() }
+  expect cursor.next(s_at(60, max_chunks: 3)) == reading(1000, 1.0)
 }
 
 test "a sealed cursor with a changed byte, a cut or an extra byte is damaged" {
@@ -650,8 +639,7 @@ test "a sealed cursor doesn't load as a chunk or a series, nor the reverse" {
 fn cursor_by_hand(knows_last: u8, passed: u64, time: Int, bits: u64) -> List<u8> {
   var bytes: List<u8> = [4, knows_last]
   for word in [1, passed, u64.wrap(time), bits] { bytes.put_le64(word) }
-  bytes.put_le32(crc.crc32(0, bytes))
-  bytes
+  with_checksum(bytes)
 }
 
 test "a sealed cursor has the layout that's described" {

@@ -1,5 +1,4 @@
-import codec
-import crc
+import ./tests/helpers { hex_bytes, plain_bytes, reading, with_checksum }
 
 fn chunk_of(points: [Point], id: u64 = 0) -> Chunk {
   var chunk = Chunk.new(min_capacity + 20 * points.size, id)
@@ -206,14 +205,9 @@ test "a cursor doesn't go back to an earlier copy of its chunk" {
   expect cursor.next(chunk_of(points[..1])) fails WrongChunk {}
 }
 
-// Builds a chunk's bytes from its points' bits, given in the order that they're written.
-fn saved(written: Str) -> List<u8> {
-  bits = written.bytes.filter(digit => digit != ' ')
-  var bytes = List<u8>()
-  bytes.put_le64(u64(64 + bits.size) * 256 + 1)
-  bytes.grow_by((bits.size + 7) / 8, 0)
-  for i, digit in bits { bytes[8 + i / 8] |= (digit - '0') << (i % 8) }
-  bytes
+// Turns written digits into bits. Spaces mean nothing.
+fn bits_of(written: Str) -> List<u8> {
+  written.bytes.filter(digit => digit != ' ').map(digit => digit - '0')
 }
 
 test "the format, worked by hand" {
@@ -222,21 +216,15 @@ test "the format, worked by hand" {
     Point { time: start + time, bits: u64(bits) }
   })
 
-  bytes = saved(
-    // No change in spacing, and a new span of 2 bits from bit 4.
-    "1  101 001000 100000 11"
-      +
-        // The spacing grows by 3, and the value repeats.
-        "01 0110  0"
-      +
-        // The value changes within the span.
-        "1  100 01"
-      +
-        // 1 less, and against slot 0.
-        "01 1000  111 0000000 000010 111100 1111111111111111"
-      + "1  110 0100000"  // The value in slot 2.
-  )
+  codes = [
+    "1  101 001000 100000 11",  // No change in spacing, and a new span of 2 bits from bit 4.
+    "01 0110  0",  // The spacing grows by 3, and the value repeats.
+    "1  100 01",  // The value changes within the span.
+    "01 1000  111 0000000 000010 111100 1111111111111111",  // 1 less, and against slot 0.
+    "1  110 0100000",  // The value in slot 2.
+  ]
 
+  bytes = plain_bytes(bits_of(codes.join("")))
   expect chunk_of(points).bytes() == bytes
   expect Chunk.from_bytes(bytes).points().list() == points
   expect Chunk.new(100).bytes() == [1, 64, 0, 0, 0, 0, 0, 0]
@@ -276,9 +264,9 @@ test "each kind of damage is named" {
   expect Chunk.from_bytes([1, 255, 255, 255, 255, 255, 255, 255]) fails :wrong_size
 
   // A code that runs past the end, a span that runs off the word, and a time that goes back.
-  expect Chunk.from_bytes(saved("1 0  1 110 000")) fails :bad_point(1)
-  expect Chunk.from_bytes(saved("1 0  1 101 111111 100000 11")) fails :bad_point(1)
-  expect Chunk.from_bytes(saved("01 0100 0  01 1000 0")) fails :bad_point(1)
+  expect Chunk.from_bytes(plain_bytes(bits_of("1 0  1 110 000"))) fails :bad_point(1)
+  expect Chunk.from_bytes(plain_bytes(bits_of("1 0  1 101 111111 100000 11"))) fails :bad_point(1)
+  expect Chunk.from_bytes(plain_bytes(bits_of("01 0100 0  01 1000 0"))) fails :bad_point(1)
 
   // A stray bit in the padding.
   expect Chunk.from_bytes([1, 66, 0, 0, 0, 0, 0, 0, 0b1000_0001]) fails :bad_point(1)
@@ -309,17 +297,17 @@ test "after any flipped bit, a chunk is refused or is in order and can be append
 
 test "a code that isn't the shortest is accepted" {
   // An unchanged spacing in one group, and a repeat that names its slot.
-  points = Chunk.from_bytes(saved("01 0000  110 0000000")).points().list()
+  points = Chunk.from_bytes(plain_bytes(bits_of("01 0000  110 0000000"))).points().list()
   expect points == [Point { time: Int.min_value(), bits: 0 }]
 }
 
 test "a cursor fails at an impossible code in another chunk that begins the same way" {
-  own = Chunk.from_bytes(saved("1 0  1 0  1 0  1 0"))
+  own = Chunk.from_bytes(plain_bytes(bits_of("1 0  1 0  1 0  1 0")))
   var cursor = Cursor.new()
   for _ in 0..4 { expect cursor.next(own) is not none }
 
   // The cursor lands inside the second time, whose bits then read as a span that runs off the word.
-  other = Chunk.from_bytes(saved("1 0  00001 0110111111111111 0"))
+  other = Chunk.from_bytes(plain_bytes(bits_of("1 0  00001 0110111111111111 0")))
   before = cursor
   expect cursor.next(other) fails WrongChunk {}
   expect cursor == before
@@ -360,17 +348,10 @@ test "a cursor hasn't caught up with another chunk just because it's the same si
   expect cursor.next(zeros_at([0, 2])) fails WrongChunk {}
 }
 
-fn Point.of(time: Int, value: F64) -> Point { Point { time, bits: value.bits() } }
-
 // Two counters that were sampled together, and begin alike.
-const counter_a = [Point.of(1000, 0.0), Point.of(1015, 1.0)]
+const counter_a = [reading(1000, 0.0), reading(1015, 1.0)]
 
-const counter_b = [
-  Point.of(1000, 0.0),
-  Point.of(1015, 8.0),
-  Point.of(1030, 8.0),
-  Point.of(1045, 8.0),
-]
+const counter_b = [reading(1000, 0.0), reading(1015, 8.0), reading(1030, 8.0), reading(1045, 8.0)]
 
 test "a cursor fails on a chunk with another id, and then goes on with its own" {
   var own = chunk_of(counter_a, id: each(1, 0)), cursor = cursor_after(own)
@@ -380,18 +361,18 @@ test "a cursor fails on a chunk with another id, and then goes on with its own" 
   expect cursor == before
 
   own.append(1030, 2.0)
-  expect cursor.next(own) == Point.of(1030, 2.0)
+  expect cursor.next(own) == reading(1030, 2.0)
   expect cursor.next(own) is none
 }
 
 test "a cursor belongs to the chunk that gave its first point, and not to an empty one before it" {
   var cursor = Cursor.new()
   expect cursor.next(chunk_of([], id: 1)) is none
-  expect cursor.next(chunk_of(counter_b, id: 2)) == Point.of(1000, 0.0)
+  expect cursor.next(chunk_of(counter_b, id: 2)) == reading(1000, 0.0)
   expect cursor.next(chunk_of(counter_a, id: 1)) fails WrongChunk {}
 }
 
-const temperatures = [Point.of(1000, 21.3), Point.of(1015, 21.4), Point.of(1030, 21.3)]
+const temperatures = [reading(1000, 21.3), reading(1015, 21.4), reading(1030, 21.3)]
 
 fn thermometer() -> Chunk {
   var chunk = Chunk.new(36, id: 7)
@@ -403,10 +384,6 @@ test "a flipped bit in a sealed chunk doesn't load as other readings" {
   var bytes = thermometer().sealed_bytes()
   bytes[23] ^= 0x80
   expect Chunk.from_bytes(bytes) fails :bad_checksum
-}
-
-fn hex_bytes(written: Str) -> List<u8> {
-  codec.from_hex(written.replace(" ", "")) else panic("a test writes valid hex")
 }
 
 test "an empty chunk's sealed form" {
@@ -428,7 +405,7 @@ test "the sealed form of three temperatures" {
 }
 
 test "the largest id, negative zero and a NaN pattern come back from the sealed form" {
-  points = [Point.of(-5, -0.0), Point { time: -5, bits: 0x7ff0_0000_0000_0002 }]
+  points = [reading(-5, -0.0), Point { time: -5, bits: 0x7ff0_0000_0000_0002 }]
   loaded = Chunk.from_bytes(chunk_of(points, id: 18446744073709551615).sealed_bytes())
   expect loaded.id == 18446744073709551615 and loaded.points().list() == points
   expect points[0].bits == 1 << 63
@@ -455,8 +432,6 @@ test "loading reports the first kind of damage that a sealed form has" {
   expect Chunk.from_bytes(sealed_with(36, 0x06)) fails :bad_checksum
   expect Chunk.from_bytes(sealed_with(47, 0xcc)) fails :bad_checksum
 }
-
-fn with_checksum(bytes: [u8]) -> List<u8> { concat([bytes, crc.crc32(0, bytes).le_bytes()]) }
 
 test "a stray bit is a bad checksum, or with a fresh checksum, a bad point" {
   stray = sealed_with(35, 0x81)
@@ -485,6 +460,6 @@ test "a cursor goes on in a chunk that's loaded from the sealed form, but not fr
   loaded.grow_to(100)
   loaded.append(1045, 21.5)
   expect loaded.id == 7
-  expect cursor.next(loaded) == temperatures[2] and cursor.next(loaded) == Point.of(1045, 21.5)
+  expect cursor.next(loaded) == temperatures[2] and cursor.next(loaded) == reading(1045, 21.5)
   expect cursor.next(loaded) is none
 }

@@ -4,6 +4,7 @@
 
 import random
 import seriespack { Chunk, Cursor, Point }
+import ./helpers { plain_bytes }
 
 type Reader {
   bits: List<u8>,
@@ -73,23 +74,16 @@ fn Reader.read_all(edit self) -> Bool {
 
 fn digits(number: u64, count: Int) -> List<u8> { List.filled_by(count, i => u8((number >> i) & 1)) }
 
-fn saved(bits: [u8]) -> List<u8> {
-  var bytes = List<u8>()
-  bytes.put_le64(u64(64 + bits.size) * 256 + 1)
-  bytes.grow_by((bits.size + 7) / 8, 0)
-  for i, bit in bits { bytes[8 + i / 8] |= bit << (i % 8) }
-  bytes
-}
-
 // Returns the chunk that the bits load as, or none if they're rightly refused.
 fn check_against_plain(bits: List<u8>) -> Chunk? {
   var reader = Reader { bits }
   if not reader.read_all() {
-    expect Chunk.from_bytes(saved(bits)) fails :bad_point(index) and index == reader.points.size
+    expect Chunk.from_bytes(plain_bytes(bits)) fails :bad_point(index)
+      and index == reader.points.size
     return none
   }
 
-  chunk = Chunk.from_bytes(saved(bits))
+  chunk = Chunk.from_bytes(plain_bytes(bits))
   expect chunk.count == reader.points.size and chunk.last_time() == reader.points.last()?.time
   expect chunk.points().list() == reader.points
 
@@ -162,6 +156,7 @@ test "a time that goes back or overflows is found anywhere in a run" (good_count
     bits.extend(time_code(3, Int(i == good_count and not overflows)) + code)
   }
 
-  expect Chunk.from_bytes(saved(bits)) fails :bad_point(index) and index == Int(good_count) + 2
+  expect Chunk.from_bytes(plain_bytes(bits)) fails :bad_point(index)
+    and index == Int(good_count) + 2
   expect check_against_plain(bits) is none
 }
