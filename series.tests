@@ -1,14 +1,17 @@
 import sim
 import ./tests/helpers { hex_bytes, reading, with_checksum }
 
-// The ticket's series S. Each chunk holds 27 of its points.
-fn s_at(count: Int, max_chunks: Int = 2, capacity: Int = 28) -> Series {
+// A series with the id 7 that has accepted `count` steady points. Those have the value 1.0, at the
+// times 1000, 1015, 1030 and so on. 27 of them fill a chunk of 28 bytes, so its chunks begin at
+// 1000, 1405, 1810, 2215 and 2620.
+fn steady_series(count: Int, max_chunks: Int = 2, capacity: Int = 28) -> Series {
   var series = Series.new(capacity, max_chunks, id: 7)
-  series.go_on_to(count)
+  series.fill_to(count)
   series
 }
 
-fn Series.go_on_to(edit self, count: Int) {
+// Appends the next steady points, until the series has accepted `count` in all.
+fn Series.fill_to(edit self, count: Int) {
   for i in @accepted()..count { @append(1000 + 15 * i, 1.0) }
 }
 
@@ -18,25 +21,26 @@ fn Series.facts(self) -> (Int, Int?, Int?, Int, Int) {
 }
 
 test "a series has the id that it was given, or 0" {
-  expect s_at(each(0, 55)).id == 7 and Series.new(28, 1).id == 0
+  expect steady_series(each(0, 55)).id == 7 and Series.new(28, 1).id == 0
 }
 
 test "a series fills its chunks, and then drops the oldest whole" {
-  expect s_at(0).facts() == (0, none, none, 0, 0)
-  expect s_at(54).facts() == (54, 1000, 1795, 0, 56)
-  expect s_at(55).facts() == (28, 1405, 1810, 27, 49)
+  expect steady_series(0).facts() == (0, none, none, 0, 0)
+  expect steady_series(54).facts() == (54, 1000, 1795, 0, 56)
+  expect steady_series(55).facts() == (28, 1405, 1810, 27, 49)
 }
 
 test "a series of one chunk keeps its order when it drops every point" {
-  var series = s_at(28, max_chunks: 1)
+  var series = steady_series(28, max_chunks: 1)
   expect series.facts() == (1, 1405, 1405, 27, 21)
   expect series.append(1404, 1.0) fails OutOfOrder { last_time: 1405 }
 }
 
 test "an earlier point is refused and drops nothing, and one at the same time is accepted" {
-  var series = s_at(54)
+  var series = steady_series(54)
   expect series.append(1794, 2.0) fails OutOfOrder { last_time: 1795 }
-  expect series.facts() == s_at(54).facts() and series.sealed_bytes() == s_at(54).sealed_bytes()
+  expect series.facts() == steady_series(54).facts()
+    and series.sealed_bytes() == steady_series(54).sealed_bytes()
   series.append(1795, 2.0)
   expect series.facts() == (28, 1405, 1795, 27, 48)
   expect "{OutOfOrder { last_time: 5 }}" == "the point is earlier than the last one, at 5"
@@ -59,24 +63,25 @@ test "a loaded chunk grows by just what's asked" {
   expect newest.capacity == 50_001
 }
 
-fn s_points(from: Int, to: Int) -> List<Point> {
+// The steady points from one time to another, both included.
+fn steady_points(from: Int, to: Int) -> List<Point> {
   List.filled_by((to - from) / 15 + 1, i => reading(from + 15 * i, 1.0))
 }
 
 test "a series gives the points that it holds" {
-  expect s_at(0).points().list() == []
-  expect s_at(54).points().list() == s_points(1000, 1795)
-  expect s_at(55).points().list() == s_points(1405, 1810)
-  expect s_at(28, max_chunks: 1).points().list() == s_points(1405, 1405)
+  expect steady_series(0).points().list() == []
+  expect steady_series(54).points().list() == steady_points(1000, 1795)
+  expect steady_series(55).points().list() == steady_points(1405, 1810)
+  expect steady_series(28, max_chunks: 1).points().list() == steady_points(1405, 1405)
 }
 
 test "a range includes both of its ends, across chunks" {
-  series = s_at(54)
-  expect series.points_between(1390, 1405).list() == s_points(1390, 1405)
+  series = steady_series(54)
+  expect series.points_between(1390, 1405).list() == steady_points(1390, 1405)
   expect series.points_between(1391, 1404).list() == []
   expect series.points_between(1405, 1390).list() == []
-  expect series.points_between(Int.min_value(), Int.max_value()).list() == s_points(1000, 1795)
-  expect s_at(55).points_between(0, 1405).list() == s_points(1405, 1405)
+  expect series.points_between(Int.min_value(), Int.max_value()).list() == steady_points(1000, 1795)
+  expect steady_series(55).points_between(0, 1405).list() == steady_points(1405, 1405)
 }
 
 const odd_patterns: List<u64> = [1 << 63, 0x7ff0_0000_0000_0002, 21.3.bits(), 0]
@@ -95,9 +100,8 @@ test "points at one time come back bit for bit, though they're in several chunks
   expect Series.from_bytes(series.sealed_bytes(), 28, 3).points_between(5, 5).list() == points
 }
 
-// The chunks of S at 135 begin at 1000, 1405, 1810, 2215 and 2620.
 test "a range decodes only the chunks that it overlaps" {
-  series = s_at(135, max_chunks: 5)
+  series = steady_series(135, max_chunks: 5)
   var points = series.points_between(1796, 2214)
   expect points.index == 2
   while points.next() is not none { expect points.index == 2 }
@@ -108,56 +112,58 @@ test "a range decodes only the chunks that it overlaps" {
   expect empty.next() is none and empty.batch.size == 0
 }
 
-// Reads until the cursor has caught up.
-fn SeriesCursor.rest(edit self, series: Series) -> List<Point> {
+// Returns the points that the cursor gives until it has caught up.
+fn SeriesCursor.catch_up(edit self, series: Series) -> List<Point> {
   var points = List<Point>()
   while @next(series) is some(point) { points.push(point) }
   points
 }
 
 test "a cursor crosses chunks, whether it keeps up or reads late" {
-  var series = s_at(0), prompt = series.cursor(), late = series.cursor()
+  var series = steady_series(0), prompt = series.cursor(), late = series.cursor()
   expect prompt.next(series) is none
-  for count, point in s_points(1000, 3985) {
-    series.go_on_to(count + 1)
-    expect prompt.rest(series) == [point]
+  for count, point in steady_points(1000, 3985) {
+    series.fill_to(count + 1)
+    expect prompt.catch_up(series) == [point]
     if count % 25 == 24 {
-      expect late.rest(series) == s_points(point.time - 15 * 24, point.time)
+      expect late.catch_up(series) == steady_points(point.time - 15 * 24, point.time)
     }
   }
 }
 
 test "a cursor fails once with the number that it missed, and goes on from the oldest" {
-  var series = s_at(0), a = series.cursor(), b = series.cursor(), c = series.cursor()
-  series.go_on_to(54)
-  for _ in 0..27 { expect a.next(series) is not none }
-  for _ in 0..26 { expect b.next(series) is not none }
-  series.go_on_to(55)
-  var d = series.cursor()
-  expect b.next(series) fails :missed(1)
-  expect c.next(series) fails :missed(27)
-  var cursors = [a, b, c, d]
-  for edit cursor in cursors { expect cursor.rest(series) == s_points(1405, 1810) }
+  var series = steady_series(0)
+  var past_first_chunk = series.cursor(), one_short = series.cursor(), unused = series.cursor()
+  series.fill_to(54)
+  for _ in 0..27 { expect past_first_chunk.next(series) is not none }
+  for _ in 0..26 { expect one_short.next(series) is not none }
+  series.fill_to(55)
+  var made_later = series.cursor()
+  expect one_short.next(series) fails :missed(1)
+  expect unused.next(series) fails :missed(27)
+  var cursors = [past_first_chunk, one_short, unused, made_later]
+  for edit cursor in cursors { expect cursor.catch_up(series) == steady_points(1405, 1810) }
   expect "{CursorProblem.missed(1)}" == "the series dropped 1 point that the cursor hadn't read"
 }
 
 test "another id, or too few points, is the wrong series, and leaves the cursor as it was" {
-  var series = s_at(10), cursor = series.cursor()
-  expect cursor.rest(series) == s_points(1000, 1135)
+  var series = steady_series(10), cursor = series.cursor()
+  expect cursor.catch_up(series) == steady_points(1000, 1135)
   before = copy cursor
   expect cursor.next(Series.new(28, 2, id: 8)) fails :wrong_series
-  expect cursor.next(s_at(9)) fails :wrong_series
+  expect cursor.next(steady_series(9)) fails :wrong_series
   expect cursor == before
-  series.go_on_to(200)
+  series.fill_to(200)
   expect cursor.next(series) fails :missed(152)
-  expect cursor.rest(series) == s_points(3430, 3985) and s_points(3430, 3985).size == 38
+  expect cursor.catch_up(series) == steady_points(3430, 3985)
+    and steady_points(3430, 3985).size == 38
 }
 
 test "a cursor has its id, and has passed the dropped points, from when it's made" {
-  var unused = s_at(0).cursor(), late = s_at(55).cursor()
+  var unused = steady_series(0).cursor(), late = steady_series(55).cursor()
   expect unused.next(Series.new(28, 2, id: 8)) fails :wrong_series
-  expect late.next(s_at(26)) fails :wrong_series
-  expect late.next(s_at(27)) is none
+  expect late.next(steady_series(26)) fails :wrong_series
+  expect late.next(steady_series(27)) is none
 }
 
 test "a cursor that's moved between series with one id fails cleanly, if it fails" (
@@ -181,8 +187,8 @@ test "a cursor that's moved between series with one id fails cleanly, if it fail
 }
 
 test "a loaded series goes on under its new limits, and so does a cursor" {
-  var saved = s_at(55), cursor = saved.cursor()
-  expect cursor.rest(saved).size == 28
+  var saved = steady_series(55), cursor = saved.cursor()
+  expect cursor.catch_up(saved).size == 28
   sealed = saved.sealed_bytes()
   expect Series.from_bytes(sealed, 28, 1) fails DoesNotFit { capacity: 28, max_chunks: 2 }
 
@@ -193,33 +199,35 @@ test "a loaded series goes on under its new limits, and so does a cursor" {
   )
 
   var loaded = Series.from_bytes(sealed, capacity, max_chunks)
-  loaded.go_on_to(82)
+  loaded.fill_to(82)
   expect loaded.id == 7 and loaded.facts() == facts
-  expect (loaded.sealed_bytes() == s_at(82).sealed_bytes()) == (capacity == 28 and max_chunks == 2)
-  expect cursor.rest(loaded) == s_points(1825, 2215)
+  expect (loaded.sealed_bytes() == steady_series(82).sealed_bytes())
+    == (capacity == 28 and max_chunks == 2)
+  expect cursor.catch_up(loaded) == steady_points(1825, 2215)
 }
 
 test "a cursor carries on when an earlier save is given the same points, in larger chunks" {
-  var series = s_at(27, max_chunks: 1), missed = series.cursor()
+  var series = steady_series(27, max_chunks: 1), missed = series.cursor()
   sealed = series.sealed_bytes()
   expect missed.next(series) is not none
-  series.go_on_to(30)
+  series.fill_to(30)
   var ahead = series.cursor()
   expect missed.next(series) fails :missed(26)
   expect ahead.next(series) is not none
 
   var loaded = Series.from_bytes(sealed, 100, 1)
-  loaded.go_on_to(30)
-  expect missed.rest(loaded) == s_points(1405, 1435) and ahead.rest(loaded) == s_points(1420, 1435)
+  loaded.fill_to(30)
+  expect missed.catch_up(loaded) == steady_points(1405, 1435)
+    and ahead.catch_up(loaded) == steady_points(1420, 1435)
 }
 
 test "an empty series is sealed and loaded with its id" {
-  loaded = Series.from_bytes(s_at(0).sealed_bytes(), 28, 1)
-  expect loaded.id == 7 and loaded.facts() == s_at(0).facts()
+  loaded = Series.from_bytes(steady_series(0).sealed_bytes(), 28, 1)
+  expect loaded.id == 7 and loaded.facts() == steady_series(0).facts()
 }
 
 test "a chunk fits a capacity of its own size, and no less" {
-  series = s_at(40, capacity: 100)
+  series = steady_series(40, capacity: 100)
   expect series.packed_size() == 32
   expect Series.from_bytes(series.sealed_bytes(), 32, 2).facts() == series.facts()
   expect Series.from_bytes(series.sealed_bytes(), 31, 2) fails DoesNotFit {
@@ -231,7 +239,7 @@ test "a chunk fits a capacity of its own size, and no less" {
 }
 
 test "a changed byte, a cut or an extra byte is damage, even if the series wouldn't fit" {
-  sealed = each(s_at(55), emptied_s()).sealed_bytes()
+  sealed = each(steady_series(55), emptied_series()).sealed_bytes()
   max_chunks = each(1, 2)
   for at in 0..sealed.size {
     expect Series.from_bytes(sealed[..at], 28, max_chunks) fails :wrong_size
@@ -250,14 +258,14 @@ test "a changed byte, a cut or an extra byte is damage, even if the series would
 }
 
 test "a saved chunk doesn't load as a series, nor the reverse" {
-  series = s_at(each(0, 20))
+  series = steady_series(each(0, 20))
   expect Series.from_bytes(series.newest.bytes(), 28, 2) fails :unknown_version(1)
   expect Series.from_bytes(series.newest.sealed_bytes(), 28, 2) fails :unknown_version(2)
   expect Chunk.from_bytes(series.sealed_bytes()) fails :unknown_version(3)
 }
 
-// The layout by hand, for S's id, with a checksum that's right for whatever it's given.
-fn sealed_by_hand(dropped: u64, packed: [u8]) -> List<u8> {
+// A sealed series with the id 7, and a checksum that's right for whatever it's given.
+fn series_by_hand(dropped: u64, packed: [u8]) -> List<u8> {
   size = u64(28 + packed.size).le_bytes()
   with_checksum(concat([[3], size[..7], u64(7).le_bytes(), dropped.le_bytes(), packed]))
 }
@@ -269,16 +277,16 @@ fn chunk_at(times: [Int]) -> Chunk {
 }
 
 test "the sealed form has the layout that's described" {
-  older = chunk_at(s_points(1405, 1795).map(point => point.time))
-  expect s_at(55).sealed_bytes()
-    == sealed_by_hand(27, concat([older.bytes(), chunk_at([1810]).bytes()]))
-  expect s_at(0).sealed_bytes() == sealed_by_hand(0, [])
+  older = chunk_at(steady_points(1405, 1795).map(point => point.time))
+  expect steady_series(55).sealed_bytes()
+    == series_by_hand(27, concat([older.bytes(), chunk_at([1810]).bytes()]))
+  expect steady_series(0).sealed_bytes() == series_by_hand(0, [])
 }
 
 test "a bad chunk is damage even with a right checksum, and even if the series wouldn't fit" {
   first = chunk_at([1, 5])
   next = chunk_at([5, 9])
-  expect Series.from_bytes(sealed_by_hand(0, concat([first.bytes(), next.bytes()])), 28, 2).count()
+  expect Series.from_bytes(series_by_hand(0, concat([first.bytes(), next.bytes()])), 28, 2).count()
     == 4
 
   var stray_bit = copy next.bytes()
@@ -295,7 +303,7 @@ test "a bad chunk is damage even with a right checksum, and even if the series w
 
   max_chunks = each(1, 2)
   for bytes in bad {
-    forged = sealed_by_hand(0, concat([first.bytes(), bytes]))
+    forged = series_by_hand(0, concat([first.bytes(), bytes]))
     expect Series.from_bytes(forged, 28, max_chunks) fails :bad_chunk(1)
   }
 }
@@ -303,18 +311,18 @@ test "a bad chunk is damage even with a right checksum, and even if the series w
 test "a count that no series could reach is damage, and the largest that loads can go on" {
   chunk = chunk_at([5])
   for dropped in [u64(1 << 62), u64(Int.max_value()), u64.max_value()] {
-    expect Series.from_bytes(sealed_by_hand(dropped, chunk.bytes()), 28, 1) fails :bad_count
+    expect Series.from_bytes(series_by_hand(dropped, chunk.bytes()), 28, 1) fails :bad_count
   }
 
-  expect Series.from_bytes(sealed_by_hand(1, []), 28, 1) fails :bad_count
-  var series = Series.from_bytes(sealed_by_hand((1 << 62) - 1, chunk.bytes()), 28, 1)
+  expect Series.from_bytes(series_by_hand(1, []), 28, 1) fails :bad_count
+  var series = Series.from_bytes(series_by_hand((1 << 62) - 1, chunk.bytes()), 28, 1)
   for bits in odd_patterns { series.append_bits(5, bits) }
   expect series.dropped() > 1 << 62 and series.dropped() + series.count() == (1 << 62) + 4
 }
 
-// The chunks of S at 60 run from 1000 to 1390, from 1405 to 1795, and from 1810 to 1885.
+// Its chunks run from 1000 to 1390, from 1405 to 1795, and from 1810 to 1885.
 test "a chunk expires once its last point is earlier than the time, and no sooner" {
-  var series = s_at(60, max_chunks: 3)
+  var series = steady_series(60, max_chunks: 3)
   sealed = series.sealed_bytes()
   for time in [Int.min_value(), 1390] {
     expect series.expire_before(time) == 0
@@ -323,18 +331,18 @@ test "a chunk expires once its last point is earlier than the time, and no soone
 
   expect series.expire_before(1391) == 27
   expect series.facts() == (33, 1405, 1885, 27, 51)
-  expect series.points_between(0, 1405).list() == s_points(1405, 1405)
+  expect series.points_between(0, 1405).list() == steady_points(1405, 1405)
   expect series.expire_before(1391) == 0
 }
 
 test "several chunks expire at once, and one that the time is within stays whole" {
-  var series = s_at(60, max_chunks: 3)
+  var series = steady_series(60, max_chunks: 3)
   expect series.expire_before(1850) == 54
   expect series.facts() == (6, 1810, 1885, 54, 23)
 }
 
 test "a chunk that ends at the time when the next begins expires by its own last point" {
-  var series = s_at(27, max_chunks: 3)
+  var series = steady_series(27, max_chunks: 3)
   series.append(1390, 2.0)
   series.append(1391, 2.0)
   expect series.expire_before(1390) == 0
@@ -344,30 +352,30 @@ test "a chunk that ends at the time when the next begins expires by its own last
 }
 
 test "a cursor misses the expired points that it hadn't given, and no others" {
-  var series = s_at(60, max_chunks: 3)
-  var a = series.cursor(), b = series.cursor(), c = series.cursor()
-  for _ in 0..10 { expect a.next(series) is not none }
-  for _ in 0..27 { expect b.next(series) is not none }
-  for _ in 0..40 { expect c.next(series) is not none }
+  var series = steady_series(60, max_chunks: 3)
+  var behind = series.cursor(), at_boundary = series.cursor(), ahead = series.cursor()
+  for _ in 0..10 { expect behind.next(series) is not none }
+  for _ in 0..27 { expect at_boundary.next(series) is not none }
+  for _ in 0..40 { expect ahead.next(series) is not none }
   expect series.expire_before(1391) == 27
-  var d = series.cursor()
-  expect a.next(series) fails :missed(17)
-  var cursors = [a, b, d]
-  for edit cursor in cursors { expect cursor.rest(series) == s_points(1405, 1885) }
-  expect c.rest(series) == s_points(1600, 1885)
+  var made_later = series.cursor()
+  expect behind.next(series) fails :missed(17)
+  var cursors = [behind, at_boundary, made_later]
+  for edit cursor in cursors { expect cursor.catch_up(series) == steady_points(1405, 1885) }
+  expect ahead.catch_up(series) == steady_points(1600, 1885)
 }
 
 test "an expired chunk's room is free for a later one, and the most chunks stays" {
-  var series = s_at(81, max_chunks: 3)
+  var series = steady_series(81, max_chunks: 3)
   expect series.expire_before(1405) == 27
-  series.go_on_to(108)
+  series.fill_to(108)
   expect series.facts() == (81, 1405, 2605, 27, 84)
-  series.go_on_to(109)
+  series.fill_to(109)
   expect series.dropped() == 54
 }
 
 test "expired chunks aren't sealed" {
-  var series = s_at(60, max_chunks: 3)
+  var series = steady_series(60, max_chunks: 3)
   expect Series.from_bytes(series.sealed_bytes(), 28, 2) fails DoesNotFit { .. }
   expect series.expire_before(1391) == 27
   loaded = Series.from_bytes(series.sealed_bytes(), 28, 2)
@@ -378,20 +386,21 @@ test "bytes that were sealed before there was expiring still load, and expire" {
   hex = "034d0000000000000700000000000000000000000000000001e0000000000000005ef0ffffffffffff"
     + "4b27ffd34355555555555501a2000000000000000aeaffffffffffff4b27ff03f87cdbb8"
   sealed = hex_bytes(hex)
-  expect s_at(28).sealed_bytes() == sealed
+  expect steady_series(28).sealed_bytes() == sealed
   var series = Series.from_bytes(sealed, 28, 3)
   expect series.expire_before(1400) == 27
-  expect series.points().list() == s_points(1405, 1405)
+  expect series.points().list() == steady_points(1405, 1405)
 }
 
-fn emptied_s() -> Series {
-  var series = s_at(60, max_chunks: 3)
+// A steady series whose 60 points have all expired. The last was at 1885.
+fn emptied_series() -> Series {
+  var series = steady_series(60, max_chunks: 3)
   expect series.expire_before(1886) == 60
   series
 }
 
 test "the newest chunk expires too, and leaves the series empty" {
-  var series = s_at(60, max_chunks: each(1, 3))
+  var series = steady_series(60, max_chunks: each(1, 3))
   _ = series.expire_before(1885)
   expect series.facts() == (6, 1810, 1885, 54, 23)
   expect series.expire_before(each(1886, Int.max_value())) == 6
@@ -400,9 +409,9 @@ test "the newest chunk expires too, and leaves the series empty" {
 }
 
 test "expiring changes nothing in a new series, and never drops a point at the latest time" {
-  var series = s_at(0)
+  var series = steady_series(0)
   expect series.expire_before(Int.max_value()) == 0
-  expect series.sealed_bytes() == s_at(0).sealed_bytes()
+  expect series.sealed_bytes() == steady_series(0).sealed_bytes()
   series.append(Int.min_value(), 1.0)
   expect series.expire_before(Int.min_value()) == 0
   series.append(Int.max_value(), 1.0)
@@ -415,7 +424,7 @@ test "an emptied series refuses a point that's earlier than its last, also once 
   series.append(last, 1.0)
   expect series.expire_before(Int.max_value()) == 1
   sealed = series.sealed_bytes()
-  expect sealed == sealed_by_hand(1, u64.wrap(last).le_bytes())
+  expect sealed == series_by_hand(1, u64.wrap(last).le_bytes())
   if each(false, true) { series = Series.from_bytes(sealed, 28, 1) }
   expect series.append(last - 1, 1.0) fails OutOfOrder { last_time: last }
   expect series.sealed_bytes() == sealed and series.facts() == (0, none, none, 1, 0)
@@ -424,109 +433,109 @@ test "an emptied series refuses a point that's earlier than its last, also once 
 }
 
 test "an emptied series fills all of its chunks again" {
-  var series = emptied_s()
-  series.go_on_to(141)
+  var series = emptied_series()
+  series.fill_to(141)
   expect series.facts() == (81, 1900, 3100, 60, 84)
-  expect series.points().list() == s_points(1900, 3100)
+  expect series.points().list() == steady_points(1900, 3100)
 }
 
 test "cursors carry on when a series is emptied, whether or not it's then loaded" {
-  var series = s_at(57, max_chunks: 3), behind = series.cursor(), prompt = series.cursor()
-  expect behind.rest(series).size == 57
-  series.go_on_to(60)
-  expect prompt.rest(series).size == 60
+  var series = steady_series(57, max_chunks: 3), behind = series.cursor(), prompt = series.cursor()
+  expect behind.catch_up(series).size == 57
+  series.fill_to(60)
+  expect prompt.catch_up(series).size == 60
   expect series.expire_before(2000) == 60
   if each(false, true) { series = Series.from_bytes(series.sealed_bytes(), 28, 1) }
   expect behind.next(series) fails :missed(3)
   var cursors = [behind, prompt, series.cursor()]
   for edit cursor in cursors { expect cursor.next(series) is none }
-  series.go_on_to(70)
-  for edit cursor in cursors { expect cursor.rest(series) == s_points(1900, 2035) }
+  series.fill_to(70)
+  for edit cursor in cursors { expect cursor.catch_up(series) == steady_points(1900, 2035) }
 }
 
 test "a last time with no dropped points, too many, or the wrong size is damage" {
   time = u64(1885).le_bytes()
-  expect Series.from_bytes(sealed_by_hand(0, time), 28, 1) fails :bad_chunk(0)
-  expect Series.from_bytes(sealed_by_hand(1, time[..7]), 28, 1) fails :bad_chunk(0)
-  expect Series.from_bytes(sealed_by_hand(1, concat([time, [0]])), 28, 1) fails :bad_chunk(0)
-  expect Series.from_bytes(sealed_by_hand((1 << 62) + 1, time), 28, 1) fails :bad_count
-  expect Series.from_bytes(sealed_by_hand(1 << 62, time), 28, 1).dropped() == 1 << 62
+  expect Series.from_bytes(series_by_hand(0, time), 28, 1) fails :bad_chunk(0)
+  expect Series.from_bytes(series_by_hand(1, time[..7]), 28, 1) fails :bad_chunk(0)
+  expect Series.from_bytes(series_by_hand(1, concat([time, [0]])), 28, 1) fails :bad_chunk(0)
+  expect Series.from_bytes(series_by_hand((1 << 62) + 1, time), 28, 1) fails :bad_count
+  expect Series.from_bytes(series_by_hand(1 << 62, time), 28, 1).dropped() == 1 << 62
 }
 
 // Its one point takes 2 bits, so a time is only a byte shorter.
 test "the smallest chunk isn't taken for a last time" {
   var chunk = Chunk.new(28)
   chunk.append_bits(Int.min_value(), 0)
-  expect Series.from_bytes(sealed_by_hand(1, chunk.bytes()), 28, 1).facts()
+  expect Series.from_bytes(series_by_hand(1, chunk.bytes()), 28, 1).facts()
     == (1, Int.min_value(), Int.min_value(), 1, 9)
 }
 
 test "an emptied series loads in no more memory than a new one takes" {
-  sealed = emptied_s().sealed_bytes()
+  sealed = emptied_series().sealed_bytes()
   allocated =
     sim.bytes_allocated(() => { expect Series.from_bytes(sealed, 5000, 3).dropped() == 60 })
 
   expect 5000 * 3 < allocated <= (5000 + 64) * 3 + 4096
 }
 
-fn Series.give(edit self, pairs: [(Int, F64)]) {
+fn Series.append_each(edit self, pairs: [(Int, F64)]) {
   for (time, value) in pairs { @append(time, value) }
 }
 
-// The ticket's series T with three points, what was saved of it at two, and its cursor A, which has
-// read all three. Each test of them runs again with an A that has been sealed and loaded.
-fn t_and_save_and_a() -> (Series, Series, SeriesCursor) {
-  var t = Series.new(4096, 24, id: 1), a = t.cursor()
-  t.give([(1000, 21.3), (1015, 21.4)])
-  loaded = Series.from_bytes(t.sealed_bytes(), 4096, 24)
-  t.give([(1030, 21.4)])
-  expect a.rest(t).size == 3
-  (t, loaded, if each(false, true) { a.reloaded() } else { a })
+// A series with the id 1 and three points, one that's restored from its save at two, and a cursor
+// that has read all three. Each test of them runs again with the cursor sealed and loaded.
+fn cursor_ahead_of_save() -> (Series, Series, SeriesCursor) {
+  var original = Series.new(4096, 24, id: 1), cursor = original.cursor()
+  original.append_each([(1000, 21.3), (1015, 21.4)])
+  restored = Series.from_bytes(original.sealed_bytes(), 4096, 24)
+  original.append(1030, 21.4)
+  expect cursor.catch_up(original).size == 3
+  (original, restored, if each(false, true) { cursor.reloaded() } else { cursor })
 }
 
 fn SeriesCursor.reloaded(self) -> SeriesCursor { SeriesCursor.from_bytes(@sealed_bytes()) }
 
 test "a cursor fails on an earlier save that has been given other points, and stays as it was" {
-  var (t, loaded, a) = t_and_save_and_a()
-  before = copy a
+  var (original, restored, cursor) = cursor_ahead_of_save()
+  before = copy cursor
   is_asked_each_time = each(false, true)
   others = [reading(1090, 21.7), reading(1105, 21.6), reading(1120, 21.6), reading(1135, 21.5)]
   for point in others {
-    if is_asked_each_time { expect a.next(loaded) fails :wrong_series }
-    loaded.append_bits(point.time, point.bits)
+    if is_asked_each_time { expect cursor.next(restored) fails :wrong_series }
+    restored.append_bits(point.time, point.bits)
   }
 
-  expect a.next(loaded) fails :wrong_series
-  expect a == before
-  var fresh = loaded.cursor()
-  expect fresh.rest(loaded) == [reading(1000, 21.3), reading(1015, 21.4)] + others[..]
-  t.append(1045, 21.5)
-  expect a.rest(t) == [reading(1045, 21.5)]
+  expect cursor.next(restored) fails :wrong_series
+  expect cursor == before
+  var fresh = restored.cursor()
+  expect fresh.catch_up(restored) == [reading(1000, 21.3), reading(1015, 21.4)] + others[..]
+  original.append(1045, 21.5)
+  expect cursor.catch_up(original) == [reading(1045, 21.5)]
 }
 
 test "a cursor carries on in an earlier save only if that has been given its last point again" {
-  var (_, same, a) = t_and_save_and_a()
+  var (_, same, cursor) = cursor_ahead_of_save()
   var other = copy same
-  other.give([(1030, 21.5)])
-  expect a.next(other) fails :wrong_series
-  other.give([(1045, 21.5)])
-  expect a.next(other) fails :wrong_series
-  same.give([(1030, 21.4), (1045, 21.5)])
-  expect a.rest(same) == [reading(1045, 21.5)]
+  other.append_each([(1030, 21.5)])
+  expect cursor.next(other) fails :wrong_series
+  other.append_each([(1045, 21.5)])
+  expect cursor.next(other) fails :wrong_series
+  same.append_each([(1030, 21.4), (1045, 21.5)])
+  expect cursor.catch_up(same) == [reading(1045, 21.5)]
 }
 
 test "a cursor gives a series' own points, though others came before its last one" {
-  var (_, _, a) = t_and_save_and_a()
+  var (_, _, cursor) = cursor_ahead_of_save()
   var other = Series.new(4096, 24, id: 1)
-  other.give([(1000, 21.3), (1020, 99.0), (1030, 21.4), (1045, 21.5), (1060, 21.5)])
-  expect a.rest(other) == [reading(1045, 21.5), reading(1060, 21.5)]
+  other.append_each([(1000, 21.3), (1020, 99.0), (1030, 21.4), (1045, 21.5), (1060, 21.5)])
+  expect cursor.catch_up(other) == [reading(1045, 21.5), reading(1060, 21.5)]
 }
 
 test "a cursor tells apart two loads of one save" {
-  sealed = s_at(10, max_chunks: 3).sealed_bytes()
+  sealed = steady_series(10, max_chunks: 3).sealed_bytes()
   var first = Series.from_bytes(sealed, 28, 3), cursor = first.cursor()
-  first.go_on_to(15)
-  expect cursor.rest(first) == s_points(1000, 1210)
+  first.fill_to(15)
+  expect cursor.catch_up(first) == steady_points(1000, 1210)
   var second = Series.from_bytes(sealed, 28, 3)
   second.append(1150, 1.0)
   for time in 1225..=1360 by 15 { second.append(time, 1.0) }
@@ -534,14 +543,14 @@ test "a cursor tells apart two loads of one save" {
 }
 
 test "a cursor compares its last point across chunks, until that's dropped" {
-  var series = s_at(28, max_chunks: 3), cursor = series.cursor()
-  expect cursor.rest(series) == s_points(1000, 1405)
-  var loaded = Series.from_bytes(s_at(27, max_chunks: 3).sealed_bytes(), 28, 3)
-  loaded.give([(1405, 21.3), (1420, 0.1)])
+  var series = steady_series(28, max_chunks: 3), cursor = series.cursor()
+  expect cursor.catch_up(series) == steady_points(1000, 1405)
+  var loaded = Series.from_bytes(steady_series(27, max_chunks: 3).sealed_bytes(), 28, 3)
+  loaded.append_each([(1405, 21.3), (1420, 0.1)])
   expect loaded.chunk_count() == 3
   expect cursor.next(loaded) fails :wrong_series
   expect loaded.expire_before(1406) == 28
-  expect cursor.rest(loaded) == [reading(1420, 0.1)]
+  expect cursor.catch_up(loaded) == [reading(1420, 0.1)]
 }
 
 test "a cursor compares bits, so it tells apart the two zeros, and two NaNs" {
@@ -549,19 +558,19 @@ test "a cursor compares bits, so it tells apart the two zeros, and two NaNs" {
   var series = Series.new(100, 1), other = copy series, cursor = series.cursor()
   series.append_bits(5, given)
   other.append_bits(5, held)
-  expect cursor.rest(series).size == 1
+  expect cursor.catch_up(series).size == 1
   expect cursor.next(other) fails :wrong_series
   expect cursor.next(series) is none
 }
 
 test "a cursor that has just missed points knows no last point" {
-  var series = s_at(27, max_chunks: 1), cursor = series.cursor()
+  var series = steady_series(27, max_chunks: 1), cursor = series.cursor()
   expect cursor.next(series) is not none
-  series.go_on_to(28)
+  series.fill_to(28)
   expect cursor.next(series) fails :missed(26)
   var other = Series.new(4096, 1, id: 7)
   for time in 0..28 { other.append(time, 2.0) }
-  expect cursor.rest(other) == [reading(27, 2.0)]
+  expect cursor.catch_up(other) == [reading(27, 2.0)]
 }
 
 // The two chunks have the same size and the same latest points. The last is stored as a slot, whose
@@ -581,33 +590,34 @@ test "a cursor notices one other value, however long ago it read that" {
   var cursor = both[0].cursor()
   for _ in 0..50 { expect cursor.next(both[0]) is not none }
   expect both[0].packed_size() == both[1].packed_size()
-  expect cursor.rest(both[1]) == [reading(50, 3.5)]
+  expect cursor.catch_up(both[1]) == [reading(50, 3.5)]
 }
 
 test "a sealed cursor answers as the saved one does" {
-  var series = s_at(60, max_chunks: 3), saved = series.cursor()
+  var series = steady_series(60, max_chunks: 3), saved = series.cursor()
   for _ in 0..40 { expect saved.next(series) is not none }
   var cursor = if each(false, true) { saved.reloaded() } else { copy saved }
   var other = Series.new(28, 3, id: 8)
-  other.go_on_to(60)
+  other.fill_to(60)
   expect cursor.next(other) fails :wrong_series
-  expect cursor.next(s_at(39, max_chunks: 3)) fails :wrong_series
+  expect cursor.next(steady_series(39, max_chunks: 3)) fails :wrong_series
   if each(false, true) {
-    expect cursor.rest(Series.from_bytes(series.sealed_bytes(), 8192, 3)) == s_points(1600, 1885)
+    expect cursor.catch_up(Series.from_bytes(series.sealed_bytes(), 8192, 3))
+      == steady_points(1600, 1885)
   } else {
-    series.go_on_to(110)
+    series.fill_to(110)
     expect cursor.next(series) fails :missed(14)
     expect cursor.next(series) == reading(1810, 1.0)
   }
 }
 
 test "a cursor that has given no point is sealed and loaded too" {
-  var cursor = s_at(0).cursor().reloaded()
-  expect cursor.next(s_at(60, max_chunks: 3)) == reading(1000, 1.0)
+  var cursor = steady_series(0).cursor().reloaded()
+  expect cursor.next(steady_series(60, max_chunks: 3)) == reading(1000, 1.0)
 }
 
 test "a sealed cursor with a changed byte, a cut or an extra byte is damaged" {
-  sealed = t_and_save_and_a().2.sealed_bytes()
+  sealed = cursor_ahead_of_save().2.sealed_bytes()
   expect sealed.size <= 64
   for at in 0..sealed.size {
     expect SeriesCursor.from_bytes(sealed[..at]) fails :wrong_size
@@ -627,15 +637,15 @@ test "a sealed cursor with a changed byte, a cut or an extra byte is damaged" {
 }
 
 test "a sealed cursor doesn't load as a chunk or a series, nor the reverse" {
-  (t, _, a) = t_and_save_and_a()
-  expect Chunk.from_bytes(a.sealed_bytes()) fails :unknown_version(4)
-  expect Series.from_bytes(a.sealed_bytes(), 4096, 24) fails :unknown_version(4)
-  expect SeriesCursor.from_bytes(t.sealed_bytes()) fails :unknown_version(3)
+  (series, _, cursor) = cursor_ahead_of_save()
+  expect Chunk.from_bytes(cursor.sealed_bytes()) fails :unknown_version(4)
+  expect Series.from_bytes(cursor.sealed_bytes(), 4096, 24) fails :unknown_version(4)
+  expect SeriesCursor.from_bytes(series.sealed_bytes()) fails :unknown_version(3)
   expect SeriesCursor.from_bytes(Chunk.new(28).bytes()) fails :unknown_version(1)
   expect SeriesCursor.from_bytes(Chunk.new(28).sealed_bytes()) fails :unknown_version(2)
 }
 
-// The layout by hand, for T's id, with a checksum that's right for whatever it's given.
+// A sealed cursor with the id 1, and a checksum that's right for whatever it's given.
 fn cursor_by_hand(knows_last: u8, passed: u64, time: Int, bits: u64) -> List<u8> {
   var bytes: List<u8> = [4, knows_last]
   for word in [1, passed, u64.wrap(time), bits] { bytes.put_le64(word) }
@@ -643,9 +653,9 @@ fn cursor_by_hand(knows_last: u8, passed: u64, time: Int, bits: u64) -> List<u8>
 }
 
 test "a sealed cursor has the layout that's described" {
-  (t, _, a) = t_and_save_and_a()
-  expect a.sealed_bytes() == cursor_by_hand(1, 3, 1030, 21.4.bits())
-  expect t.cursor().sealed_bytes() == cursor_by_hand(0, 0, 0, 0)
+  (series, _, cursor) = cursor_ahead_of_save()
+  expect cursor.sealed_bytes() == cursor_by_hand(1, 3, 1030, 21.4.bits())
+  expect series.cursor().sealed_bytes() == cursor_by_hand(0, 0, 0, 0)
 }
 
 test "a place that no cursor could have is damage even with a right checksum, and any other loads" {

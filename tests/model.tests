@@ -230,7 +230,7 @@ test "so does a counter that sometimes falls back, or is missing" (seed: u8) {
   _ = check_against_model(steps, 2000)
 }
 
-// A series, from the ticket's words. It remembers every point, and each chunk is a plain coder's.
+// A plain model of a series. It remembers every point, and each chunk is a plain coder's.
 type SeriesModel {
   id: u64,
   capacity: Int,
@@ -273,7 +273,7 @@ fn SeriesModel.time_near(self, choice: u8) -> Int {
   point.time +% (Int(choice % 3) - 1)
 }
 
-// A series' cursor, from the ticket's words. It has a place, and the last point that it gave.
+// A plain model of a series' cursor. It has a place, and the last point that it gave.
 type CursorModel { passed: Int, last: Point? = none }
 
 type Answer = gave(Point?) | failed(CursorProblem)
