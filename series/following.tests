@@ -44,6 +44,7 @@ test "another id, or too few points, is the wrong series, and leaves the cursor 
   expect cursor.next(Series.new(28, 2, id: 8)) fails :wrong_series
   expect cursor.next(steady_series(9)) fails :wrong_series
   expect cursor == before
+  expect "{CursorProblem.wrong_series}" == "the cursor has been reading another series"
   series.fill_to(200)
   expect cursor.next(series) fails :missed(152)
   expect cursor.catch_up(series) == steady_points(3430, 3985)
@@ -148,6 +149,19 @@ test "a cursor compares its last point across chunks, until that's dropped" {
   expect cursor.next(loaded) fails :wrong_series
   expect loaded.expire_before(1406) == 28
   expect cursor.catch_up(loaded) == [reading(1420, 0.1)]
+}
+
+test "a cursor that has caught up compares its last point, until the series is emptied" {
+  var series = steady_series(60, max_chunks: 3), cursor = series.cursor()
+  expect cursor.catch_up(series).size == 60
+  var other = Series.new(28, 3, id: 7)
+  for point in series.points() { other.append(point.time, 2.0) }
+  expect cursor.next(other) fails :wrong_series
+
+  _ = other.expire_before(1886)
+  expect cursor.next(other) is none
+  other.append(1900, 3.0)
+  expect cursor.catch_up(other) == [reading(1900, 3.0)]
 }
 
 test "a cursor compares bits, so it tells apart the two zeros, and two NaNs" {

@@ -55,6 +55,18 @@ test "a loaded series goes on under its new limits, and so does a cursor" {
   expect cursor.catch_up(loaded) == steady_points(1825, 2215)
 }
 
+test "a series that has gone on under higher limits needs those to load" {
+  saved = steady_series(200, max_chunks: 3)
+  expect saved.facts() == (65, 3025, 3985, 135, 80)
+  var loaded = Series.from_bytes(saved.sealed_bytes(), 40, 4)
+  loaded.fill_to(300)
+  expect loaded.facts() == (165, 3025, 5485, 135, 127)
+  expect Series.from_bytes(loaded.sealed_bytes(), 28, 2) fails DoesNotFit {
+    capacity: 40,
+    max_chunks: 4,
+  }
+}
+
 test "a chunk fits a capacity of its own size, and no less" {
   series = steady_series(40, capacity: 100)
   expect series.packed_size() == 32
@@ -87,6 +99,31 @@ test "an emptied series refuses a point that's earlier than its last, also once 
   expect series.sealed_bytes() == sealed and series.facts() == (0, none, none, 1, 0)
   series.append(last, 2.0)
   expect series.points().list() == [reading(last, 2.0)]
+}
+
+test "a series that's emptied twice is sealed with its latest time" {
+  var series = emptied_series()
+  series.append(5000, 1.0)
+  expect series.expire_before(5001) == 1
+  sealed =
+    hex_bytes("03 24000000000000 0700000000000000 3d00000000000000 8813000000000000 c6caa4f3")
+  expect series.sealed_bytes() == sealed
+
+  var loaded = Series.from_bytes(sealed, 28, 1)
+  expect loaded.append(4999, 1.0) fails OutOfOrder { last_time: 5000 }
+  loaded.append(5000, 1.0)
+  expect loaded.facts() == (1, 5000, 5000, 61, 21)
+}
+
+test "a time that's far in the future blocks a series, even once it's expired and loaded" {
+  var series = steady_series(10, max_chunks: 3)
+  series.append(4_000_000_000_000, 1.0)
+  expect series.append(1150, 1.0) fails OutOfOrder { last_time: 4_000_000_000_000 }
+  expect series.expire_before(Int.max_value()) == 11
+
+  var loaded = Series.from_bytes(series.sealed_bytes(), 28, 3)
+  expect loaded.facts() == (0, none, none, 11, 0)
+  expect loaded.append(1150, 1.0) fails OutOfOrder { last_time: 4_000_000_000_000 }
 }
 
 test "an emptied series loads in no more memory than a new one takes" {
@@ -129,6 +166,21 @@ test "a saved chunk doesn't load as a series, nor the reverse" {
   expect Series.from_bytes(series.newest.bytes(), 28, 2) fails :unknown_version(1)
   expect Series.from_bytes(series.newest.sealed_bytes(), 28, 2) fails :unknown_version(2)
   expect Chunk.from_bytes(series.sealed_bytes()) fails :unknown_version(3)
+}
+
+test "each form checks its size and its version in its own order" {
+  (hex, as_chunk, as_series, as_cursor): (Str, seriespack.Damaged, DamagedSeries, DamagedCursor) =
+    each(
+      ("03", :wrong_size, :wrong_size, :unknown_version(3)),
+      ("04", :wrong_size, :wrong_size, :wrong_size),
+      ("03 08000000000000", :unknown_version(3), :wrong_size, :unknown_version(3)),
+      ("05 00000000000000", :unknown_version(5), :unknown_version(5), :unknown_version(5)),
+    )
+
+  bytes = hex_bytes(hex)
+  expect Chunk.from_bytes(bytes) fails damage and damage == as_chunk
+  expect Series.from_bytes(bytes, 28, 3) fails DamagedSeries(damage) and damage == as_series
+  expect SeriesCursor.from_bytes(bytes) fails damage and damage == as_cursor
 }
 
 test "a bad chunk is damage even with a right checksum, and even if the series wouldn't fit" {
@@ -175,4 +227,12 @@ test "a last time with no dropped points, too many, or the wrong size is damage"
   expect Series.from_bytes(series_by_hand(1, concat([time, [0]])), 28, 1) fails :bad_chunk(0)
   expect Series.from_bytes(series_by_hand((1 << 62) + 1, time), 28, 1) fails :bad_count
   expect Series.from_bytes(series_by_hand(1 << 62, time), 28, 1).dropped() == 1 << 62
+}
+
+test "a damaged series says what's wrong" {
+  expect "{DamagedSeries.wrong_size}" == "the series is cut short, or has extra bytes"
+  expect "{DamagedSeries.unknown_version(5)}" == "the series' format has the unknown version 5"
+  expect "{DamagedSeries.bad_checksum}" == "the series doesn't match its checksum"
+  expect "{DamagedSeries.bad_chunk(2)}" == "the series is damaged at chunk 2"
+  expect "{DamagedSeries.bad_count}" == "the series has an impossible number of points"
 }

@@ -1,4 +1,4 @@
-import ../tests/helpers { reading, with_checksum }
+import ../tests/helpers { hex_bytes, reading, with_checksum }
 
 // A sealed cursor with the id 1, and a checksum that's right for whatever it's given.
 fn cursor_by_hand(knows_last: u8, passed: u64, time: Int, bits: u64) -> List<u8> {
@@ -36,6 +36,33 @@ test "a cursor that has given no point is sealed and loaded too" {
   expect cursor.next(steady_series(60, max_chunks: 3)) == reading(1000, 1.0)
 }
 
+test "so is one that has just missed points" {
+  var cursor = steady_series(0, max_chunks: 3).cursor()
+  series = steady_series(110, max_chunks: 3)
+  expect cursor.next(series) fails :missed(54)
+  sealed =
+    hex_bytes("04 00 0700000000000000 3600000000000000 0000000000000000 0000000000000000 70e96d5a")
+  expect cursor.sealed_bytes() == sealed
+
+  var loaded = SeriesCursor.from_bytes(sealed)
+  expect loaded.next(series) == reading(1810, 1.0)
+}
+
+test "a last point of zeros is still a point" {
+  var series = steady_series(0, max_chunks: 3), other = copy series, cursor = series.cursor()
+  series.append(0, 0.0)
+  expect cursor.next(series) == reading(0, 0.0)
+  sealed =
+    hex_bytes("04 01 0700000000000000 0100000000000000 0000000000000000 0000000000000000 b3cf3adc")
+  expect cursor.sealed_bytes() == sealed
+
+  var loaded = SeriesCursor.from_bytes(sealed)
+  other.append_each([(0, 1.0), (15, 1.0)])
+  expect loaded.next(other) fails :wrong_series
+  series.append(15, 1.0)
+  expect loaded.next(series) == reading(15, 1.0)
+}
+
 test "a sealed cursor with a changed byte, a cut or an extra byte is damaged" {
   sealed = cursor_ahead_of_save().2.sealed_bytes()
   expect sealed.size <= 64
@@ -53,7 +80,6 @@ test "a sealed cursor with a changed byte, a cut or an extra byte is damaged" {
   }
 
   expect SeriesCursor.from_bytes(sealed + [0]) fails :wrong_size
-  expect "{DamagedCursor.bad_checksum}" == "the cursor doesn't match its checksum"
 }
 
 test "a sealed cursor doesn't load as a chunk or a series, nor the reverse" {
@@ -79,4 +105,11 @@ test "a place that no cursor could have is damage even with a right checksum, an
   for sound in [cursor_by_hand(1, 1, 0, 0), cursor_by_hand(1, (1 << 63) - 1, -5, u64.max_value())] {
     expect SeriesCursor.from_bytes(sound).sealed_bytes() == sound
   }
+}
+
+test "a damaged cursor says what's wrong" {
+  expect "{DamagedCursor.wrong_size}" == "the cursor is cut short, or has extra bytes"
+  expect "{DamagedCursor.unknown_version(5)}" == "the cursor's format has the unknown version 5"
+  expect "{DamagedCursor.bad_checksum}" == "the cursor doesn't match its checksum"
+  expect "{DamagedCursor.bad_place}" == "the cursor has an impossible place or last point"
 }
