@@ -53,8 +53,8 @@ a point that neither holds, with no failure.
 **NaN patterns.** Stet's F64 has only one NaN. To keep a particular pattern, such as a marker for a
 stale series, use `append_bits` and `point.bits`.
 
-**The format** is described at the top of seriespack.stet, codec/ticks.stet and codec/values.stet,
-and codec/format.stet gives it as a plain reader. Use the sealed form for disks and networks. Plain
+**The format** is described at the top of chunk/saving.stet, codec/ticks.stet and
+codec/values.stet, and codec/format.stet gives it as a plain reader. Use the sealed form for disks and networks. Plain
 bytes have no checksum, so damaged ones may load as wrong points. The checksum is a CRC-32, which
 shows accidents, but doesn't stop someone who changes the bytes on purpose.
 
@@ -305,7 +305,7 @@ first `stet prove`. If that program says `must not panic`, Stet refuses its call
 - That a loaded chunk that's appended to has the same bytes as one that was never saved. That it has
   the same points is proved.
 - That the plain reader is the format as it's described, and as earlier versions saved it. A chunk
-  is worked by hand in seriespack.tests, and test/day.stet checks a digest of the first version's
+  is worked by hand in chunk/saving.tests, and test/day.stet checks a digest of the first version's
   bytes.
 - Which kind of `Damaged` is reported, and at which point. tests/reader.tests compares loading with
   a second plain reader, on random codes and damaged ones.

@@ -4,8 +4,8 @@
 //   7 bytes   the size of the whole form, in bytes
 //   8 bytes   the series' id
 //   8 bytes   the number of points that it has dropped
-//   the rest  each chunk's plain bytes (seriespack.stet), oldest first. None of them is empty, and
-//             each begins with its own size
+//   the rest  each chunk's plain bytes (chunk/saving.stet), oldest first. None of them is empty,
+//             and each begins with its own size
 //   4 bytes   the CRC-32 (gzip's) of all that came before
 //
 // A series whose points have all expired has no chunks. In their place it has the time of its last

@@ -1,4 +1,4 @@
-// Lemmas about chunks.
+// Lemmas about the saved forms.
 
 part of seriespack
 
@@ -53,24 +53,6 @@ proof fn only_one_count(bytes: [u8], padded: [u8], end: Int, read: Int, count: I
   }
 }
 
-// A reader of a chunk meets only good points, and reaches the end with the last of them.
-proof fn reader_is_inside(chunk: Chunk, count: Int) {
-  spec bytes = chunk.padded_bytes()
-  spec end = chunk.writer.end
-
-  require 0 <= count
-
-  claim has_points(bytes, end, count) == (count <= chunk.count)
-  claim if count < chunk.count { state_after(bytes, count).at < end }
-
-  if count <= chunk.count {
-    format.earlier_points(bytes, count, chunk.count)
-  } else if state_after(bytes, count).is_valid {
-    // One more point would have to end past the chunk's last.
-    format.earlier_points(bytes, chunk.count, count)
-  }
-}
-
 // A chunk that's loaded from another's bytes, and has its id, can stand in for it.
 pub proof fn same_bytes_continue(before: Chunk, chunk: Chunk) {
   require chunk.bytes() == before.bytes(), chunk.id == before.id
@@ -91,14 +73,4 @@ pub proof fn change_breaks_seal(sealed: [u8], at: Int, byte: u8) {
   claim not has_seal(changed)
 
   if at < covered { crc.crc32_shows_change(0, sealed[..covered], at, byte) }
-}
-
-pub proof fn times_never_go_back(chunk: Chunk) {
-  spec points = chunk.contents()
-
-  claim every i in 1..points.size { points[i - 1].time <= points[i].time }
-
-  prove every i in 1..points.size { points[i - 1].time <= points[i].time } by {
-    reader_is_inside(chunk, i + 1)
-  }
 }
