@@ -18,7 +18,7 @@ import ./codec/values { Slots, slot_count }
 import ./series/fingerprint { Fingerprint, digest_of }
 import ./series/ring { Ring }
 import ./series/summary { Start, Summary, bytes_of, is_chain, points_of }
-import ./seriespack { Capacity, Chunk, Point }
+import ./seriespack { Capacity, Chunk, Point, no_point }
 
 pub type MaxChunks = Int where 1 <= it <= 1 << 48
 

@@ -33,6 +33,10 @@ pub data Point { time: Int, bits: u64 }
 // Returns the reading. An F64 has only one NaN, so use `bits` to tell NaN patterns apart.
 pub fn Point.value(self) -> F64 { F64.from_bits(@bits) }
 
+// What's stored where there isn't a point. A real one can equal it, so it never shows that there's
+// none.
+internal const no_point = Point { time: 0, bits: 0 }
+
 // Points in order of time, packed into a buffer that's allocated once.
 //
 // A program with thousands of chunks finds each one's buffer gone from the cache. So the record is
@@ -46,7 +50,7 @@ pub type Chunk {
   ticks: Ticks = Ticks.new(),
   finder: Finder = Finder.new(),
   // A cursor knows its chunk by this and the id.
-  internal readonly first: Point = Point { time: 0, bits: 0 },
+  internal readonly first: Point = no_point,
   last_point_at: Size = header_bits,
 }
   where buffer.size == tables_size + capacity + padding
@@ -111,7 +115,7 @@ internal fn Chunk.clear(edit self) {
   write_header(edit @buffer[tables_size..], header_bits)
   @writer = Writer.at(@buffer[tables_size..], header_bits)
   (@count, @last_point_at) = (0, header_bits)
-  (@ticks, @finder, @first) = (Ticks.new(), Finder.new(), Point { time: 0, bits: 0 })
+  (@ticks, @finder, @first) = (Ticks.new(), Finder.new(), no_point)
 }
 
 internal inline fn Chunk.padded_bytes(self) -> [u8] { @buffer[tables_size..] }

@@ -81,8 +81,7 @@ pub fn Chunk.append_bits(edit self, time: Int, bits: u64) fails Refusal {
   if time < @ticks.last { fail :out_of_order(@ticks.last) }
 
   change = @ticks.change_to(time)
-  is_nearly_full = @writer.end / 8 + max_point_size >= @capacity
-  if @count == 0 or is_nearly_full or change > ticks.max_small_change {
+  if @count == 0 or @is_nearly_full() or change > ticks.max_small_change {
     return @append_unusual(time, bits)
   }
 
@@ -99,6 +98,9 @@ pub fn Chunk.append_bits(edit self, time: Int, bits: u64) fails Refusal {
   }
 }
 
+// Whether some point might not fit. Until then, there's no need to work out a point's size.
+inline fn Chunk.is_nearly_full(self) -> Bool { @writer.end / 8 + max_point_size >= @capacity }
+
 // Appends a point that's in order, but is the first, or may not fit, or is far off schedule.
 simd fn Chunk.append_unusual(edit self, time: Int, bits: u64) fails Refusal {
   spec point = Point { time, bits }
@@ -113,7 +115,7 @@ simd fn Chunk.append_unusual(edit self, time: Int, bits: u64) fails Refusal {
   }
 
   change = @ticks.change_to(time)
-  if @writer.end / 8 + max_point_size >= @capacity {
+  if @is_nearly_full() {
     size = ticks.size_of(change) + @size_of_value(bits)
     if @writer.end + size > 8 * @capacity { fail :full }
   }

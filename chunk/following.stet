@@ -12,7 +12,7 @@ WrongChunk is Shown {
 // A reader's place in one chunk. It doesn't borrow the chunk, which can go on growing.
 pub type Cursor {
   id: u64 = 0,
-  first: Point = Point { time: 0, bits: 0 },
+  first: Point = no_point,
   decoder: Decoder = Decoder {},
   slots: Slots = [0; slot_count],
 }

@@ -128,7 +128,7 @@ pub fn Chunk.from_bytes(bytes: [u8]) -> Chunk fails Damaged {
   spec padded = buffer[tables_size..]
   proof padding_changes_nothing(plain, padded, end)
 
-  var batch = Batch.new(), finder = Finder.new(), count = 0, first = Point { time: 0, bits: 0 }
+  var batch = Batch.new(), finder = Finder.new(), count = 0, first = no_point
   while batch.decoder.at < end {
     invariant 0 <= count <= batch.decoder.at <= end
     invariant buffer[tables_size..] == padded

@@ -19,8 +19,6 @@ const passed_at = 10
 const last_time_at = 18
 const last_bits_at = 26
 
-const no_point = Point { time: 0, bits: 0 }
-
 // Why bytes aren't a sealed cursor.
 pub type DamagedCursor = wrong_size | unknown_version(u8) | bad_checksum | bad_place
 
