@@ -1,6 +1,7 @@
 // The rules in NOTES.md that take several calls, each as a function that makes them. It's only here
 // for its claims, which name nothing but what a caller can see, and not the plain reader.
 
+import ./codec/envelope
 import ./series { DamagedSeries, DoesNotFit, MaxChunks, Series, SeriesCursor }
 import ./seriespack { Chunk, Cursor, Point }
 
@@ -140,7 +141,7 @@ pub fn loaded_with_a_changed_byte(chunk: Chunk, at: Size, byte: u8) -> Chunk? {
 
   var bytes = chunk.sealed_bytes()
   if at >= bytes.size or bytes[at] == byte { return none }
-  proof seriespack.change_breaks_seal(bytes, at, byte)
+  proof envelope.change_breaks_checksum(bytes, at, byte)
   bytes[at] = byte
   Chunk.from_bytes(bytes) catch _ { none }
 }
@@ -275,7 +276,7 @@ pub fn series_shows_a_changed_byte(saved: Series, limits: Limits, at: Size, byte
 
   var bytes = saved.sealed_bytes()
   if at >= bytes.size or bytes[at] == byte { return true }
-  proof series.change_breaks_seal(bytes, at, byte)
+  proof envelope.change_breaks_checksum(bytes, at, byte)
   bytes[at] = byte
   is_damaged_series(bytes, limits)
 }
@@ -388,7 +389,7 @@ pub fn cursor_shows_damage(saved: SeriesCursor, at: Size, byte: u8) -> Bool {
   if at >= bytes.size { return true }
   if not is_damaged_cursor(bytes[..at]) { return false }
   if bytes[at] == byte { return true }
-  proof series.change_breaks_cursor_seal(bytes, at, byte)
+  proof envelope.change_breaks_checksum(bytes, at, byte)
   bytes[at] = byte
   is_damaged_cursor(bytes)
 }

@@ -10,8 +10,8 @@ part series/expiring, series/following, series/reading, series/sealing, series/s
 part series/proofs/expiring, series/proofs/following, series/proofs/reading, series/proofs/sealing
 part series/proofs/series
 
-import crc
 import ./codec/decoder { Batch, Decoder, padding }
+import ./codec/envelope { checksum_size, cursor_version, series_version }
 import ./codec/format { header_bits, state_after }
 import ./codec/stream { have_same_bits }
 import ./codec/values { Slots, slot_count }

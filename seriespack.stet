@@ -10,8 +10,8 @@ must not panic
 part chunk/appending, chunk/following, chunk/reading, chunk/saving
 part chunk/proofs/appending, chunk/proofs/following, chunk/proofs/reading, chunk/proofs/saving
 
-import crc
 import ./codec/decoder { Batch, Decoder, padding }
+import ./codec/envelope { checksum_size, plain_chunk_version, sealed_chunk_version }
 import ./codec/format { State, has_points, header_bits, state_after }
 import ./codec/references { Finder, slots_in, tables_size }
 import ./codec/stream { Field, Writer, bits_at, have_same_bits }

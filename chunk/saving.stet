@@ -13,11 +13,8 @@
 
 part of seriespack
 
-const plain_version = 1
-const sealed_version = 2
-
 // The id and the checksum.
-const seal_size = 12
+const seal_size = 8 + checksum_size
 
 // Why bytes couldn't be loaded. `bad_point` has the number of good points that came before.
 pub type Damaged = wrong_size | unknown_version(u8) | bad_checksum | bad_point(Size)
@@ -53,19 +50,17 @@ internal spec fn end_of(bytes: [u8]) -> Int {
 }
 
 // Whether bytes have the sealed form's version, and end with the checksum of the rest.
-pub spec fn has_seal(bytes: [u8]) -> Bool {
-  bytes.size >= 20
-    and bytes[0] == 2
-    and bytes.load_le32(bytes.size - 4) == crc.crc32_of(0, bytes[..bytes.size - 4])
+pub spec fn has_chunk_seal(bytes: [u8]) -> Bool {
+  bytes.size >= 20 and bytes[0] == 2 and envelope.has_checksum(bytes)
 }
 
 // The plain bytes that a sealed form stands for. Any others stand for themselves.
 pub spec fn plain_form(bytes: [u8]) -> [u8] {
-  if has_seal(bytes) { bytes[..bytes.size - 12].with_item_at(0, 1) } else { bytes }
+  if has_chunk_seal(bytes) { bytes[..bytes.size - 12].with_item_at(0, 1) } else { bytes }
 }
 
 pub spec fn id_in(bytes: [u8]) -> u64 {
-  if has_seal(bytes) { bytes.load_le64(bytes.size - 12) } else { 0 }
+  if has_chunk_seal(bytes) { bytes.load_le64(bytes.size - 12) } else { 0 }
 }
 
 // Returns the chunk as it stands, without its id or a checksum. It's at most `capacity` bytes.
@@ -81,14 +76,14 @@ pub fn Chunk.bytes(self) -> [u8] {
 // Returns the chunk as it stands, to be saved or sent. It's 12 bytes longer than `bytes`, since it
 // has the id, and a checksum that shows damage. This allocates.
 pub fn Chunk.sealed_bytes(self) -> List<u8> {
-  claim has_seal(result) and plain_form(result) == @bytes() and id_in(result) == @id
+  claim has_chunk_seal(result) and plain_form(result) == @bytes() and id_in(result) == @id
 
   var sealed = List<u8>()
   sealed.reserve(@bytes().size + seal_size)
   sealed.extend(@bytes())
-  sealed[0] = sealed_version
+  sealed[0] = sealed_chunk_version
   sealed.put_le64(@id)
-  sealed.put_le32(crc.crc32(0, sealed))
+  envelope.add_checksum(edit sealed)
   sealed
 }
 
@@ -113,18 +108,21 @@ pub fn Chunk.from_bytes(bytes: [u8]) -> Chunk fails Damaged {
 
   claim if succeeds { result.capacity == max(plain.size, min_capacity) }
 
-  word = bytes.le64(0) else fail :wrong_size
-  is_sealed = bytes[0] == sealed_version
-  if bytes[0] != plain_version and not is_sealed { fail :unknown_version(bytes[0]) }
-  end = Int(word >> 8)
+  header = envelope.read_header(bytes) else fail :wrong_size
+  is_sealed = header.version == sealed_chunk_version
+  if header.version != plain_chunk_version and not is_sealed {
+    fail :unknown_version(header.version)
+  }
+
+  end = header.size
   size = if is_sealed { bytes.size - seal_size } else { bytes.size }
   if end < header_bits or (end + 7) / 8 != size { fail :wrong_size }
-  if is_sealed and not ends_with_checksum(bytes) { fail :bad_checksum }
+  if is_sealed and not envelope.checksum_matches(bytes) { fail :bad_checksum }
 
   capacity = max(size, min_capacity)
   var buffer = List.filled(tables_size + capacity + padding, u8(0))
   buffer[tables_size..tables_size + size].copy_from(bytes[..size])
-  buffer[tables_size] = plain_version
+  buffer[tables_size] = plain_chunk_version
   spec padded = buffer[tables_size..]
   proof padding_changes_nothing(plain, padded, end)
 
@@ -180,17 +178,11 @@ pub fn Chunk.from_bytes(bytes: [u8]) -> Chunk fails Damaged {
   }
 }
 
-internal fn ends_with_checksum(bytes: [u8]) -> Bool {
-  require 4 <= bytes.size
-
-  bytes.load_le32(bytes.size - 4) == crc.crc32(0, bytes[..bytes.size - 4])
-}
-
 inline fn write_header(edit bytes: [u8], end: Size) {
   require 8 <= bytes.size, end < 1 << 56
   claim has_header(bytes, end)
   claim every i in 8..bytes.size { bytes[i] == (old bytes)[i] }
   claim have_same_bits(old bytes, bytes, header_bits, 8 * bytes.size)
 
-  bytes.store_le64(0, (u64(end) << 8) | plain_version)
+  envelope.write_header(edit bytes, plain_chunk_version, end)
 }

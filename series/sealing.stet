@@ -1,6 +1,6 @@
 // Saves a series, and loads it again. In the sealed form, each number is little-endian:
 //
-//   1 byte    the version, which is 3, since 1 and 2 are a chunk's
+//   1 byte    the version, which is 3
 //   7 bytes   the size of the whole form, in bytes
 //   8 bytes   the series' id
 //   8 bytes   the number of points that it has dropped
@@ -13,12 +13,10 @@
 
 part of series
 
-const version = 3
 const id_at = 8
 const dropped_at = 16
 const chunks_at = 24
 const time_size = 8
-const checksum_size = 4
 
 // No real series has accepted more. Forged bytes that did could make a later append overflow.
 pub const max_loaded_points = 1 << 62
@@ -53,15 +51,15 @@ DoesNotFit is Shown {
 }
 
 // Whether bytes have the sealed form's version and size, and end with the checksum of the rest.
-pub spec fn has_seal(bytes: [u8]) -> Bool {
+pub spec fn has_series_seal(bytes: [u8]) -> Bool {
   bytes.size >= 28
     and bytes[0] == 3
     and Int(bytes.load_le64(0) >> 8) == bytes.size
-    and bytes.load_le32(bytes.size - 4) == crc.crc32_of(0, bytes[..bytes.size - 4])
+    and envelope.has_checksum(bytes)
 }
 
 pub spec fn Series.is_sealed_as(self, bytes: [u8]) -> Bool {
-  has_seal(bytes)
+  has_series_seal(bytes)
     and bytes.load_le64(8) == @id
     and bytes.load_le64(16) == @dropped()
     and if @is_emptied() {
@@ -93,7 +91,8 @@ pub fn Series.sealed_bytes(self) -> List<u8> {
   size = chunks_at + (if @is_emptied() { time_size } else { @packed_size() }) + checksum_size
   var sealed = List<u8>()
   sealed.reserve(size)
-  sealed.put_le64((u64(size) << 8) | version)
+  sealed.grow_to(id_at, 0)
+  envelope.write_header(edit sealed, series_version, size)
   sealed.put_le64(@id)
   sealed.put_le64(u64(@dropped()))
   if @is_emptied() { sealed.put_le64(u64.wrap(@expired_time)) }
@@ -107,7 +106,7 @@ pub fn Series.sealed_bytes(self) -> List<u8> {
 
   proof summary.size_of_bytes(@chunks())
   prove sealed == header + bytes_of(@chunks())
-  sealed.put_le32(crc.crc32(0, sealed))
+  envelope.add_checksum(edit sealed)
   sealed
 }
 
@@ -118,7 +117,7 @@ pub fn Series.from_bytes(bytes: [u8], capacity: Capacity, max_chunks: MaxChunks)
   require max_chunks * capacity <= 1 << 48
   claim never panics
   claim terminates
-  claim if not has_seal(bytes) { fails DamagedSeries }
+  claim if not has_series_seal(bytes) { fails DamagedSeries }
   claim if succeeds {
     result.is_sealed_as(bytes) and result.limits() == (capacity, max_chunks)
   }
@@ -182,12 +181,12 @@ pub fn Series.from_bytes(bytes: [u8], capacity: Capacity, max_chunks: MaxChunks)
 }
 
 fn check_seal(bytes: [u8]) fails DamagedSeries {
-  claim succeeds == has_seal(bytes)
+  claim succeeds == has_series_seal(bytes)
 
-  word = bytes.le64(0) else fail :wrong_size
-  if bytes[0] != version { fail :unknown_version(bytes[0]) }
-  if Int(word >> 8) != bytes.size or bytes.size < chunks_at + checksum_size { fail :wrong_size }
-  if not seriespack.ends_with_checksum(bytes) { fail :bad_checksum }
+  header = envelope.read_header(bytes) else fail :wrong_size
+  if header.version != series_version { fail :unknown_version(header.version) }
+  if header.size != bytes.size or bytes.size < chunks_at + checksum_size { fail :wrong_size }
+  if not envelope.checksum_matches(bytes) { fail :bad_checksum }
 }
 
 // Returns the summaries of the chunks whose plain bytes these are, once it has checked them all.
@@ -241,7 +240,7 @@ fn first_chunk_in(bytes: [u8], start: Start) -> Summary? {
     }
   }
 
-  size_in_bits = Int((try bytes.le64(0)) >> 8)
+  size_in_bits = (try envelope.read_header(bytes)).size
   chunk = Chunk.from_bytes(try bytes.slice(0, (size_in_bits + 7) / 8)) catch _ { return none }
   if chunk.count == 0 { none } else { Summary.of(chunk, start) }
 }

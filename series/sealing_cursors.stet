@@ -1,7 +1,7 @@
 // Saves a cursor, and loads it again. The sealed form has 38 bytes, and each number is
 // little-endian:
 //
-//   1 byte    the version, which is 4, since 1 and 2 are a chunk's and 3 is a series'
+//   1 byte    the version, which is 4
 //   1 byte    1 if the cursor knows its last point, or else 0
 //   8 bytes   the series' id
 //   8 bytes   the number of points that the cursor has passed
@@ -11,7 +11,6 @@
 
 part of series
 
-const cursor_version = 4
 const cursor_size = 38
 const knows_last_at = 1
 const cursor_id_at = 2
@@ -35,7 +34,7 @@ DamagedCursor is Shown {
 
 // Whether bytes have a sealed cursor's version and size, and end with the checksum of the rest.
 pub spec fn has_cursor_seal(bytes: [u8]) -> Bool {
-  bytes.size == 38 and bytes[0] == 4 and bytes.load_le32(34) == crc.crc32_of(0, bytes[..34])
+  bytes.size == 38 and bytes[0] == 4 and envelope.has_checksum(bytes)
 }
 
 pub spec fn SeriesCursor.is_sealed_as(self, bytes: [u8]) -> Bool {
@@ -62,7 +61,7 @@ pub fn SeriesCursor.sealed_bytes(self) -> List<u8> {
   sealed.put_le64(u64(@passed))
   sealed.put_le64(u64.wrap(last.time))
   sealed.put_le64(last.bits)
-  sealed.put_le32(crc.crc32(0, sealed))
+  envelope.add_checksum(edit sealed)
   sealed
 }
 
@@ -86,7 +85,7 @@ pub fn SeriesCursor.from_bytes(bytes: [u8]) -> SeriesCursor fails DamagedCursor 
   found = bytes.first() else fail :wrong_size
   if found != cursor_version { fail :unknown_version(found) }
   if bytes.size != cursor_size { fail :wrong_size }
-  if not seriespack.ends_with_checksum(bytes) { fail :bad_checksum }
+  if not envelope.checksum_matches(bytes) { fail :bad_checksum }
 
   passed = Int.of(bytes.load_le64(passed_at)) else fail :bad_place
   point = Point {

@@ -62,15 +62,3 @@ pub proof fn same_bytes_continue(before: Chunk, chunk: Chunk) {
     before.padded_bytes()[i] == before.bytes()[i] and chunk.padded_bytes()[i] == chunk.bytes()[i]
   }
 }
-
-// The checksum shows a change to any byte before it, and a change to itself.
-pub proof fn change_breaks_seal(sealed: [u8], at: Int, byte: u8) {
-  spec changed = sealed.with_item_at(at, byte)
-  spec covered = sealed.size - 4
-
-  require has_seal(sealed), 0 <= at < sealed.size, byte != sealed[at]
-
-  claim not has_seal(changed)
-
-  if at < covered { crc.crc32_shows_change(0, sealed[..covered], at, byte) }
-}

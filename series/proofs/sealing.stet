@@ -35,23 +35,3 @@ pub proof fn same_chunks_continue(before: Series, series: Series) {
   require series.dropped() == before.dropped()
   claim series.continues(before) and series.contents() == before.contents()
 }
-
-// The checksum shows a change to any byte before it, and a change to itself.
-pub proof fn change_breaks_seal(sealed: [u8], at: Int, byte: u8) {
-  spec covered = sealed.size - 4
-
-  require has_seal(sealed), 0 <= at < sealed.size, byte != sealed[at]
-
-  claim not has_seal(sealed.with_item_at(at, byte))
-
-  if at < covered { crc.crc32_shows_change(0, sealed[..covered], at, byte) }
-}
-
-// So does a cursor's.
-pub proof fn change_breaks_cursor_seal(sealed: [u8], at: Int, byte: u8) {
-  require has_cursor_seal(sealed), 0 <= at < sealed.size, byte != sealed[at]
-
-  claim not has_cursor_seal(sealed.with_item_at(at, byte))
-
-  if at < 34 { crc.crc32_shows_change(0, sealed[..34], at, byte) }
-}
