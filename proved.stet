@@ -135,26 +135,6 @@ pub fn sealed_and_loaded(chunk: Chunk) -> Chunk {
   Chunk.from_bytes(chunk.sealed_bytes())
 }
 
-// Rule 10. A sealed chunk with any one byte changed is refused.
-pub fn loaded_with_a_changed_byte(chunk: Chunk, at: Size, byte: u8) -> Chunk? {
-  claim result is none
-
-  var bytes = chunk.sealed_bytes()
-  if at >= bytes.size or bytes[at] == byte { return none }
-  proof envelope.change_breaks_checksum(bytes, at, byte)
-  bytes[at] = byte
-  Chunk.from_bytes(bytes) catch _ { none }
-}
-
-// So is one that's cut short anywhere.
-pub fn loaded_when_cut_short(chunk: Chunk, size: Size) -> Chunk? {
-  claim result is none
-
-  bytes = chunk.sealed_bytes()
-  if size >= bytes.size { return none }
-  Chunk.from_bytes(bytes[..size]) catch _ { none }
-}
-
 // A capacity and a most chunks that a series can be given.
 pub data Limits { capacity: seriespack.Capacity, max_chunks: MaxChunks }
   where max_chunks * capacity <= 1 << 48
@@ -270,45 +250,6 @@ pub fn series_sealed_and_loaded(saved: Series, limits: Limits) -> Series {
   loaded
 }
 
-// Rule 10. A sealed series with any one byte changed is refused as damaged, whatever the limits.
-pub fn series_shows_a_changed_byte(saved: Series, limits: Limits, at: Size, byte: u8) -> Bool {
-  claim result
-
-  var bytes = saved.sealed_bytes()
-  if at >= bytes.size or bytes[at] == byte { return true }
-  proof envelope.change_breaks_checksum(bytes, at, byte)
-  bytes[at] = byte
-  is_damaged_series(bytes, limits)
-}
-
-// So is one that's cut short anywhere.
-pub fn series_shows_a_cut(saved: Series, limits: Limits, size: Size) -> Bool {
-  claim result
-
-  bytes = saved.sealed_bytes()
-  size >= bytes.size or is_damaged_series(bytes[..size], limits)
-}
-
-// Neither form of a chunk loads as a series, and a sealed series doesn't load as a chunk.
-pub fn forms_are_told_apart(chunk: Chunk, saved: Series, limits: Limits) -> Bool {
-  claim result
-
-  _ = Chunk.from_bytes(saved.sealed_bytes()) catch _ {
-    return is_damaged_series(chunk.bytes(), limits)
-      and is_damaged_series(chunk.sealed_bytes(), limits)
-  }
-
-  false
-}
-
-fn is_damaged_series(bytes: [u8], limits: Limits) -> Bool {
-  _ = Series.from_bytes(bytes, limits.capacity, limits.max_chunks) catch problem {
-    return problem is DamagedSeries(_)
-  }
-
-  false
-}
-
 // Rules 2 and 7. Whatever bytes load as a series can be read to the end, and are in order.
 pub fn points_of_any_series(bytes: [u8], limits: Limits) -> List<Point> {
   claim never panics
@@ -379,35 +320,83 @@ pub fn cursor_sealed_and_loaded(saved: SeriesCursor) -> SeriesCursor {
   SeriesCursor.from_bytes(saved.sealed_bytes())
 }
 
-// Rules 9 and 10. It's at most 64 bytes, and is refused with any one of them changed, or cut short
-// anywhere.
-pub fn cursor_shows_damage(saved: SeriesCursor, at: Size, byte: u8) -> Bool {
+// Rule 9. It's at most 64 bytes.
+pub fn sealed_cursor_size(saved: SeriesCursor) -> Int {
+  claim result <= 64
+
+  saved.sealed_bytes().size
+}
+
+// One byte changed to another, or a cut that leaves fewer bytes.
+pub type Damage = change(Size, u8) | cut(Size)
+
+// Returns none if the damage is past the end, or would leave the byte as it is.
+fn Damage.done_to(self, sealed: [u8]) -> List<u8>? {
+  proved require envelope.has_checksum(sealed)
+
+  match self {
+    :change(at, byte) => {
+      if at >= sealed.size or sealed[at] == byte { return none }
+      proof envelope.change_breaks_checksum(sealed, at, byte)
+      var changed = copy sealed
+      changed[at] = byte
+      changed
+    }
+    :cut(size) => if size >= sealed.size { none } else { copy sealed[..size] }
+  }
+}
+
+// Rule 10. A sealed chunk with any one byte changed, or cut short anywhere, is refused.
+pub fn chunk_shows_damage(saved: Chunk, damage: Damage) -> Bool {
   claim result
 
-  var bytes = saved.sealed_bytes()
-  if bytes.size > 64 { return false }
-  if at >= bytes.size { return true }
-  if not is_damaged_cursor(bytes[..at]) { return false }
-  if bytes[at] == byte { return true }
-  proof envelope.change_breaks_checksum(bytes, at, byte)
-  bytes[at] = byte
+  bytes = damage.done_to(saved.sealed_bytes()) else return true
+  is_damaged_chunk(bytes)
+}
+
+// So is a sealed series. Whatever the limits, it's refused as damaged, and not as too large.
+pub fn series_shows_damage(saved: Series, limits: Limits, damage: Damage) -> Bool {
+  claim result
+
+  bytes = damage.done_to(saved.sealed_bytes()) else return true
+  is_damaged_series(bytes, limits)
+}
+
+// So is a sealed cursor.
+pub fn cursor_shows_damage(saved: SeriesCursor, damage: Damage) -> Bool {
+  claim result
+
+  bytes = damage.done_to(saved.sealed_bytes()) else return true
   is_damaged_cursor(bytes)
 }
 
-// A sealed cursor doesn't load as a chunk or a series, nor any form of those as a cursor.
-pub fn cursors_are_told_apart(
-  cursor: SeriesCursor,
+// No form of a chunk, a series or a cursor loads as another of the three.
+pub fn forms_are_told_apart(
   chunk: Chunk,
-  saved: Series,
+  history: Series,
+  cursor: SeriesCursor,
   limits: Limits,
 ) -> Bool {
   claim result
 
-  _ = Chunk.from_bytes(cursor.sealed_bytes()) catch _ {
-    return is_damaged_series(cursor.sealed_bytes(), limits)
-      and is_damaged_cursor(chunk.bytes())
-      and is_damaged_cursor(chunk.sealed_bytes())
-      and is_damaged_cursor(saved.sealed_bytes())
+  is_damaged_chunk(history.sealed_bytes())
+    and is_damaged_chunk(cursor.sealed_bytes())
+    and is_damaged_series(chunk.bytes(), limits)
+    and is_damaged_series(chunk.sealed_bytes(), limits)
+    and is_damaged_series(cursor.sealed_bytes(), limits)
+    and is_damaged_cursor(chunk.bytes())
+    and is_damaged_cursor(chunk.sealed_bytes())
+    and is_damaged_cursor(history.sealed_bytes())
+}
+
+fn is_damaged_chunk(bytes: [u8]) -> Bool {
+  _ = Chunk.from_bytes(bytes) catch _ { return true }
+  false
+}
+
+fn is_damaged_series(bytes: [u8], limits: Limits) -> Bool {
+  _ = Series.from_bytes(bytes, limits.capacity, limits.max_chunks) catch problem {
+    return problem is DamagedSeries(_)
   }
 
   false

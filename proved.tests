@@ -1,6 +1,8 @@
 // The rules are proved. Running them once shows that their conditions can be met, and that their
 // calls return.
 
+import ./tests/helpers { with_checksum }
+
 test "every kind of step keeps the points" {
   expect gives_every_point_back(28, each(0, 7), [
     :follow,
@@ -42,13 +44,24 @@ test "a cursor keeps to one id, among chunks of any length" (drawn: List<(u8, u8
   expect keeps_to_one_id(chunks)
 }
 
+// A change and a cut at each of that many places.
+fn damages(size: Size, byte: u8) -> List<Damage> {
+  List.filled_by(size, at => Damage.change(at, byte)) + List.filled_by(size, at => Damage.cut(at))
+}
+
+test "damage is a changed byte or a cut, and is none only if it would change nothing" {
+  sealed = with_checksum([1, 2])
+  expect Damage.change(1, 9).done_to(sealed) == concat([[1, 9], sealed[2..]])
+  expect Damage.cut(5).done_to(sealed) == copy sealed[..5]
+  expect each(Damage.change(1, 2), :change(6, 0), :cut(6)).done_to(sealed) is none
+}
+
 test "a sealed chunk loads, unless it's damaged anywhere" (id: u64, values: List<u64>, byte: u8) {
   var chunk = Chunk.new(200, id)
   for time, bits in values.first_items(8) { chunk.append_bits(time, bits) }
   expect sealed_and_loaded(chunk).points().list() == chunk.points().list()
-  for at in 0..chunk.sealed_bytes().size {
-    expect loaded_with_a_changed_byte(chunk, at, byte) is none
-    expect loaded_when_cut_short(chunk, at) is none
+  for damage in damages(chunk.sealed_bytes().size, byte) {
+    expect chunk_shows_damage(chunk, damage)
   }
 }
 
@@ -102,10 +115,9 @@ test "a sealed series loads, unless it's damaged anywhere" (id: u64, values: Lis
   expect series_sealed_and_loaded(saved, two_small_chunks).points().list() == points
   expect points_of_any_series(saved.sealed_bytes(), two_small_chunks) == points
   expect points_in_range(saved, 2, 9) == points.filter(point => 2 <= point.time <= 9)
-  expect forms_are_told_apart(Chunk.new(28, id), saved, two_small_chunks)
-  for at in 0..saved.sealed_bytes().size {
-    expect series_shows_a_changed_byte(saved, two_small_chunks, at, byte)
-    expect series_shows_a_cut(saved, two_small_chunks, at)
+  expect forms_are_told_apart(Chunk.new(28, id), saved, saved.cursor(), two_small_chunks)
+  for damage in damages(saved.sealed_bytes().size, byte) {
+    expect series_shows_damage(saved, two_small_chunks, damage)
   }
 }
 
@@ -129,6 +141,7 @@ test "a sealed cursor is refused if it's damaged anywhere" (id: u64, values: Lis
   for time, bits in values { saved.append_bits(time, bits) }
   var cursor = saved.cursor()
   _ = cursor.next(saved)
-  expect cursors_are_told_apart(cursor, Chunk.new(28, id), saved, two_small_chunks)
-  for at in 0..64 { expect cursor_shows_damage(cursor, at, byte) }
+  expect forms_are_told_apart(Chunk.new(28, id), saved, cursor, two_small_chunks)
+  expect sealed_cursor_size(cursor) <= 64
+  for damage in damages(64, byte) { expect cursor_shows_damage(cursor, damage) }
 }
