@@ -108,20 +108,57 @@ pub fn Chunk.from_bytes(bytes: [u8]) -> Chunk fails Damaged {
 
   claim if succeeds { result.capacity == max(plain.size, min_capacity) }
 
+  (end, id) = check_envelope(bytes)
+  replay_points(bytes[..(end + 7) / 8], end, id)
+}
+
+// Checks all but the points, and returns the bit position where those end, and the id.
+fn check_envelope(bytes: [u8]) -> (Size, u64) fails Damaged {
+  spec plain = plain_form(bytes)
+  spec size_in_bits = end_of(plain)
+
+  claim succeeds
+    == (has_header(plain, size_in_bits)
+      and header_bits <= size_in_bits
+      and plain.size == (size_in_bits + 7) / 8)
+  claim if succeeds { result == (size_in_bits, id_in(bytes)) }
+
   header = envelope.read_header(bytes) else fail :wrong_size
-  is_sealed = header.version == sealed_chunk_version
-  if header.version != plain_chunk_version and not is_sealed {
-    fail :unknown_version(header.version)
+  is_sealed = match header.version {
+    envelope.plain_chunk_version => false
+    envelope.sealed_chunk_version => true
+    else => fail :unknown_version(header.version)
   }
 
-  end = header.size
   size = if is_sealed { bytes.size - seal_size } else { bytes.size }
-  if end < header_bits or (end + 7) / 8 != size { fail :wrong_size }
+  if header.size < header_bits or (header.size + 7) / 8 != size { fail :wrong_size }
   if is_sealed and not envelope.checksum_matches(bytes) { fail :bad_checksum }
+  (header.size, if is_sealed { bytes.load_le64(size) } else { 0 })
+}
 
-  capacity = max(size, min_capacity)
+// Decodes and checks each point, which rebuilds all that appending needs. `packed` is a chunk's
+// plain bytes, except that it may have the sealed form's version.
+fn replay_points(packed: [u8], end: Size, id: u64) -> Chunk fails Damaged {
+  spec plain = packed.with_item_at(0, 1)
+
+  proved require header_bits <= end, packed.size == (end + 7) / 8, has_header(plain, end)
+  claim every count: Size {
+    if is_saved_chunk(plain, count) { succeeds and result.count == count }
+  }
+
+  claim if succeeds {
+    is_saved_chunk(plain, result.count) and result.bytes() == plain
+  }
+
+  claim if succeeds {
+    result.contents() == points_in(plain, result.count) and result.id == id
+  }
+
+  claim if succeeds { result.capacity == max(plain.size, min_capacity) }
+
+  capacity = max(packed.size, min_capacity)
   var buffer = List.filled(tables_size + capacity + padding, u8(0))
-  buffer[tables_size..tables_size + size].copy_from(bytes[..size])
+  buffer[tables_size..tables_size + packed.size].copy_from(packed)
   buffer[tables_size] = plain_chunk_version
   spec padded = buffer[tables_size..]
   proof padding_changes_nothing(plain, padded, end)
@@ -168,7 +205,7 @@ pub fn Chunk.from_bytes(bytes: [u8]) -> Chunk fails Damaged {
   Chunk {
     capacity,
     count,
-    id: if is_sealed { bytes.load_le64(size) } else { 0 },
+    id,
     writer: Writer.at(buffer[tables_size..], end),
     buffer,
     ticks: batch.decoder.ticks,
