@@ -40,13 +40,14 @@ pub type Series {
   newest_start: Start = 0,
   newest_digest: u64 = 0,
   finished: Ring,
-  expired_time: Int = 0,  // The last point's time, while expiring has left the series empty.
+  expired_time: Int? = none,  // The last point's time, if every point has expired.
 } where finished.capacity == newest.capacity
   claim if @newest.count == 0 {
     @finished.size == 0
   } else {
     @newest_start <= max_points_before_chunk
   }
+  claim (@expired_time is not none) == (@newest.count == 0 and @newest_start > 0)
   claim @newest_digest == digest_of(@newest.padded_bytes(), @newest.writer.end)
   claim is_chain(chunks_of(@finished, @newest, @newest_start))
 
@@ -64,9 +65,7 @@ pub spec fn Series.contents(self) -> [Point] { points_of(@chunks()) }
 pub spec fn Series.limits(self) -> (Int, Int) { (@newest.capacity, @finished.slot_count() + 1) }
 
 // The time of the last point that was accepted, even if it has expired.
-pub spec fn Series.last_accepted_time(self) -> Int? {
-  if @is_emptied() { @expired_time } else { @last_time() }
-}
+pub spec fn Series.last_accepted_time(self) -> Int? { @last_time() else @expired_time }
 
 // Returns an empty series that keeps up to `max_chunks` chunks of `capacity` bytes. Give each
 // series its own id, so that a cursor can tell them apart.
@@ -90,12 +89,12 @@ pub fn Series.count(self) -> Int {
 }
 
 // Returns how many points it has ever dropped, to make room or as they expired.
-pub fn Series.dropped(self) -> Int { @chunk(0).start }
+pub fn Series.dropped(self) -> Int {
+  // With no finished chunk, every point before the newest one's start is gone, even if it's empty.
+  if @finished.size > 0 { @finished.get(0).start } else { @newest_start }
+}
 
 inline fn Series.accepted(self) -> Int { @newest_start + @newest.count }
-
-// Whether the series has had points, and all of them have expired.
-inline fn Series.is_emptied(self) -> Bool { @newest.count == 0 and @newest_start > 0 }
 
 // Returns the time of the oldest point that's held, or none if the series is empty.
 pub fn Series.oldest_time(self) -> Int? {
@@ -130,7 +129,8 @@ inline fn Series.chunk_count(self) -> Int {
 
 // Returns a chunk's summary. The oldest has the index 0.
 inline fn Series.chunk(self, index: Size) -> Summary {
-  claim if index < @chunks().size { identical(result, @chunks()[index]) }
+  proved require index < @chunks().size
+  claim identical(result, @chunks()[index])
 
   if index < @finished.size { @finished.get(index) } else { @newest_summary() }
 }
@@ -141,7 +141,8 @@ inline fn Series.newest_summary(self) -> Summary {
 
 // Returns a chunk's plain bytes, and enough of what follows for a decoder.
 inline fn Series.padded_bytes(self, index: Size) -> [u8] {
-  claim if index < @chunks().size { @chunks()[index].begins(result) }
+  proved require index < @chunks().size
+  claim @chunks()[index].begins(result)
 
   if index < @finished.size { @finished.padded_bytes(index) } else { @newest.padded_bytes() }
 }
@@ -210,7 +211,12 @@ pub inline fn Series.append_bits(edit self, time: Int, bits: u64) fails OutOfOrd
 
   claim if succeeds { @is_after(old self, Point { time, bits }) }
 
-  if @is_emptied() { @check_restart(time) }
+  // A series whose points have all expired has no chunk to keep the order for it.
+  if @expired_time is some(last_time) {
+    if time < last_time { fail OutOfOrder { last_time } }
+    return @begin_chunk(time, bits)
+  }
+
   end = @newest.writer.end
   @newest.append_bits(time, bits) catch refusal {
     match refusal {
@@ -225,25 +231,22 @@ pub inline fn Series.append_bits(edit self, time: Int, bits: u64) fails OutOfOrd
   proof newest_has_grown(old self, self, Point { time, bits })
 }
 
-// An empty chunk accepts any time, so a series that has been emptied has to keep the order itself.
-fn Series.check_restart(self, time: Int) fails OutOfOrder {
-  if time < @expired_time { fail OutOfOrder { last_time: @expired_time } }
-  if @accepted() > max_points_before_chunk { too_many_points() }
-}
-
-// Finishes the newest chunk, and begins another with a point that's in order.
+// Begins a chunk with a point that's in order, when the newest is full or has expired.
 fn Series.begin_chunk(edit self, time: Int, bits: u64) {
   spec point = Point { time, bits }
 
-  proved require @newest.refusal_of(point) is some(:full)
+  proved require @newest.refusal_of(point) is some(:full) or @expired_time is not none
   claim @is_after(old self, point)
 
   proof seriespack.empty_chunk_has_room(@newest, point)
   start = @accepted()
   if start > max_points_before_chunk { too_many_points() }
-  @finished.push(@newest_summary(), @newest.bytes())
-  @newest_start = start
-  @newest.clear()
+  if @newest.count > 0 {
+    @finished.push(@newest_summary(), @newest.bytes())
+    @newest.clear()
+  }
+
+  (@newest_start, @expired_time) = (start, none)
   @newest.append_bits(time, bits) catch _ { panic("an empty chunk accepts any point") }
   @newest_digest = summary.whole_digest(@newest)
   proof chunk_has_begun(old self, self, point)

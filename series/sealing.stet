@@ -62,10 +62,9 @@ pub spec fn Series.is_sealed_as(self, bytes: [u8]) -> Bool {
   has_series_seal(bytes)
     and bytes.load_le64(8) == @id
     and bytes.load_le64(16) == @dropped()
-    and if @is_emptied() {
-      bytes.size == 36 and bytes.le_i64(24) == @last_accepted_time()
-    } else {
-      bytes[24..bytes.size - 4] == bytes_of(@chunks())
+    and match @expired_time {
+      some(time) => bytes.size == 36 and bytes.le_i64(24) == time
+      none => bytes[24..bytes.size - 4] == bytes_of(@chunks())
     }
 }
 
@@ -76,7 +75,7 @@ pub spec fn Series.fits(self, capacity: Int, max_chunks: Int) -> Bool {
 // Whether the series is sealed with these chunks and this dropped count, and hasn't too many points
 // to load.
 spec fn Series.is_packed_as(self, packed: [u8], dropped: u64) -> Bool {
-  not @is_emptied()
+  @expired_time is none
     and packed == bytes_of(@chunks())
     and dropped == @dropped()
     and @accepted() <= max_loaded_points
@@ -88,26 +87,34 @@ pub fn Series.sealed_bytes(self) -> List<u8> {
   claim never panics
   claim @is_sealed_as(result)
 
-  size = chunks_at + (if @is_emptied() { time_size } else { @packed_size() }) + checksum_size
   var sealed = List<u8>()
-  sealed.reserve(size)
-  sealed.grow_to(id_at, 0)
-  envelope.write_header(edit sealed, series_version, size)
+  sealed.reserve(chunks_at + max(@packed_size(), time_size) + checksum_size)
+  sealed.put_le64(0)  // The header, which is written once the size is known.
   sealed.put_le64(@id)
   sealed.put_le64(u64(@dropped()))
-  if @is_emptied() { sealed.put_le64(u64.wrap(@expired_time)) }
-  spec header = sealed
+  match @expired_time {
+    some(time) => sealed.put_le64(u64.wrap(time))
+    none => @put_chunks(edit sealed)
+  }
+
+  size = sealed.size + checksum_size
+  envelope.write_header(edit sealed, series_version, size)
+  envelope.add_checksum(edit sealed)
+  sealed
+}
+
+fn Series.put_chunks(self, edit sealed: List<u8>) {
+  claim sealed == old sealed + bytes_of(@chunks())
+  claim sealed.size == (old sealed).size + @packed_size()
+
   for index in 0..@chunk_count() {
-    invariant sealed == header + bytes_of(@chunks()[..index])
+    invariant sealed == old sealed + bytes_of(@chunks()[..index])
 
     proof summary.one_more_chunk(@chunks(), index)
     sealed.extend(@padded_bytes(index)[..@chunk(index).size()])
   }
 
   proof summary.size_of_bytes(@chunks())
-  prove sealed == header + bytes_of(@chunks())
-  envelope.add_checksum(edit sealed)
-  sealed
 }
 
 // Loads what `sealed_bytes` returned, and checks every point. The two numbers may differ from the

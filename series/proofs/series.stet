@@ -37,7 +37,8 @@ proof fn chunk_has_begun(before: Series, series: Series, point: Point) {
   spec is_full = before.chunks().size == before.limits().1
   spec kept = if is_full { before.chunks()[1..] } else { before.chunks() }
 
-  require before.newest.count > 0, before.newest.refusal_of(point) is some(:full)
+  require (before.newest.count > 0 and before.newest.refusal_of(point) is some(:full))
+    or before.expired_time is not none
   require series.id == before.id, series.limits() == before.limits()
   require identical(series.finished.chunks(), kept)
   require series.newest_start == before.accepted(), series.newest.contents() == [point]
@@ -45,7 +46,10 @@ proof fn chunk_has_begun(before: Series, series: Series, point: Point) {
   claim series.is_after(before, point)
 
   prove series.contents() == points_of(kept) + [point]
-  prove before.contents() == before.chunks()[0].points() + points_of(before.chunks()[1..])
+  if is_full {
+    prove before.contents() == before.chunks()[0].points() + points_of(before.chunks()[1..])
+  }
+
   cursors_stay_in_finished(before, series, point)
 }
 
