@@ -146,43 +146,17 @@ pub fn Series.from_bytes(bytes: [u8], capacity: Capacity, max_chunks: MaxChunks)
   (id, dropped) = (bytes.load_le64(id_at), bytes.load_le64(dropped_at))
   proof chunks_are_longer_than_a_time()
   if dropped > 0 and packed.size == time_size {
-    if dropped > max_loaded_points { fail :bad_count }
-    return Series {
-      ..Series.new(capacity, max_chunks, id),
-      newest_start: Int(dropped),
-      expired_time: Int.wrap(packed.load_le64(0)),
-    }
+    last_time = Int.wrap(packed.load_le64(0))
+    return load_emptied(id, dropped, last_time, capacity, max_chunks)
   }
 
   chunks = check_chunks(packed, dropped)
-  var needed = seriespack.min_capacity
-  for index, chunk in chunks {
-    invariant (needed <= capacity) == chunks[..index].all(each => each.bytes.size <= capacity)
-
-    needed = max(needed, chunk.size())
-  }
-
-  if needed > capacity or chunks.size > max_chunks {
-    fail DoesNotFit { capacity: needed, max_chunks: chunks.size }
-  }
-
+  check_fit(chunks, capacity, max_chunks)
   last = chunks.last() else return Series.new(capacity, max_chunks, id)
-  var finished = Ring.new(capacity, max_chunks - 1), at = 0
-  for index, chunk in chunks[..chunks.size - 1] {
-    invariant identical(finished.chunks(), chunks[..index]) and at == bytes_of(chunks[..index]).size
-    invariant finished.capacity == capacity and finished.slot_count() == max_chunks - 1
-
-    proof summary.one_more_chunk(chunks, index)
-    finished.push(chunk, packed[at..at + chunk.size()])
-    at += chunk.size()
-  }
-
   proof summary.one_more_chunk(chunks, chunks.size - 1)
-  prove packed[at..] == last.bytes
-  prove seriespack.is_saved_chunk(seriespack.plain_form(packed[at..]), last.count)
-  var newest = Chunk.from_bytes(packed[at..]) catch _ { panic("the chunk has been checked") }
-  newest.grow_exactly_to(capacity)
-  prove identical(Summary.of(newest, last.start), last)
+  last_at = packed.size - last.size()
+  finished = load_finished(chunks[..chunks.size - 1], packed[..last_at], capacity, max_chunks - 1)
+  newest = load_newest(proof_only(last), packed[last_at..], capacity)
   prove identical(chunks_of(finished, newest, last.start), chunks)
   Series { id, newest, newest_start: last.start, newest_digest: last.digest, finished }
 }
@@ -250,4 +224,68 @@ fn first_chunk_in(bytes: [u8], start: Start) -> Summary? {
   size_in_bits = (try envelope.read_header(bytes)).size
   chunk = Chunk.from_bytes(try bytes.slice(0, (size_in_bits + 7) / 8)) catch _ { return none }
   if chunk.count == 0 { none } else { Summary.of(chunk, start) }
+}
+
+fn check_fit(chunks: [Summary], capacity: Capacity, max_chunks: MaxChunks) fails DoesNotFit {
+  claim succeeds == (chunks.size <= max_chunks and chunks.all(each => each.bytes.size <= capacity))
+
+  var needed = seriespack.min_capacity
+  for index, chunk in chunks {
+    invariant (needed <= capacity) == chunks[..index].all(each => each.bytes.size <= capacity)
+
+    needed = max(needed, chunk.size())
+  }
+
+  if needed > capacity or chunks.size > max_chunks {
+    fail DoesNotFit { capacity: needed, max_chunks: chunks.size }
+  }
+}
+
+// Returns a series whose points have all expired.
+fn load_emptied(
+  id: u64,
+  dropped: u64,
+  last_time: Int,
+  capacity: Capacity,
+  max_chunks: MaxChunks,
+) -> Series fails DamagedSeries {
+  require dropped > 0, max_chunks * capacity <= 1 << 48
+
+  if dropped > max_loaded_points { fail :bad_count }
+  Series {
+    ..Series.new(capacity, max_chunks, id),
+    newest_start: Int(dropped),
+    expired_time: last_time,
+  }
+}
+
+// Returns a ring of chunks that have been checked, given their plain bytes end to end.
+fn load_finished(chunks: [Summary], packed: [u8], capacity: Capacity, slots: Size) -> Ring {
+  require chunks.size <= slots, slots * capacity <= 1 << 48
+  proved require packed == bytes_of(chunks), chunks.all(chunk => chunk.bytes.size <= capacity)
+  claim identical(result.chunks(), chunks)
+  claim result.capacity == capacity and result.slot_count() == slots
+
+  var finished = Ring.new(capacity, slots), at = 0
+  for index, chunk in chunks {
+    invariant identical(finished.chunks(), chunks[..index]) and at == bytes_of(chunks[..index]).size
+    invariant finished.capacity == capacity and finished.slot_count() == slots
+
+    proof summary.one_more_chunk(chunks, index)
+    finished.push(chunk, packed[at..at + chunk.size()])
+    at += chunk.size()
+  }
+
+  finished
+}
+
+// Rebuilds a chunk that has been checked, so that it can go on filling.
+fn load_newest(saved: ProofOnly<Summary>, plain: [u8], capacity: Capacity) -> Chunk {
+  proved require saved.count > 0, plain == saved.bytes, plain.size <= capacity
+  claim identical(Summary.of(result, saved.start), saved) and result.capacity == capacity
+
+  prove seriespack.is_saved_chunk(seriespack.plain_form(plain), saved.count)
+  var newest = Chunk.from_bytes(plain) catch _ { panic("the chunk has been checked") }
+  newest.grow_exactly_to(capacity)
+  newest
 }
