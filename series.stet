@@ -142,7 +142,7 @@ inline fn Series.newest_summary(self) -> Summary {
 // Returns a chunk's plain bytes, and enough of what follows for a decoder.
 inline fn Series.padded_bytes(self, index: Size) -> [u8] {
   proved require index < @chunks().size
-  claim @chunks()[index].begins(result)
+  claim @chunks()[index].is_stored_in(result)
 
   if index < @finished.size { @finished.padded_bytes(index) } else { @newest.padded_bytes() }
 }

@@ -70,7 +70,7 @@ pub inline fn Fingerprint.of(bytes: [u8], end: Size, digest: u64) -> Fingerprint
 }
 
 // Whether it's the fingerprint of the start of a chunk that has that end and that digest.
-pub inline fn Fingerprint.begins(self, bytes: [u8], end: Size, digest: u64) -> Bool {
+pub inline fn Fingerprint.matches(self, bytes: [u8], end: Size, digest: u64) -> Bool {
   require end / 8 + 16 <= bytes.size
   proved require digest == digest_of(bytes, end)
   claim result == (@end <= end and @is_of(bytes))

@@ -13,10 +13,10 @@ test "a fingerprint shows a change to any one of its bits, and none to those aft
   for at in header_bits..end {
     var changed = copy bytes
     changed[at / 8] ^= u8(1) << (at % 8)
-    expect fingerprint.begins(changed, end, digest(changed, end)) == (at >= seen)
+    expect fingerprint.matches(changed, end, digest(changed, end)) == (at >= seen)
   }
 
-  expect seen == header_bits or not fingerprint.begins(bytes, seen - 1, digest(bytes, seen - 1))
+  expect seen == header_bits or not fingerprint.matches(bytes, seen - 1, digest(bytes, seen - 1))
 }
 
 test "a digest differs for any two bits that are set, wherever they are" {

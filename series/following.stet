@@ -231,7 +231,7 @@ inline fn Series.find_chunk(self, passed: Int, guess: Size) -> Size {
 
 // Brings the decoder to the cursor's place in a chunk, from the chunk's start.
 fn SeriesCursor.enter(edit self, chunk: Summary, bytes: [u8]) {
-  proved require chunk.begins(bytes), chunk.start <= @passed < chunk.stop()
+  proved require chunk.is_stored_in(bytes), chunk.start <= @passed < chunk.stop()
   claim @seen.end == chunk.size_in_bits and chunk.has_fingerprint(@seen) and @last == old @last
   claim @is_in(chunk) and @chunk_start == chunk.start and @passed == old @passed and @id == old @id
 

@@ -67,7 +67,7 @@ pub inline fn Ring.get(self, index: Size) -> Summary {
 // Returns a chunk's plain bytes, and enough of what follows for a decoder.
 pub inline fn Ring.padded_bytes(self, index: Size) -> [u8] {
   require index < @size
-  claim @chunks()[index].begins(result)
+  claim @chunks()[index].is_stored_in(result)
 
   at = @slot_of(index) * @capacity
   @bytes[at..at + @capacity + padding]

@@ -84,7 +84,7 @@ pub inline fn Summary.stop(self) -> Int { @start + @count }
 pub inline fn Summary.last_point(self) -> Point { Point { time: @last_time, bits: @last_bits } }
 
 pub inline fn Summary.fingerprint(self, padded: [u8]) -> Fingerprint {
-  proved require @count > 0, @begins(padded)
+  proved require @count > 0, @is_stored_in(padded)
   claim result.end == @size_in_bits and @has_fingerprint(result)
 
   proof padding_keeps_fingerprints(self, padded)
@@ -97,11 +97,11 @@ pub spec fn Summary.has_fingerprint(self, seen: Fingerprint) -> Bool {
 }
 
 pub inline fn Summary.matches(self, seen: Fingerprint, padded: [u8]) -> Bool {
-  proved require @count > 0, @begins(padded)
+  proved require @count > 0, @is_stored_in(padded)
   claim result == @has_fingerprint(seen)
 
   proof padding_keeps_fingerprints(self, padded)
-  seen.begins(padded, @size_in_bits, @digest)
+  seen.matches(padded, @size_in_bits, @digest)
 }
 
 // The size of the chunk's plain bytes.
@@ -110,7 +110,7 @@ pub inline fn Summary.size(self) -> Int { (@size_in_bits + 7) / 8 }
 pub spec fn Summary.points(self) -> [Point] { points_in(@bytes, @count) }
 
 // Whether bytes begin with the chunk's, and go on far enough for a decoder.
-pub spec fn Summary.begins(self, padded: [u8]) -> Bool {
+pub spec fn Summary.is_stored_in(self, padded: [u8]) -> Bool {
   appears_at(padded, @bytes, 0) and @bytes.size + padding <= padded.size
 }
 

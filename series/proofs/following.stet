@@ -6,7 +6,7 @@ part of series
 proof fn step_is_next(chunk: Summary, padded: [u8], count: Int) {
   spec state = state_after(chunk.bytes, count)
 
-  require chunk.begins(padded), 0 <= count < chunk.count
+  require chunk.is_stored_in(padded), 0 <= count < chunk.count
 
   claim state.at < chunk.size_in_bits and (state.at == header_bits) == (count == 0)
   claim format.has_points(chunk.bytes, chunk.size_in_bits, count + 1)

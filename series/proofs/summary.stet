@@ -7,7 +7,7 @@ part of summary
 pub proof fn reads_padded(chunk: Summary, padded: [u8], count: Int) {
   spec state = state_after(padded, count)
 
-  require chunk.count > 0, chunk.begins(padded), 0 <= count
+  require chunk.count > 0, chunk.is_stored_in(padded), 0 <= count
 
   claim has_points(padded, chunk.size_in_bits, count) == (count <= chunk.count)
   claim if count <= chunk.count {
@@ -22,7 +22,7 @@ pub proof fn reads_padded(chunk: Summary, padded: [u8], count: Int) {
 }
 
 proof fn padding_keeps_fingerprints(chunk: Summary, padded: [u8]) {
-  require chunk.count > 0, chunk.begins(padded)
+  require chunk.count > 0, chunk.is_stored_in(padded)
 
   claim chunk.digest == digest_of(padded, chunk.size_in_bits)
   claim every seen: Fingerprint {
