@@ -10,11 +10,11 @@ part series/expiring, series/following, series/reading, series/sealing, series/s
 part series/proofs/expiring, series/proofs/following, series/proofs/reading, series/proofs/sealing
 part series/proofs/series
 
-import ./codec/decoder { Batch, Decoder, padding }
+import ./codec/decoder { Batch }
 import ./codec/envelope { checksum_size, cursor_version, series_version }
-import ./codec/format { header_bits, state_after }
+import ./codec/format { header_bits }
 import ./codec/stream { have_same_bits }
-import ./codec/values { Slots, slot_count }
+import ./series/bookmark { Bookmark }
 import ./series/fingerprint { Fingerprint, digest_of }
 import ./series/ring { Ring }
 import ./series/summary { Start, Summary, bytes_of, is_chain, points_of }

@@ -18,19 +18,14 @@ CursorProblem is Shown {
 // A reader's place in one series. It doesn't borrow the series, which can go on growing.
 //
 // The place is a number of points, which no reload changes. That, the id and the last point decide
-// every answer. The rest only saves finding and decoding the place's chunk again.
+// every answer, and are all that's sealed.
 pub type SeriesCursor {
   id: u64,
   passed: Int,
   last: Point? = none,  // The point before the place, if the cursor gave it.
-  index: Size = 0,  // Where the chunk last was. It moves when an older one is dropped.
-  chunk_start: Int? = none,  // The start of the chunk that the decoder is in.
-  seen: Fingerprint = Fingerprint.new(),  // That chunk, when the cursor last read from it.
-  decoder: Decoder = Decoder {},
-  slots: Slots = [0; slot_count],
+  bookmark: Bookmark = Bookmark.new(),
 } where passed >= 0
   claim @last is none or @passed > 0
-  claim @slots[@decoder.latest.slot] == @decoder.latest.value
 
 // The id of the series that made the cursor.
 pub spec fn SeriesCursor.own_id(self) -> u64 { @id }
@@ -49,23 +44,29 @@ pub spec fn SeriesCursor.has_place_in(self, series: Series) -> Bool {
     and (@last is none or behind <= 0 or @last == series.contents()[behind - 1])
 }
 
+// Whether the cursor read its last point from this chunk, or one that begins with the same bits,
+// and its bookmark is just after that point.
+spec fn SeriesCursor.has_read(self, chunk: Summary) -> Bool {
+  @bookmark.is_at(chunk, @passed) and chunk.start < @passed and @last == @bookmark.point()
+}
+
 // Whether this is the series that the cursor has been reading, or a later copy of it.
 pub spec fn SeriesCursor.follows(self, series: Series) -> Bool {
   @has_place_in(series)
-    and (@chunk_start else -1) < @passed
-    and every chunk in series.chunks() { @chunk_start != chunk.start or @has_read(chunk) }
+    and (@bookmark.chunk_start else -1) < @passed
+    and every chunk in series.chunks() { @bookmark.chunk_start != chunk.start or @has_read(chunk) }
 }
 
 // Whether the cursor has read from no chunk, or last read from one that this series holds.
 pub spec fn SeriesCursor.comes_from(self, series: Series) -> Bool {
-  @chunk_start is none or any chunk in series.chunks() { @has_read(chunk) }
+  @bookmark.chunk_start is none or any chunk in series.chunks() { @has_read(chunk) }
 }
 
 // Whether the cursor is right about any chunk that it would take for the one that it last read
 // from.
 pub spec fn SeriesCursor.is_right_about(self, series: Series) -> Bool {
   every chunk in series.chunks() {
-    if @chunk_start == chunk.start and chunk.has_fingerprint(@seen) { @has_read(chunk) }
+    if @bookmark.recognizes(chunk) { @has_read(chunk) }
   }
 }
 
@@ -84,20 +85,6 @@ pub spec fn Series.collides_with(self, other: Series) -> Bool {
       }
     }
   }
-}
-
-spec fn SeriesCursor.has_read(self, chunk: Summary) -> Bool {
-  @chunk_start == chunk.start
-    and chunk.start < @passed
-    and @is_in(chunk)
-    and @last == @decoded_point()
-    and @decoder.at <= @seen.end
-    and chunk.has_fingerprint(@seen)
-}
-
-spec fn SeriesCursor.is_in(self, chunk: Summary) -> Bool {
-  chunk.start <= @passed <= chunk.stop()
-    and @decoder.state(@slots) == state_after(chunk.bytes, @passed - chunk.start)
 }
 
 // Whether this can stand in for `before`, for all of that one's cursors.
@@ -172,31 +159,28 @@ pub fn SeriesCursor.next(edit self, series: Series) -> Point? fails CursorProble
 
   if @passed < series.dropped() {
     missed = series.dropped() - @passed
-    (@passed, @last, @chunk_start) = (series.dropped(), none, none)
+    (@passed, @last) = (series.dropped(), none)
+    @bookmark.leave_chunk()
     fail :missed(missed)
   }
 
-  index = series.find_chunk(@passed, guess: @index)
+  index = series.find_chunk(@passed, guess: @bookmark.index)
   chunk = series.chunk(index)
   bytes = series.padded_bytes(index)
   proof chunk_has_point(series, index, @passed)
-  proof step_is_next(chunk, bytes, @passed - chunk.start)
   proof point_before_place(series, index, @passed)
 
-  // After a restore, a chunk with the same start can have other bits, which the decoder would
-  // misread.
-  if @chunk_start != chunk.start or not chunk.matches(@seen, bytes) {
+  if not @bookmark.matches(chunk, bytes) {
     if @last is some(last) and series.point_before(@passed, index) is some(held) and held != last {
       fail :wrong_series
     }
 
-    @enter(chunk, bytes)
+    @bookmark.move_to(chunk, bytes, @passed)
   }
 
-  if not @step(chunk, bytes) { fail :wrong_series }
-  point = @decoded_point()
-  (@passed, @last, @index) = (@passed + 1, point, index)
-  if @seen.end != chunk.size_in_bits { @seen = chunk.fingerprint(bytes) }
+  if not @bookmark.advance(chunk, bytes, index, proof_only(@passed)) { fail :wrong_series }
+  point = @bookmark.point()
+  (@passed, @last) = (@passed + 1, point)
   proof starts_differ(series.chunks(), index)
   point
 }
@@ -212,9 +196,9 @@ fn Series.point_before(self, passed: Int, index: Size) -> Point? {
     return if index == 0 { none } else { @chunk(index - 1).last_point() }
   }
 
-  var reader = SeriesCursor { id: @id, passed }
-  reader.enter(chunk, @padded_bytes(index))
-  reader.decoded_point()
+  var mark = Bookmark.new()
+  mark.move_to(chunk, @padded_bytes(index), passed)
+  mark.point()
 }
 
 // Returns the index of the chunk that holds the point after the first `passed`.
@@ -227,32 +211,4 @@ inline fn Series.find_chunk(self, passed: Int, guess: Size) -> Size {
   }
 
   @count_chunks(chunk => chunk.stop() <= passed)
-}
-
-// Brings the decoder to the cursor's place in a chunk, from the chunk's start.
-fn SeriesCursor.enter(edit self, chunk: Summary, bytes: [u8]) {
-  proved require chunk.is_stored_in(bytes), chunk.start <= @passed < chunk.stop()
-  claim @seen.end == chunk.size_in_bits and chunk.has_fingerprint(@seen) and @last == old @last
-  claim @is_in(chunk) and @chunk_start == chunk.start and @passed == old @passed and @id == old @id
-
-  (@chunk_start, @decoder, @slots) = (chunk.start, Decoder {}, [0; slot_count])
-  @seen = chunk.fingerprint(bytes)
-  for done in 0..@passed - chunk.start {
-    invariant @decoder.state(@slots) == state_after(chunk.bytes, done)
-
-    proof step_is_next(chunk, bytes, done)
-    if not @step(chunk, bytes) { panic("a chunk holds only valid codes") }
-  }
-}
-
-// Decodes a point. Returns false, and changes nothing, if there's none where the decoder is.
-inline fn SeriesCursor.step(edit self, chunk: Summary, bytes: [u8]) -> Bool {
-  require chunk.size() + padding <= bytes.size
-
-  @decoder.at < chunk.size_in_bits
-    and @decoder.step(edit @slots, bytes, is_first: @decoder.at == header_bits)
-}
-
-inline fn SeriesCursor.decoded_point(self) -> Point {
-  Point { time: @decoder.ticks.last, bits: @decoder.latest.value }
 }

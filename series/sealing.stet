@@ -260,16 +260,16 @@ fn load_emptied(
 }
 
 // Returns a ring of chunks that have been checked, given their plain bytes end to end.
-fn load_finished(chunks: [Summary], packed: [u8], capacity: Capacity, slots: Size) -> Ring {
-  require chunks.size <= slots, slots * capacity <= 1 << 48
+fn load_finished(chunks: [Summary], packed: [u8], capacity: Capacity, slot_count: Size) -> Ring {
+  require chunks.size <= slot_count, slot_count * capacity <= 1 << 48
   proved require packed == bytes_of(chunks), chunks.all(chunk => chunk.bytes.size <= capacity)
   claim identical(result.chunks(), chunks)
-  claim result.capacity == capacity and result.slot_count() == slots
+  claim result.capacity == capacity and result.slot_count() == slot_count
 
-  var finished = Ring.new(capacity, slots), at = 0
+  var finished = Ring.new(capacity, slot_count), at = 0
   for index, chunk in chunks {
     invariant identical(finished.chunks(), chunks[..index]) and at == bytes_of(chunks[..index]).size
-    invariant finished.capacity == capacity and finished.slot_count() == slots
+    invariant finished.capacity == capacity and finished.slot_count() == slot_count
 
     proof summary.one_more_chunk(chunks, index)
     finished.push(chunk, packed[at..at + chunk.size()])

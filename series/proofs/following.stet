@@ -2,19 +2,6 @@
 
 part of series
 
-// From any of a chunk's points, a decoder's step gets past that point.
-proof fn step_is_next(chunk: Summary, padded: [u8], count: Int) {
-  spec state = state_after(chunk.bytes, count)
-
-  require chunk.is_stored_in(padded), 0 <= count < chunk.count
-
-  claim state.at < chunk.size_in_bits and (state.at == header_bits) == (count == 0)
-  claim format.has_points(chunk.bytes, chunk.size_in_bits, count + 1)
-  claim state_after(chunk.bytes, count + 1) == state.next(padded, is_first: count == 0)
-
-  summary.reads_padded(chunk, padded, count + 1)
-}
-
 proof fn chunk_has_point(series: Series, index: Int, passed: Int) {
   spec chunk = series.chunks()[index]
 
@@ -48,21 +35,6 @@ proof fn point_before_place(series: Series, index: Int, passed: Int) {
   }
 }
 
-// What a cursor has read of one chunk, it has read of any that begins with the same bits.
-proof fn same_bits_are_read(cursor: SeriesCursor, was: Summary, now: Summary) {
-  spec count = cursor.passed - was.start
-
-  require cursor.has_read(was), now.start == was.start, now.count > 0
-  require cursor.seen.end <= now.size_in_bits
-  require have_same_bits(was.bytes, now.bytes, header_bits, cursor.seen.end)
-
-  claim cursor.has_read(now)
-
-  format.same_points(was.bytes, now.bytes, cursor.seen.end, count)
-  fingerprint.same_fingerprint(cursor.seen, was.bytes, now.bytes)
-  if count > now.count { format.earlier_points(now.bytes, now.count, count) }
-}
-
 // Only a collision can fool a cursor that's moved from one series to another.
 pub proof fn cursor_is_not_fooled(cursor: SeriesCursor, source: Series, series: Series) {
   require cursor.comes_from(source), not source.collides_with(series)
@@ -70,14 +42,12 @@ pub proof fn cursor_is_not_fooled(cursor: SeriesCursor, source: Series, series: 
 
   prove every was in source.chunks() {
     every now in series.chunks() {
-      if cursor.has_read(was) and now.start == was.start and now.has_fingerprint(cursor.seen) {
-        cursor.has_read(now)
-      }
+      if cursor.has_read(was) and cursor.bookmark.recognizes(now) { cursor.has_read(now) }
     }
   } by {
-    if cursor.has_read(was) and now.start == was.start and now.has_fingerprint(cursor.seen) {
-      prove have_same_bits(was.bytes, now.bytes, header_bits, cursor.seen.end)
-      same_bits_are_read(cursor, was, now)
+    if cursor.has_read(was) and cursor.bookmark.recognizes(now) {
+      prove have_same_bits(was.bytes, now.bytes, header_bits, cursor.bookmark.seen.end)
+      bookmark.same_bits_keep_place(cursor.bookmark, was, now, cursor.passed)
     }
   }
 }
@@ -99,7 +69,7 @@ proof fn starts_differ(chunks: [Summary], index: Int) {
   claim every i in 0..chunks.size { i == index or chunks[i].start != chunks[index].start }
 }
 
-// A cursor's decoder is still right when the newest chunk has grown.
+// A cursor's bookmark is still right when the newest chunk has grown.
 proof fn cursors_stay_in_newest(before: Series, series: Series, point: Point) {
   spec was = before.newest_summary()
   spec now = series.newest_summary()
@@ -117,7 +87,9 @@ proof fn cursors_stay_in_newest(before: Series, series: Series, point: Point) {
   prove every cursor: SeriesCursor {
     if cursor.follows(before) { cursor.follows(series) }
   } by {
-    if cursor.has_read(was) { same_bits_are_read(cursor, was, now) }
+    if cursor.has_read(was) {
+      bookmark.same_bits_keep_place(cursor.bookmark, was, now, cursor.passed)
+    }
   }
 }
 
