@@ -10,7 +10,7 @@ import ../codec/decoder { Decoder, padding }
 import ../codec/format { header_bits, state_after }
 import ../codec/stream { have_same_bits }
 import ../codec/values { Slots, slot_count }
-import ../seriespack { Point }
+import ../seriespack { Point, point_in }
 import ./fingerprint { Fingerprint }
 import ./summary { Summary }
 
@@ -91,6 +91,16 @@ pub inline fn Bookmark.advance(
 // Returns the point that it decoded last, which means nothing at the start of a chunk.
 pub inline fn Bookmark.point(self) -> Point {
   Point { time: @decoder.ticks.last, bits: @decoder.latest.value }
+}
+
+// Returns the point before a place in a chunk, by decoding the chunk up to there.
+pub inline fn point_before(chunk: Summary, bytes: [u8], passed: Int) -> Point {
+  proved require chunk.is_stored_in(bytes), chunk.start < passed < chunk.stop()
+  claim result == point_in(chunk.bytes, passed - 1 - chunk.start)
+
+  var mark = Bookmark.new()
+  mark.move_to(chunk, bytes, passed)
+  mark.point()
 }
 
 // Decodes a point. Returns false, and changes nothing, if there's none where the decoder is.

@@ -1,4 +1,20 @@
 // Follows a series as it grows, and counts the points that were dropped unread.
+//
+// What a cursor should answer depends only on its id, its place and its last point, and
+// `has_place_in` says whether those suit a series. The claims' other terms say when its bookmark
+// can be trusted, and each builds on the one before:
+//
+//   Bookmark.is_at   the bookmark really is at a given place in a chunk
+//   has_read         that place is the cursor's, just after its last point
+//   is_right_about   that's so for any chunk of a series that the bookmark recognizes
+//
+// `next` answers as it should on a series that the cursor is right about. There are two ways to
+// know that it is:
+//
+//   follows          The cursor has been kept to its own series, so it has its place there too.
+//                    Appends, expiries and up-to-date reloads keep that true, as `continues` says.
+//   comes_from       It last read from some series. It's then right about any other, such as an
+//                    earlier save, unless one `collides_with` the other (`cursor_is_not_fooled`).
 
 part of series
 
@@ -50,6 +66,14 @@ spec fn SeriesCursor.has_read(self, chunk: Summary) -> Bool {
   @bookmark.is_at(chunk, @passed) and chunk.start < @passed and @last == @bookmark.point()
 }
 
+// Whether the cursor is right about any chunk that it would take for the one that it last read
+// from.
+pub spec fn SeriesCursor.is_right_about(self, series: Series) -> Bool {
+  every chunk in series.chunks() {
+    if @bookmark.recognizes(chunk) { @has_read(chunk) }
+  }
+}
+
 // Whether this is the series that the cursor has been reading, or a later copy of it.
 pub spec fn SeriesCursor.follows(self, series: Series) -> Bool {
   @has_place_in(series)
@@ -57,17 +81,18 @@ pub spec fn SeriesCursor.follows(self, series: Series) -> Bool {
     and every chunk in series.chunks() { @bookmark.chunk_start != chunk.start or @has_read(chunk) }
 }
 
+// Whether this can stand in for `before`, for all of that one's cursors.
+pub spec fn Series.continues(self, before: Series) -> Bool {
+  opaque
+
+  every cursor: SeriesCursor {
+    if cursor.follows(before) { cursor.follows(self) }
+  }
+}
+
 // Whether the cursor has read from no chunk, or last read from one that this series holds.
 pub spec fn SeriesCursor.comes_from(self, series: Series) -> Bool {
   @bookmark.chunk_start is none or any chunk in series.chunks() { @has_read(chunk) }
-}
-
-// Whether the cursor is right about any chunk that it would take for the one that it last read
-// from.
-pub spec fn SeriesCursor.is_right_about(self, series: Series) -> Bool {
-  every chunk in series.chunks() {
-    if @bookmark.recognizes(chunk) { @has_read(chunk) }
-  }
 }
 
 // Whether two series have chunks that start at one place, and begin with different bits that have
@@ -84,15 +109,6 @@ pub spec fn Series.collides_with(self, other: Series) -> Bool {
           and not have_same_bits(ours.bytes, theirs.bytes, header_bits, seen.end)
       }
     }
-  }
-}
-
-// Whether this can stand in for `before`, for all of that one's cursors.
-pub spec fn Series.continues(self, before: Series) -> Bool {
-  opaque
-
-  every cursor: SeriesCursor {
-    if cursor.follows(before) { cursor.follows(self) }
   }
 }
 
@@ -148,33 +164,37 @@ pub fn SeriesCursor.next(edit self, series: Series) -> Point? fails CursorProble
   proof ends_are_known(series)
   if series.id != @id or series.accepted() < @passed { fail :wrong_series }
   if @passed == series.accepted() {
-    if series.newest.count > 0
-        and @last is some(last)
-        and last != series.newest_summary().last_point() {
-      fail :wrong_series
-    }
-
+    @check_last_point(series.last_point())
     return none
   }
 
-  if @passed < series.dropped() {
-    missed = series.dropped() - @passed
-    (@passed, @last) = (series.dropped(), none)
-    @bookmark.leave_chunk()
-    fail :missed(missed)
-  }
+  if @passed < series.dropped() { fail :missed(@skip_to(series.dropped())) }
+  @read_point(series)
+}
+
+// Moves on to a later place without reading, and returns how many points that skips.
+inline fn SeriesCursor.skip_to(edit self, passed: Int) -> Int {
+  require @passed < passed
+
+  skipped = passed - @passed
+  (@passed, @last) = (passed, none)
+  @bookmark.leave_chunk()
+  skipped
+}
+
+// Gives the point at the cursor's place, which the series holds.
+inline fn SeriesCursor.read_point(edit self, series: Series) -> Point fails CursorProblem {
+  proved require series.dropped() <= @passed < series.accepted()
 
   index = series.find_chunk(@passed, guess: @bookmark.index)
-  chunk = series.chunk(index)
-  bytes = series.padded_bytes(index)
+  (chunk, bytes) = (series.chunk(index), series.padded_bytes(index))
   proof chunk_has_point(series, index, @passed)
   proof point_before_place(series, index, @passed)
 
+  // If the bookmark matches, the chunk still has the bits that the last point came from. Otherwise
+  // that point has to be compared, and finding it may take a pass over the chunk.
   if not @bookmark.matches(chunk, bytes) {
-    if @last is some(last) and series.point_before(@passed, index) is some(held) and held != last {
-      fail :wrong_series
-    }
-
+    if @last is not none { @check_last_point(series.point_before(@passed, index)) }
     @bookmark.move_to(chunk, bytes, @passed)
   }
 
@@ -185,6 +205,16 @@ pub fn SeriesCursor.next(edit self, series: Series) -> Point? fails CursorProble
   point
 }
 
+// Fails if the series holds another point in place of the one that the cursor gave last. `held` is
+// the point before the cursor's place, or none if that has been dropped.
+inline fn SeriesCursor.check_last_point(self, held: Point?) fails CursorProblem {
+  if @last is some(last) and held is some(point) and point != last { fail :wrong_series }
+}
+
+inline fn Series.last_point(self) -> Point? {
+  Point { time: try @newest.last_time(), bits: @newest.last_bits() }
+}
+
 // Returns the point before a place in one of the chunks, or none if that has been dropped.
 fn Series.point_before(self, passed: Int, index: Size) -> Point? {
   proved require index < @chunks().size, @chunks()[index].start <= passed < @chunks()[index].stop()
@@ -192,13 +222,11 @@ fn Series.point_before(self, passed: Int, index: Size) -> Point? {
 
   proof point_before_place(self, index, passed)
   chunk = @chunk(index)
-  if passed == chunk.start {
-    return if index == 0 { none } else { @chunk(index - 1).last_point() }
+  if passed > chunk.start {
+    return bookmark.point_before(chunk, @padded_bytes(index), passed)
   }
 
-  var mark = Bookmark.new()
-  mark.move_to(chunk, @padded_bytes(index), passed)
-  mark.point()
+  if index == 0 { none } else { @chunk(index - 1).last_point() }
 }
 
 // Returns the index of the chunk that holds the point after the first `passed`.
