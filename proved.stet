@@ -38,6 +38,8 @@ pub fn gives_every_point_back(capacity: seriespack.Capacity, id: u64, steps: [St
       }
       :reload_sealed => {
         chunk = Chunk.from_bytes(chunk.sealed_bytes())
+
+        // The prover can do without this step. It shows that both reloads hold for one reason.
         proof seriespack.same_bytes_continue(before, chunk)
       }
     }

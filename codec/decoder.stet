@@ -129,9 +129,8 @@ simd fn Batch.read_any(edit self, bytes: [u8], end: Size) -> Bool {
 
   var size = @size
   while size < batch_size and @decoder.at < end {
-    // The decoder keeps in step with the plain reader, and the batch has each point on the way.
+    // The decoder keeps in step with the plain reader.
     invariant @decoder.state(@slots) == state_after(bytes, @start + size)
-    invariant @holds_points(bytes, size)
 
     proof format.one_more(bytes, @start + size)
     last = @decoder.ticks.last
@@ -167,7 +166,6 @@ simd fn Batch.read_repeats(edit self, bytes: [u8], end: Size) {
   while size + group_size <= batch_size and at + group_bits < end {
     invariant state_after(bytes, @start + size)
       == State { ..@decoder.state(@slots), at, ticks: times }
-    invariant @holds_points(bytes, size)
 
     spec peeked = stream.peek_57(bytes, at)
 
@@ -175,11 +173,9 @@ simd fn Batch.read_repeats(edit self, bytes: [u8], end: Size) {
     var word = stream.peek_57(bytes, at) | (1 << 63), count = 0
     for k in 0..group_size {
       invariant count == k and k <= word.leading_zeros() <= 7 * k
-      invariant @start == old @start and @decoder == old @decoder and @slots == old @slots
       invariant word == (peeked | (1 << 63)) >> word.leading_zeros()
       invariant state_after(bytes, @start + size + k)
         == State { ..@decoder.state(@slots), at: at + word.leading_zeros(), ticks: times }
-      invariant @holds_points(bytes, size)
 
       // The group's times are stored as they're read. Its one value is stored afterward.
       invariant every i in size..size + k {

@@ -110,7 +110,6 @@ fn Series.put_chunks(self, edit sealed: List<u8>) {
   for index in 0..@chunk_count() {
     invariant sealed == old sealed + bytes_of(@chunks()[..index])
 
-    proof summary.one_more_chunk(@chunks(), index)
     sealed.extend(@padded_bytes(index)[..@chunk(index).size()])
   }
 
@@ -230,11 +229,7 @@ fn check_fit(chunks: [Summary], capacity: Capacity, max_chunks: MaxChunks) fails
   claim succeeds == (chunks.size <= max_chunks and chunks.all(each => each.bytes.size <= capacity))
 
   var needed = seriespack.min_capacity
-  for index, chunk in chunks {
-    invariant (needed <= capacity) == chunks[..index].all(each => each.bytes.size <= capacity)
-
-    needed = max(needed, chunk.size())
-  }
+  for chunk in chunks { needed = max(needed, chunk.size()) }
 
   if needed > capacity or chunks.size > max_chunks {
     fail DoesNotFit { capacity: needed, max_chunks: chunks.size }
@@ -269,7 +264,6 @@ fn load_finished(chunks: [Summary], packed: [u8], capacity: Capacity, slot_count
   var finished = Ring.new(capacity, slot_count), at = 0
   for index, chunk in chunks {
     invariant identical(finished.chunks(), chunks[..index]) and at == bytes_of(chunks[..index]).size
-    invariant finished.capacity == capacity and finished.slot_count() == slot_count
 
     proof summary.one_more_chunk(chunks, index)
     finished.push(chunk, packed[at..at + chunk.size()])

@@ -197,12 +197,6 @@ pub proof fn zeros_fill_byte(bytes: [u8], at: Int) {
   claim bytes[at / 8] >> (at % 8) == 0
 
   load_has_bits(bytes, at)
-  zero_word_has_zero_byte(bytes.load_le64(at / 8), bytes[at / 8], at % 8)
-}
-
-proof fn zero_word_has_zero_byte(word: u64, byte: u8, offset: Int) {
-  require 0 <= offset < 8, word & 255 == byte, word >> offset == 0
-  claim byte >> offset == 0 by bits
 }
 
 // If the low `known` bits of a word are the stream's, so is any field among them.

@@ -35,5 +35,4 @@ proof fn chunks_have_expired(before: Series, series: Series, expired: Int, time:
   ends_are_known(series)
   if expired > 0 { summary.last_is_latest(chunks[..expired]) }
   last_times_are_in_order(chunks)
-  prove every chunk in series.chunks() { chunk.points()[chunk.count - 1].time >= time }
 }

@@ -52,18 +52,6 @@ pub proof fn cursor_is_not_fooled(cursor: SeriesCursor, source: Series, series: 
   }
 }
 
-// A cursor keeps its place in a series that has only dropped and added points.
-proof fn places_stay(before: Series, series: Series, added: [Point]) {
-  spec gone = series.dropped() - before.dropped()
-
-  require series.id == before.id, 0 <= gone <= before.contents().size
-  require series.contents() == before.contents()[gone..] + added
-
-  claim every cursor: SeriesCursor {
-    if cursor.has_place_in(before) { cursor.has_place_in(series) }
-  }
-}
-
 proof fn starts_differ(chunks: [Summary], index: Int) {
   require is_chain(chunks), 0 <= index < chunks.size
   claim every i in 0..chunks.size { i == index or chunks[i].start != chunks[index].start }
@@ -81,8 +69,6 @@ proof fn cursors_stay_in_newest(before: Series, series: Series, point: Point) {
 
   claim series.continues(before)
 
-  places_stay(before, series, [point])
-  ends_are_known(before)
   prove have_same_bits(was.bytes, now.bytes, header_bits, was.size_in_bits)
   prove every cursor: SeriesCursor {
     if cursor.follows(before) { cursor.follows(series) }

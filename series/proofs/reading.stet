@@ -45,7 +45,6 @@ proof fn earlier_chunks_are_outside(chunks: [Summary], index: Int, from: Int, to
   if from <= to and index > 0 {
     summary.chain_is_in_order(chunks[..index])
     summary.points_are_at(chunks[..index], index - 1)
-    prove every point in earlier { point.time < from }
   }
 
   prove within(earlier, from, to).is_empty()
@@ -77,5 +76,4 @@ proof fn next_is_in_batch(points: SeriesPoints, point: Point) {
 
   summary.reads_padded(chunks[points.index], points.series.padded_bytes(points.index), skipped + 1)
   first_is_earliest(chunks, points.index, skipped)
-  prove point == chunks[points.index].points()[skipped]
 }

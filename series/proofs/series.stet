@@ -45,7 +45,6 @@ proof fn chunk_has_begun(before: Series, series: Series, point: Point) {
 
   claim series.is_after(before, point)
 
-  prove series.contents() == points_of(kept) + [point]
   if is_full {
     prove before.contents() == before.chunks()[0].points() + points_of(before.chunks()[1..])
   }
