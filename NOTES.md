@@ -35,11 +35,6 @@
     can't overflow its count. An append panics once a series has really accepted nearly 2^63.
 
 ## Other rules
-- A point at the same time as the last one is accepted.
-- A particular not-a-number pattern goes in through `append_bits`, and comes back as `point.bits`.
-  Through `append` or `value()`, every pattern becomes 0x7ff8000000000000.
-- A new chunk accepts any first time, so outside a series, keeping order from one chunk to the next
-  is up to the caller.
 - Between chunks with the same id, a cursor fails with `WrongChunk` if the chunk has another first
   point, if the cursor's place or time is past that of the chunk's last point, or if what it reads
   there can't be the chunk's.
@@ -47,7 +42,6 @@
   other than 1 or 2 is `:unknown_version`; a length that doesn't suit the header and version is
   `:wrong_size`; a checksum that differs is `:bad_checksum`; and an impossible code, a time that
   goes back, or padding that isn't zero is `:bad_point`. It accepts a code that isn't the shortest.
-- A loaded chunk that's appended to has the same bytes as one that was never saved.
 - Of references that cost the same, the previous value wins, and then the candidate for an exact
   match.
 - A series' cursor belongs to the series' id from when it's made. The points that were dropped
@@ -62,6 +56,5 @@
   checksum that differs is `:bad_checksum`; then, in the order of the bytes, a chunk that's damaged,
   is empty or goes back in time is `:bad_chunk`, and too many points, or dropped points with neither
   a chunk nor a last time, is `:bad_count`. Only sound bytes are refused as not fitting.
-- A loaded series never merges or splits chunks, and never drops one to fit.
 - The time that's given to expiring isn't remembered. A point that's earlier than it is still
   accepted if it's in order, and stays until its chunk is dropped or expired.
