@@ -164,6 +164,7 @@ simd fn Batch.read_repeats(edit self, bytes: [u8], end: Size) {
 
   var at = @decoder.at, times = @decoder.ticks, size = 0
   while size + group_size <= batch_size and at + group_bits < end {
+    // The prover can do without this, but it's the loop's idea: only the position and times move.
     invariant state_after(bytes, @start + size)
       == State { ..@decoder.state(@slots), at, ticks: times }
 
